@@ -1,0 +1,15 @@
+# Notes
+
+## Open questions
+- The brief doesn't say what units the routine returns. A 16-bit result counts sixteenths of a
+  degree, and a 32-bit one counts 2^-20 °C. Converting them for display isn't part of the cost.
+
+## Rules that must always hold
+1. The worst error that I'm told is the true worst over every reading, against the reference curve.
+2. A routine that I'm given is within my tolerance on every reading.
+3. No value in that routine overflows its width, on any reading.
+4. The printed routine does exactly the arithmetic that was checked, with the same shifts and
+   rounding.
+5. I get the cheapest routine that was found to pass, and loosening my tolerance never gets me a
+   costlier one.
+6. If nothing passes, I'm told so, and I'm given no routine.
