@@ -1,0 +1,127 @@
+import ./routine { Stage }
+import ./samples { RoutineSeed }
+import ./sensor { Reading }
+
+test "a routine with each kind of stage" {
+  stages: List<Stage> = [
+    Stage { width: :wide, coefficient: 1_363_148_800, shift: 16, rounding: :nearest },
+    Stage { width: :wide, coefficient: -7 },
+    Stage { width: :narrow, coefficient: 300, shift: 17 },
+    Stage { width: :narrow, coefficient: -25_600 },
+  ]
+  expect c_source(Routine { input: :narrow, stages }).lines()[4..] == [
+    "// Takes a reading from 0 to 1048575, and returns degrees Celsius times 2^20.",
+    "int32_t temperature(int32_t reading) \{",
+    "  int16_t x = (int16_t)((reading >> 4) - 32768);                         // units of 2^-15",
+    "  int16_t a3 = -25600;                                                   // units of 2^-8",
+    "  int16_t a2 = (int16_t)(((int32_t)a3 * x) >> 17) + 300;                 // units of 2^-6",
+    "  int32_t a1 = (int32_t)((int32_t)a2 * x) - 7;                           // units of 2^-21",
+    "  int32_t a0 = (int32_t)(((int64_t)a1 * x + 32768) >> 16) + 1363148800;  // units of 2^-20",
+    "  return a0;",
+    "}",
+  ]
+}
+
+test "the printed C computes what was checked, with no overflow" (
+  seed: RoutineSeed,
+  reading: Reading,
+) {
+  routine = seed.routine()
+  for tried in [reading, sensor.reading_count / 2 + reading % 64 - 32] {
+    if routine.run(tried) is some(value) { expect run_c(c_source(routine), tried) == value }
+  }
+}
+
+test "the interpreter notices an overflow" {
+  expect run_c("  int32_t a0 = 200 * 200;\n  return a0;", 0) fails Overflow {}
+  expect run_c("  int32_t a0 = (int16_t)reading;\n  return a0;", 32_768) fails Overflow {}
+  expect run_c("  int32_t a0 = (int32_t)200 * 200 - 1 >> 1;\n  return a0;", 0) == 19_999
+}
+
+// The rest is an interpreter for that much of C, with C's precedence and types, on a processor
+// whose int has 16 bits. A compiler for this machine can't show what happens there.
+type Overflow {}
+data Value { number: i128, bits: Int }
+type Interpreter { tokens: List<Text> = [], variables: Map<Text, Value> = Map() }
+
+fn typed(number: i128, bits: Int) -> Value {
+  if number < -(i128(1) << (bits - 1)) or number >= i128(1) << (bits - 1) { fail Overflow {} }
+  Value { number, bits }
+}
+
+fn type_bits(name: Str) -> Int? {
+  (try (try name.strip_prefix("int")).strip_suffix("_t")).to_int()
+}
+
+fn run_c(source: Str, reading: Int) -> i128 {
+  var c = Interpreter {}
+  c.variables["reading"] = typed(reading, 32)
+  for line in source.lines().filter(line => line.starts_with("  ")) {
+    c.tokens =
+      line.cut(';').0.replace("(", " ( ").replace(")", " ) ").words().map(word => Text(word))
+    c.tokens.reverse()
+    if c.accept("return") { return c.shift().number }
+
+    bits = type_bits(c.next()) else panic("expected a type")
+    name = c.next()
+    expect c.accept("=")
+    value = typed(c.shift().number, bits)
+    expect c.tokens.is_empty()
+    c.variables[name] = value
+  }
+
+  panic("expected a return")
+}
+
+fn Interpreter.next(edit self) -> Text { @tokens.pop() else panic("the statement ends early") }
+
+fn Interpreter.accept(edit self, token: Str) -> Bool {
+  is_next = @tokens.last() is some(last) and last == token
+  if is_next { _ = @next() }
+  is_next
+}
+
+fn Interpreter.shift(edit self) -> Value fails Overflow {
+  left = @sum()
+  if not @accept(">>") { return left }
+  count = Int(@sum().number)
+  if count >= left.bits { fail Overflow {} }
+  typed(left.number.floor_div(i128(1) << count), left.bits)
+}
+
+fn Interpreter.sum(edit self) -> Value fails Overflow {
+  var left = @product()
+  loop {
+    sign = if @accept("+") { 1 } else if @accept("-") { -1 } else { return left }
+    right = @product()
+    left = typed(left.number + sign * right.number, max(left.bits, right.bits))
+  }
+}
+
+fn Interpreter.product(edit self) -> Value fails Overflow {
+  left = @operand()
+  if not @accept("*") { return left }
+  right = @operand()
+  typed(left.number * right.number, max(left.bits, right.bits))
+}
+
+fn Interpreter.operand(edit self) -> Value fails Overflow {
+  token = @next()
+  if token.to_int() is some(n) {
+    return typed(n, if n.abs() < 1 << 15 { 16 } else if n.abs() < 1 << 31 { 32 } else { 64 })
+  }
+
+  if token != "(" {
+    return @variables.get(token) else panic("{token} isn't declared")
+  }
+
+  if type_bits(@tokens[@tokens.size - 1]) is some(bits) {
+    _ = @next()
+    expect @accept(")")
+    return typed(@operand().number, bits)
+  }
+
+  inner = @shift()
+  expect @accept(")")
+  inner
+}

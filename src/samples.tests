@@ -1,0 +1,17 @@
+// Routines for generated tests. These have shapes that the search never makes.
+import ./routine { Rounding, Routine, Shift, Stage, Width }
+
+// Shrinking the coefficient by some bits gives a mix of routines that overflow and ones that don't.
+pub data StageSeed { width: Width, bits: u32, spare_bits: Shift, shift: Shift, rounding: Rounding }
+
+pub data RoutineSeed { input: Width, last: StageSeed, earlier: List<StageSeed> }
+  where earlier.size <= 4
+
+pub fn RoutineSeed.routine(self) -> Routine {
+  Routine { input: @input, stages: [@last.stage()] + @earlier.map(seed => seed.stage()) }
+}
+
+fn StageSeed.stage(self) -> Stage {
+  coefficient = i32.wrap(@bits *% 0x9e37_79b9) >> @spare_bits
+  Stage { width: @width, coefficient, shift: @shift, rounding: @rounding }
+}
