@@ -5,6 +5,7 @@ import ./grids
 import ./remez { Fit }
 import ./routine { Routine }
 import ./sensor { Curve }
+import ./trouble { Trouble }
 
 // The coefficients grow with the degree, so their grids get coarser. Well before this degree, that
 // loses more accuracy in 32 bits than the better fit gains.
@@ -28,7 +29,7 @@ pub fn cheapest(tolerance: Degrees, curve: Curve) -> Found? {
     starts = rounded_routines(fit, cheaper_than: best.map(routine => cost.cycles(routine)))
     if starts.is_empty() { break }
     for start in starts {
-      if accuracy.audit(start, curve) is some(worst) and worst.error <= tolerance {
+      if passes(start, fit, tolerance, curve) {
         best = start
         break
       }
@@ -48,4 +49,11 @@ fn rounded_routines(fit: Fit, cheaper_than: Int?) -> List<Routine> {
   if cheaper_than is some(limit) { routines.retain(routine => cost.cycles(routine) < limit) }
   routines.sort_by(routine => cost.cycles(routine))
   routines
+}
+
+fn passes(routine: Routine, fit: Fit, tolerance: Degrees, curve: Curve) -> Bool {
+  var trouble = Trouble.new(fit.peaks)
+  error = trouble.worst_below(Int.max_value(), routine, curve) else return false
+  if accuracy.rounded_up(error) > tolerance { return false }
+  accuracy.audit(routine, curve) is some(worst) and worst.error <= tolerance
 }
