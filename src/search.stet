@@ -1,15 +1,23 @@
 // Looks for the cheapest routine that's within a tolerance.
-import ./accuracy { Degrees, Worst, is_true_worst, is_within }
+import ./accuracy { Degrees, ErrorTicks, Worst, is_true_worst, is_within }
 import ./cost
 import ./grids
+import ./nudge
 import ./remez { Fit }
 import ./routine { Routine }
+import ./scan
 import ./sensor { Curve }
 import ./trouble { Trouble }
 
 // The coefficients grow with the degree, so their grids get coarser. Well before this degree, that
 // loses more accuracy in 32 bits than the better fit gains.
 pub const max_degree = 30
+
+// Nudging doesn't win back half of an error, so a routine that's further out isn't worth the time.
+const hopeless_ratio = 2
+
+// How many times one layout may be tried on every reading.
+const max_scans = 16
 
 pub data Found { routine: Routine, worst: Worst }
 
@@ -29,8 +37,8 @@ pub fn cheapest(tolerance: Degrees, curve: Curve) -> Found? {
     starts = rounded_routines(fit, cheaper_than: best.map(routine => cost.cycles(routine)))
     if starts.is_empty() { break }
     for start in starts {
-      if passes(start, fit, tolerance, curve) {
-        best = start
+      if refine(start, fit, tolerance, curve) is some(passing) {
+        best = passing
         break
       }
     }
@@ -51,9 +59,31 @@ fn rounded_routines(fit: Fit, cheaper_than: Int?) -> List<Routine> {
   routines
 }
 
-fn passes(routine: Routine, fit: Fit, tolerance: Degrees, curve: Curve) -> Bool {
+// Nudges the routine to do better on the troublesome readings, scans it to find more of those, and
+// repeats. Returns the most accurate candidate that passed a scan.
+//
+// The tolerance only decides when this gives up, and never which candidate comes next. That's why a
+// layout that passes one tolerance also passes every looser one.
+fn refine(take routine: Routine, fit: Fit, tolerance: Degrees, curve: Curve) -> Routine? {
   var trouble = Trouble.new(fit.peaks)
-  error = trouble.worst_below(Int.max_value(), routine, curve) else return false
-  if accuracy.rounded_up(error) > tolerance { return false }
-  accuracy.audit(routine, curve) is some(worst) and worst.error <= tolerance
+  var error = try trouble.worst_below(Int.max_value(), routine, curve)
+  if not is_tolerable(error / hopeless_ratio, tolerance) { return none }
+
+  var best: Routine? = none, least = Int.max_value()
+  for _ in 0..max_scans {
+    hoped_for = nudge.improve(edit routine, error, edit trouble, curve)
+    if not is_tolerable(hoped_for, tolerance) { break }
+
+    // The troublesome readings now include the worst of all, so this error is the true one.
+    trouble.learn(scan.worst_readings(routine, curve))
+    error = trouble.worst_below(Int.max_value(), routine, curve) else break
+    if is_tolerable(error, tolerance) and error < least { (best, least) = (routine, error) }
+    if error == hoped_for { break }
+  }
+
+  best
+}
+
+fn is_tolerable(error: ErrorTicks, tolerance: Degrees) -> Bool {
+  accuracy.rounded_up(error) <= tolerance
 }

@@ -15,3 +15,13 @@ test "an error that equals the tolerance passes" {
 test "nothing is within a tolerance of zero" {
   expect cheapest(0, sensor.reference_curve()) is none
 }
+
+test "nudging saves a degree" {
+  curve = sensor.reference_curve()
+  for start in rounded_routines(remez.fit(11, sensor.celsius), cheaper_than: 81) {
+    expect accuracy.audit(start, curve) is some(worst) and worst.error > 0.2
+  }
+
+  found = find(0.2)
+  expect found.routine.degree() == 11 and cost.cycles(found.routine) == 80
+}
