@@ -1,4 +1,5 @@
 // Looks for the cheapest routine that's within a tolerance.
+import parallel
 import ./accuracy { Degrees, ErrorTicks, Worst, is_true_worst, is_within }
 import ./cost
 import ./grids
@@ -36,12 +37,10 @@ pub fn cheapest(tolerance: Degrees, curve: Curve) -> Found? {
     // A higher degree can still win, if its spare accuracy lets it use narrower arithmetic.
     starts = rounded_routines(fit, cheaper_than: best.map(routine => cost.cycles(routine)))
     if starts.is_empty() { break }
-    for start in starts {
-      if refine(start, fit, tolerance, curve) is some(passing) {
-        best = passing
-        break
-      }
-    }
+
+    // Refining is repeatable, so the one layout that passes is simply refined again.
+    at = parallel.find_where(starts, start => refine(start, fit, tolerance, curve) is not none)
+    if at is some(first) { best = refine(starts[first], fit, tolerance, curve) }
   }
 
   routine = try best
