@@ -1,0 +1,27 @@
+#!/bin/sh
+# Compiles what the program prints, and checks its figures by running that C on every reading.
+set -e
+here=$(dirname "$0")
+
+if ! command -v cc >/dev/null; then
+  echo "there's no C compiler" >"$SKIP_FILE"
+  exit 0
+fi
+
+for tolerance in 500 100 8 1 0.2 0.1 0.035 0.01 0.0003; do
+  "$PROGRAM" $tolerance >printed.c
+  bits=$(sed -n 's/.* times 2^\([0-9]*\)\.$/\1/p' printed.c)
+  worst=$(sed -n 's/.*Worst error: \([0-9.]*\) C, at reading \([0-9]*\)$/\1 \2/p' printed.c)
+
+  cp printed.c routine.c
+  cc -std=c11 -O1 -Wall -Werror -I. "$here/measure.c" -lm -o measure
+  ./measure "$bits" $tolerance $worst
+
+  # Again, stopping at any cast, assignment or operation that overflows.
+  sed -E -e 's/\(int(16|32)_t\)\(/(int\1_t)fits(\1, /' \
+    -e 's/^(  int(16|32)_t [a-z0-9]+ = )(.*);/\1fits(\2, \3);/' printed.c >routine.c
+  grep -q 'a0 = fits(' routine.c
+  cc -std=c11 -O1 -fsanitize=undefined -fsanitize-undefined-trap-on-error -I. "$here/measure.c" \
+    -lm -o measure
+  ./measure "$bits" $tolerance $worst
+done
