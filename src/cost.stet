@@ -9,8 +9,11 @@ const reading_words = 2
 fn words(width: Width) -> Int { width.bits / 16 }
 
 pub fn cycles(routine: Routine) -> Int {
+  load = words(routine.stages[routine.degree()].width)
+  if routine.degree() == 0 { return load }
+
   x_words = words(routine.input)
-  var total = x_words + words(routine.stages[routine.degree()].width)
+  var total = load + x_words
   if dropped_bits(routine.input) > 0 { total += reading_words }
 
   for k, stage in routine.stages[..routine.degree()] {

@@ -30,7 +30,7 @@ fn main() -> u8 {
 fn report(found: Found, tolerance: Degrees) -> Text {
   """
     // Degree:      {found.routine.degree()}
-    // Cost:        {cost.cycles(found.routine)} cycles
+    // Cost:        {cost.cycles(found.routine).with_noun("cycle")}
     // Tolerance:   {tolerance} C
     // Worst error: {found.worst.error} C, at reading {found.worst.reading}
     // All {sensor.reading_count} readings were checked, and no value overflows on any of them.

@@ -10,7 +10,7 @@ test "it prints the routine under its figures" with scenarios {
     lines = outcome.stdout.lines()
     expect lines[..4] == [
       "// Degree:      0",
-      "// Cost:        3 cycles",
+      "// Cost:        1 cycle",
       "// Tolerance:   500.000000 C",
       "// Worst error: 450.000000 C, at reading 0",
     ]

@@ -5,7 +5,7 @@ set -e
 previous=0
 for tolerance in 9000000000000 450 449 34 7.88 2.3 0.76 0.75 0.2 0.19 0.035 0.024 0.023 0.0007; do
   "$PROGRAM" $tolerance >printed.c
-  cycles=$(sed -n 's/.*Cost: *\([0-9]*\) cycles$/\1/p' printed.c)
+  cycles=$(sed -n 's/.*Cost: *\([0-9]*\) cycles*$/\1/p' printed.c)
   echo "$tolerance: $cycles cycles"
   test "$cycles" -ge "$previous"
   previous=$cycles
