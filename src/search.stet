@@ -17,6 +17,10 @@ pub const max_degree = 30
 // Nudging doesn't win back half of an error, so a routine that's further out isn't worth the time.
 const hopeless_ratio = 2
 
+// A candidate that's out by less than this share of its error is scanned anyway. What the scan
+// finds often jolts the next nudges out of a local minimum.
+const near_miss_share = 10
+
 // How many times one layout may be tried on every reading.
 const max_scans = 16
 
@@ -71,7 +75,7 @@ fn refine(take routine: Routine, fit: Fit, tolerance: Degrees, curve: Curve) -> 
   var best: Routine? = none, least = Int.max_value()
   for _ in 0..max_scans {
     hoped_for = nudge.improve(edit routine, error, edit trouble, curve)
-    if not is_tolerable(hoped_for, tolerance) { break }
+    if not is_tolerable(hoped_for - hoped_for / near_miss_share, tolerance) { break }
 
     // The troublesome readings now include the worst of all, so this error is the true one.
     trouble.learn(scan.worst_readings(routine, curve))

@@ -61,3 +61,10 @@ test "accuracy is already getting worse by the highest degree" {
 
   expect errors[1] > errors[0] * 2
 }
+
+// The nudges stall just above this error before they reach it, so a search that gave up at the
+// first miss would answer with a costlier routine.
+test "a near miss gets another try" {
+  found = find(4)
+  expect find(found.worst.error) == found
+}
