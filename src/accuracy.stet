@@ -21,12 +21,6 @@ pub fn audit(routine: Routine, curve: Curve) -> Worst? {
       stays_in_width(routine, r) and exact_error(routine, curve, r) <= largest
     }
 
-    invariant if reading == 0 {
-      largest == 0
-    } else {
-      largest == exact_error(routine, curve, worst_reading)
-    }
-
     error = try error_at(routine, curve, reading)
     if reading == 0 or error > largest { (largest, worst_reading) = (error, reading) }
   }

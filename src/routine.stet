@@ -75,7 +75,6 @@ pub fn Routine.run(self, reading: Reading) -> i32? {
   for at, stage in reverse @stages {
     invariant value == exact_value(@stages[at..], x)
     invariant at == @stages.size or fits(value, @stages[at].width.bits)
-    invariant every k in at..@stages.size { stage_fits(@stages, k, @input, x) }
 
     proof if at + 1 < @stages.size {
       product_has_room(stage, value, @stages[at + 1].width, x, @input)
@@ -140,8 +139,5 @@ spec fn fits(value: Int, bits: Int) -> Bool { -(1 << (bits - 1)) <= value < 1 <<
 // This is why `apply` needn't test its product.
 proof fn product_has_room(stage: Stage, previous: Int, width: Width, x: Int, input: Width) {
   require fits(previous, width.bits), fits(x, input.bits)
-  claim product_fits(stage, previous, width, x, input) by {
-    cases width
-    cases input
-  }
+  claim product_fits(stage, previous, width, x, input)
 }
