@@ -13,3 +13,11 @@
 5. I get the cheapest routine that was found to pass, and loosening my tolerance never gets me a
    costlier one.
 6. If nothing passes, I'm told so, and I'm given no routine.
+
+## Other rules
+- A tolerance has at most six decimal places, and can't be negative. An error that equals it passes.
+- The reference curve is the sensor's formula as computed in 64-bit floats.
+- Degrees run from 0 to 30. Past about 25, 32-bit rounding loses more than the better fit gains, so
+  nothing passes below about 0.00025 °C.
+- Of two routines that cost the same, the one with the lower degree is printed.
+- The same tolerance always gives the same output, on any number of cores.
