@@ -40,7 +40,7 @@ second on four cores, and 20 MB.
 
 ## The sensor and the processor
 The sensor follows Planck's law at 2.3 µm, and its 20-bit reading spans 700 to 1,600 °C. The curve
-is about ten times as steep at the cold end as at the hot one.
+is about six times as steep at the cold end as at the hot one.
 
 The processor has 16-bit words, and each value is one or two of them. A load, an addition or a shift
 takes a cycle for each word, and a multiplication takes 4 for each pair of words. A product has as
