@@ -81,11 +81,11 @@ fn average_loss(stage: Stage) -> F64 {
 // Gives each stage the finest grid that its width has room for. The coefficients are left at 0.
 fn blank_routine(coefficients: [F64], layout: Layout) -> Routine? {
   var stages = List<Stage>(), product_grid: Int? = none
-  for k in reverse 0..coefficients.size {
+  for k, peak in reverse polynomial.step_peaks(coefficients) {
     width: Width = if stages.size < layout.narrow_stages { :narrow } else { :wide }
     var grid = width.result_fraction_bits()
     if k > 0 {
-      grid = finest_grid(coefficients[k..], width)
+      grid = finest_grid(peak, width)
       if product_grid is some(available) { grid = min(grid, available) }
     }
 
@@ -99,11 +99,8 @@ fn blank_routine(coefficients: [F64], layout: Layout) -> Routine? {
   Routine { input: layout.input, stages }
 }
 
-// The stage that computes this polynomial has to hold its value, and the two parts of that sum.
-fn finest_grid(coefficients: [F64], width: Width) -> Int {
-  var term = copy coefficients
-  term[0] = 0.0
-  largest = max(max(polynomial.peak(coefficients), polynomial.peak(term)), coefficients[0].abs())
-  (_, whole_bits) = (largest * headroom).frexp()
+// A stage has to hold its value, and the two parts of that sum.
+fn finest_grid(peak: F64, width: Width) -> Int {
+  (_, whole_bits) = (peak * headroom).frexp()
   width.bits - 1 - whole_bits
 }

@@ -28,12 +28,37 @@ pub fn monic_chebyshev(degree: Size) -> List<F64> {
   coefficients
 }
 
-// Estimates the largest magnitude on -1..1, from evenly spaced samples.
-pub fn peak(coefficients: [F64]) -> F64 {
-  var largest = 0.0
-  for i in -128..=128 {
-    largest = max(largest, evaluate(coefficients, F64(i) / 128.0).abs())
+// Horner's rule works out a tail of the polynomial at each step, as a term plus a coefficient. Item
+// k estimates the largest magnitude of those three on -1..1, from evenly spaced samples.
+pub simd fn step_peaks(coefficients: [F64]) -> List<F64> {
+  var peaks = List.filled(coefficients.size, 0.0)
+
+  // The samples go in rows of 8, from each end inward. At 0, the sum is just the coefficient.
+  var values = [[0.0; 8]; 32], us = [[0.0; 8]; 32]
+  for row in 0..16 {
+    for lane in 0..8 {
+      us[row][lane] = F64(i32(row * 8 + lane + 1)) / 128.0
+      us[row + 16][lane] = -us[row][lane]
+    }
   }
 
-  largest
+  for k, coefficient in reverse coefficients {
+    var largest = [coefficient.abs(); 8]
+    for row in 0..32 {
+      for lane in 0..8 {
+        term = values[row][lane] * us[row][lane]
+        values[row][lane] = term + coefficient
+        largest[lane] = larger(largest[lane], larger(term.abs(), (term + coefficient).abs()))
+      }
+    }
+
+    for peak in largest { peaks[k] = larger(peaks[k], peak) }
+  }
+
+  peaks
+}
+
+// This is one vector instruction, where `max` takes several to look after NaNs.
+pub inline fn larger(a: F64, b: F64) -> F64 {
+  if a > b { a } else { b }
 }

@@ -1,28 +1,13 @@
 // Looks for the cheapest routine that's within a tolerance.
 import parallel
-import ./accuracy { Degrees, ErrorTicks, Worst, is_true_worst, is_within }
-import ./cost
-import ./grids
-import ./nudge
-import ./remez { Fit }
+import ./accuracy { Degrees, Worst, is_true_worst, is_within }
+import ./refine { Passed, Refinement }
 import ./routine { Routine }
-import ./scan
 import ./sensor { Curve }
-import ./trouble { Trouble }
+import ./starts { Start }
 
-// The coefficients grow with the degree, so their grids get coarser. Well before this degree, that
-// loses more accuracy in 32 bits than the better fit gains.
-pub const max_degree = 30
-
-// Nudging doesn't win back half of an error, so a routine that's further out isn't worth the time.
-const hopeless_ratio = 2
-
-// A candidate that's out by less than this share of its error is scanned anyway. What the scan
-// finds often jolts the next nudges out of a local minimum.
-const near_miss_share = 10
-
-// How many times one layout may be tried on every reading.
-const max_scans = 16
+// Any that run beyond the one that passes are wasted, so more would seldom help.
+const max_running = 8
 
 pub data Found { routine: Routine, worst: Worst }
 
@@ -33,60 +18,61 @@ pub fn cheapest(tolerance: Degrees, curve: Curve) -> Found? {
       and found.worst.error <= tolerance
   }
 
-  var best: Routine? = none
-  for degree in 0..=max_degree {
-    fit = remez.fit(degree, sensor.celsius)
-    if fit.error > F64(tolerance) { continue }
-
-    // A higher degree can still win, if its spare accuracy lets it use narrower arithmetic.
-    starts = rounded_routines(fit, cheaper_than: best.map(routine => cost.cycles(routine)))
-    if starts.is_empty() { break }
-
-    // Refining is repeatable, so the one layout that passes is simply refined again.
-    at = parallel.find_where(starts, start => refine(start, fit, tolerance, curve) is not none)
-    if at is some(first) { best = refine(starts[first], fit, tolerance, curve) }
-  }
-
-  routine = try best
+  routine = (try first_to_pass(tolerance, curve)).routine
   worst = accuracy.audit(routine, curve) else panic("the search chose a routine that overflows")
   if worst.error > tolerance { panic("the search chose a routine that's out of tolerance") }
   Found { routine, worst }
 }
 
-// Returns the fit in each layout, cheapest first.
-fn rounded_routines(fit: Fit, cheaper_than: Int?) -> List<Routine> {
-  layouts = grids.layouts(fit.coefficients.size - 1)
-  var routines = layouts.filter_map(layout => grids.round(fit.coefficients, layout))
-  if cheaper_than is some(limit) { routines.retain(routine => cost.cycles(routine) < limit) }
-  routines.sort_by(routine => cost.cycles(routine))
-  routines
+// Refines the starts in order of cost, several at once. Degrees are mixed, since a higher one wins
+// if its spare accuracy lets it use narrower arithmetic.
+fn first_to_pass(tolerance: Degrees, curve: Curve) -> Passed? {
+  hopeful = starts.cheapest_first.filter(start => start.fit().error <= F64(tolerance))
+  finished = parallel.work_through(
+    Agenda { end: hopeful.size },
+    at_once: max_running,
+    next: (edit agenda) => agenda.next(),
+    run: (take job) => job.advanced(hopeful[job.rank], tolerance, curve),
+    finish: (edit agenda, take job) => agenda.record(job),
+  )
+
+  finished.winner
 }
 
-// Nudges the routine to do better on the troublesome readings, scans it to find more of those, and
-// repeats. Returns the most accurate candidate that passed a scan.
-//
-// The tolerance only decides when this gives up, and never which candidate comes next. That's why a
-// layout that passes one tolerance also passes every looser one.
-fn refine(take routine: Routine, fit: Fit, tolerance: Degrees, curve: Curve) -> Routine? {
-  var trouble = Trouble.new(fit.peaks)
-  var error = try trouble.worst_below(Int.max_value(), routine, curve)
-  if not is_tolerable(error / hopeless_ratio, tolerance) { return none }
+// One start's next round. Its rank is its place in order of cost.
+data Job { rank: Size, refinement: Refinement? = none }
 
-  var best: Routine? = none, least = Int.max_value()
-  for _ in 0..max_scans {
-    hoped_for = nudge.improve(edit routine, error, edit trouble, curve)
-    if not is_tolerable(hoped_for - hoped_for / near_miss_share, tolerance) { break }
+fn Job.advanced(take self, start: Start, tolerance: Degrees, curve: Curve) -> Job {
+  var refinement = take @refinement
+    else Refinement.begin(start, tolerance, curve)
+    else return Job { rank: @rank }
+  refinement.advance(tolerance, curve)
+  Job { rank: @rank, refinement }
+}
 
-    // The troublesome readings now include the worst of all, so this error is the true one.
-    trouble.learn(scan.worst_readings(routine, curve))
-    error = trouble.worst_below(Int.max_value(), routine, curve) else break
-    if is_tolerable(error, tolerance) and error < least { (best, least) = (routine, error) }
-    if error == hoped_for { break }
+// Rounds may end in any order. Every rank below `end` is refined to its finish, so the winner is
+// the one that taking them in turn would find.
+type Agenda {
+  begun: Size = 0,
+  end: Size,  // No rank from here on can win.
+  paused: List<Job> = [],
+  winner: Passed? = none,
+}
+
+fn Agenda.next(edit self) -> Job? {
+  if @paused.find_min_by(job => job.rank) is some(at) { return @paused.swap_remove(at) }
+  if @begun >= @end { return none }
+  @begun += 1
+  Job { rank: @begun - 1 }
+}
+
+fn Agenda.record(edit self, take job: Job) {
+  if job.rank >= @end { return }
+  refinement = job.refinement else return
+  if refinement.best is some(passed) {
+    (@winner, @end) = (passed, job.rank + 1)
+    @paused.retain(other => other.rank < job.rank)
   }
 
-  best
-}
-
-fn is_tolerable(error: ErrorTicks, tolerance: Degrees) -> Bool {
-  accuracy.rounded_up(error) <= tolerance
+  if not refinement.is_finished { @paused.push(job) }
 }

@@ -1,3 +1,18 @@
+import random
+import ./cost
+import ./grids
+import ./remez { Fit }
+import ./starts { max_degree }
+
+// Returns the fit in each layout, cheapest first.
+fn rounded_routines(fit: Fit, cheaper_than: Int?) -> List<Routine> {
+  layouts = grids.layouts(fit.coefficients.size - 1)
+  var routines = layouts.filter_map(layout => grids.round(fit.coefficients, layout))
+  if cheaper_than is some(limit) { routines.retain(routine => cost.cycles(routine) < limit) }
+  routines.sort_by(routine => cost.cycles(routine))
+  routines
+}
+
 fn find(tolerance: Degrees) -> Found {
   cheapest(tolerance, sensor.reference_curve()) else panic("nothing is within {tolerance}")
 }
@@ -32,14 +47,34 @@ test "no layout that passes is cheaper than the one chosen" {
   curve = sensor.reference_curve()
   var costs = List<Int>()
   for degree in 0..=6 {
-    fit = remez.fit(degree, sensor.celsius)
     for layout in grids.layouts(degree) {
-      start = grids.round(fit.coefficients, layout) else continue
-      if refine(start, fit, tolerance, curve) is some(passing) { costs.push(cost.cycles(passing)) }
+      routine = grids.round(starts.fits[degree].coefficients, layout) else continue
+      start = Start { degree: u8(degree), layout, cycles: u16(cost.cycles(routine)) }
+      var refinement = Refinement.begin(start, tolerance, curve) else continue
+      while not refinement.is_finished { refinement.advance(tolerance, curve) }
+      if refinement.best is some(passed) { costs.push(cost.cycles(passed.routine)) }
     }
   }
 
   expect costs.min() == cost.cycles(find(tolerance).routine)
+}
+
+// Degree 8 narrowly misses this tolerance, so its starts are still running when degree 9's passes.
+test "rounds that run at the same time may end in any order" {
+  order = each(0..3)
+  tolerance: Degrees = 0.73
+  curve = sensor.reference_curve()
+  hopeful = starts.cheapest_first.filter(start => start.fit().error <= F64(tolerance))
+  var agenda = Agenda { end: hopeful.size }, running = List<Job>(), rng = random.new(u64(order))
+  loop {
+    while running.size < max_running and agenda.next() is some(job) { running.push(job) }
+    if running.is_empty() { break }
+    job = running.remove(if order == 0 { running.size - 1 } else { rng.below(running.size) })
+    start = hopeful[job.rank]
+    agenda.record(job.advanced(start, tolerance, curve))
+  }
+
+  expect agenda.winner is not none and agenda.winner == first_to_pass(tolerance, curve)
 }
 
 test "a higher degree wins if it can use narrower arithmetic" {

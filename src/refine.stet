@@ -1,0 +1,66 @@
+// Nudges a routine to do better on the troublesome readings, scans it to find more of those, and
+// repeats. It goes a round at a time, so that the search can drop it once a cheaper one has passed.
+//
+// The tolerance only decides when this gives up, and never which candidate comes next. That's why a
+// layout that passes one tolerance also passes every looser one.
+import ./accuracy { Degrees, ErrorTicks }
+import ./nudge
+import ./routine { Routine }
+import ./scan
+import ./sensor { Curve }
+import ./starts { Start }
+import ./trouble { Trouble }
+
+// Nudging doesn't win back half of an error, so a routine that's further out isn't worth the time.
+const hopeless_ratio = 2
+
+// A candidate that's out by less than this share of its error is scanned anyway. What the scan
+// finds often jolts the next nudges out of a local minimum.
+const near_miss_share = 10
+
+// How many times one layout may be tried on every reading.
+const max_scans = 16
+
+pub data Passed { routine: Routine, error: ErrorTicks }
+
+pub type Refinement {
+  routine: Routine,
+  trouble: Trouble,
+  error: ErrorTicks,  // on the troublesome readings
+  scans: Int = 0,
+  pub readonly is_finished: Bool = false,
+  pub readonly best: Passed? = none,  // the most accurate candidate that has passed a scan
+}
+
+// Returns none if the start is hopeless.
+pub fn Refinement.begin(start: Start, tolerance: Degrees, curve: Curve) -> Refinement? {
+  routine = start.routine()
+  var trouble = Trouble.new(start.fit().peaks)
+  error = try trouble.worst_below(Int.max_value(), routine, curve)
+  if not is_tolerable(error / hopeless_ratio, tolerance) { return none }
+  Refinement { routine, trouble, error }
+}
+
+pub fn Refinement.advance(edit self, tolerance: Degrees, curve: Curve) {
+  @is_finished = not @round(tolerance, curve)
+}
+
+// Returns whether another round is worth running.
+fn Refinement.round(edit self, tolerance: Degrees, curve: Curve) -> Bool {
+  hoped_for = nudge.improve(edit @routine, @error, edit @trouble, curve)
+  if not is_tolerable(hoped_for - hoped_for / near_miss_share, tolerance) { return false }
+
+  // The troublesome readings now include the worst of all, so this error is the true one.
+  @trouble.learn(scan.worst_readings(@routine, curve))
+  @scans += 1
+  @error = @trouble.worst_below(Int.max_value(), @routine, curve) else return false
+  if is_tolerable(@error, tolerance) and @error < (@best?.error else Int.max_value()) {
+    @best = Passed { routine: @routine, error: @error }
+  }
+
+  @error != hoped_for and @scans < max_scans
+}
+
+fn is_tolerable(error: ErrorTicks, tolerance: Degrees) -> Bool {
+  accuracy.rounded_up(error) <= tolerance
+}
