@@ -74,7 +74,7 @@ pub fn x_fraction_bits(input: Width) -> Int { reading_bits - 1 - dropped_bits(in
 fn center_offset(input: Width) -> F64 { F64((1 << dropped_bits(input)) - 1).ldexp(-reading_bits) }
 
 // How much a stage's shift loses on average, in units of its grid.
-fn average_loss(stage: Stage) -> F64 {
+pub fn average_loss(stage: Stage) -> F64 {
   (F64((1 << stage.shift) - 1) / 2.0 - F64(stage.bias())).ldexp(-stage.shift)
 }
 

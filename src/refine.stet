@@ -51,9 +51,10 @@ fn Refinement.round(edit self, tolerance: Degrees, curve: Curve) -> Bool {
   if not is_tolerable(hoped_for - hoped_for / near_miss_share, tolerance) { return false }
 
   // The troublesome readings now include the worst of all, so this error is the true one.
-  @trouble.learn(scan.worst_readings(@routine, curve))
+  peaks = scan.peaks(@routine) else return false
+  @trouble.learn(peaks.map(peak => peak.reading))
   @scans += 1
-  @error = @trouble.worst_below(Int.max_value(), @routine, curve) else return false
+  @error = peaks.map(peak => peak.error).max() else panic("a scan finds a peak in each stretch")
   if is_tolerable(@error, tolerance) and @error < (@best?.error else Int.max_value()) {
     @best = Passed { routine: @routine, error: @error }
   }

@@ -1,5 +1,6 @@
 // Routines for generated tests. These have shapes that the search never makes.
 import ./routine { Rounding, Routine, Shift, Stage, Width }
+import ./starts { Start }
 
 // Shrinking the coefficient by some bits gives a mix of routines that overflow and ones that don't.
 pub data StageSeed { width: Width, bits: u32, spare_bits: Shift, shift: Shift, rounding: Rounding }
@@ -14,4 +15,20 @@ pub fn RoutineSeed.routine(self) -> Routine {
 fn StageSeed.stage(self) -> Stage {
   coefficient = i32.wrap(@bits *% 0x9e37_79b9) >> @spare_bits
   Stage { width: @width, coefficient, shift: @shift, rounding: @rounding }
+}
+
+// A routine that the search might meet: one of its starts, with some coefficients knocked a little.
+pub data NearStart { number: u32, knocks: [i8; 3] }
+
+pub fn NearStart.start(self) -> Start {
+  starts.cheapest_first[Int(@number *% 0x9e37_79b9) % starts.cheapest_first.size]
+}
+
+pub fn NearStart.routine(self) -> Routine {
+  var routine = @start().routine()
+  for i, knock in @knocks {
+    routine.stages[(Int(@number) + 5 * i) % routine.stages.size].coefficient += i32(knock) / 16
+  }
+
+  routine
 }

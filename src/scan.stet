@@ -1,117 +1,210 @@
-// Runs a routine on every reading, to learn which ones trouble it. This is where the search would
-// spend its time, so it uses vectors and all cores. scan.tests has the plain version.
+// Finds a routine's worst reading in each stretch, to learn which ones trouble it.
+//
+// Three sieves come before the curve's formula. The envelope rules out most blocks of readings. The
+// rest are run on vectors, and compared with the sketch. Only the readings that come within the
+// sketch's slack of the worst are then measured exactly. scan.tests has the plain version.
+import masks
 import parallel
-import ./accuracy
-import ./routine { Routine, Shift, Stage, dropped_bits, x_at }
-import ./sensor { Curve, Reading, Ticks, reading_bits, reading_count }
+import ./accuracy { ErrorTicks }
+import ./envelope { Envelope }
+import ./lanes { Step, lane_count }
+import ./polynomial { larger }
+import ./routine { Routine, Width, dropped_bits, x_at }
+import ./sensor { Reading, Ticks, reading_count }
+import ./sketch { piece_size }
 
 // One scan teaches the search about every peak of the error, and not just the highest.
 const stretch_count = 64
 const stretch_size = reading_count / stretch_count
+const stretch_pieces = stretch_size / piece_size
 
 // This many values of x go through each stage together.
-const block_size = 128
+const block_rows = 8
+const block_size = block_rows * lane_count
 
-// This many readings share each value of a narrow x, and so share its result.
-const narrow_sharing = 1 << (reading_bits - 16)
+pub data Peak { reading: Reading, reference: Ticks, error: ErrorTicks }
 
-// Returns the first of the worst readings in each stretch. An overflow is worse than any error.
-pub fn worst_readings(routine: Routine, curve: Curve) -> List<Reading> {
-  parallel.filled_by(stretch_count, stretch => {
-    worst_in(routine, stretch * stretch_size, curve.ticks.chunk(stretch, stretch_size))
-  })
+// Returns the first of the worst readings in each stretch, or none if any reading overflows.
+pub fn peaks(routine: Routine) -> List<Peak>? {
+  scan = try Scan.new(routine)
+  if scan.overflows() { return none }
+
+  // A narrow x has so few values that it isn't worth waking the other cores.
+  if routine.input is :narrow { return List.filled_by(stretch_count, n => scan.peak_in(n)) }
+  parallel.filled_by(stretch_count, n => scan.peak_in(n))
 }
 
-fn worst_in(routine: Routine, start: Reading, references: [Ticks]) -> Reading {
-  require start % narrow_sharing == 0, references.size % (block_size * narrow_sharing) == 0
+type Scan { input: Width, result_width: Width, steps: List<Step>, envelope: Envelope }
 
-  steps = routine.stages.reversed().filter_map(stage => Step.of(stage))
-  if steps.size < routine.stages.size { return start }
-
-  dropped = dropped_bits(routine.input)
-  block_readings = block_size << dropped
-  unit = accuracy.ticks_per_unit(routine.result_width())
-  var worst_block = 0, largest = 0, results = [i32(0); block_size]
-  for at in 0..references.size by block_readings {
-    if not run_block(steps, x_at(routine.input, start + at), edit results) {
-      return first_overflow(routine, start + at)
-    }
-
-    wanted = references[at..at + block_readings]
-    error = match routine.input {
-      :narrow => largest_error<narrow_sharing>(results, unit, wanted)
-      :wide => largest_error<1>(results, unit, wanted)
-    }
-
-    if error > largest { (worst_block, largest) = (at, error) }
-  }
-
-  // Only the worst block is searched for which reading has its error.
-  _ = run_block(steps, x_at(routine.input, start + worst_block), edit results)
-  for i, reference in references[worst_block..worst_block + block_readings] {
-    if (results[i >> dropped] * unit - reference).abs() == largest {
-      return start + worst_block + i
-    }
-  }
-
-  panic("the worst block has a reading with its error")
-}
-
-fn first_overflow(routine: Routine, from: Reading) -> Reading {
-  var reading = from
-  while routine.run(reading) is not none { reading += 1 }
-  reading
-}
-
-// A stage, rearranged for vectors. The product is offset so that the lowest one that doesn't
-// overflow becomes 0. Then one range test covers both the shifted term and the sum, and the shift
-// can be unsigned, which is the only 64-bit kind that AVX2 has.
-data Step { offset: Int, highest: Int, shift: Shift, lowest_value: i32 }
-
-// Returns none if the coefficient itself overflows.
-fn Step.of(stage: Stage) -> Step? {
-  if not stage.width.holds(stage.coefficient) { return none }
-  limit = stage.width.limit()
-  lowest_term = -limit - min(Int(stage.coefficient), 0)
-  term_count = 2 * limit - stage.coefficient.abs()
-  Step {
-    offset: stage.bias() - lowest_term * (1 << stage.shift),
-    highest: (term_count << stage.shift) - 1,
-    shift: stage.shift,
-    lowest_value: i32(lowest_term + stage.coefficient),
+// Returns none if a coefficient overflows.
+fn Scan.new(routine: Routine) -> Scan? {
+  Scan {
+    input: routine.input,
+    result_width: routine.result_width(),
+    steps: try lanes.steps_of(routine),
+    envelope: Envelope.new(routine),
   }
 }
 
-// Works out the results for consecutive values of x. Returns false if any of them overflows.
-simd fn run_block(steps: [Step], first_x: i32, edit results: [i32; block_size]) -> Bool {
-  var xs = [i32(0); block_size], signs = 0
-  for i in 0..block_size { xs[i] = first_x +% i32(i) }
-  results.fill(0)
-
-  for step in steps {
-    for i in 0..block_size {
-      // Nothing wraps unless a stage overflows, and that leaves `signs` negative.
-      product = Int(results[i]) * xs[i] +% step.offset
-      signs |= product | (step.highest -% product)
-      results[i] = i32.wrap(u64.wrap(product) >> step.shift) +% step.lowest_value
+fn Scan.overflows(self) -> Bool {
+  for first in 0..reading_count by lane_count * stretch_size {
+    for lane, risk in @envelope.overflow_risks(first, stretch_size) {
+      if risk > 0.0 and @stretch_overflows(first + lane * stretch_size) { return true }
     }
   }
 
-  signs >= 0
+  false
 }
 
-simd fn largest_error<sharing>(results: [i32; block_size], unit: Int, references: [Ticks]) -> Int {
-  require references.size == block_size * sharing
-
-  var largest = 0
-  for i in 0..block_size {
-    // A result and a reference are both within 2^54 ticks of 0, so nothing wraps.
-    ticks = Int(results[i]) *% unit
-    for k in 0..sharing {
-      reference = references[i * sharing + k]
-      largest = max(largest, max(ticks -% reference, reference -% ticks))
+fn Scan.stretch_overflows(self, start: Reading) -> Bool {
+  for first in start..start + stretch_size by lane_count * piece_size {
+    for lane, risk in @envelope.overflow_risks(first, piece_size) {
+      if risk > 0.0 and @piece_overflows(first + lane * piece_size) { return true }
     }
   }
 
-  largest
+  false
+}
+
+simd fn Scan.piece_overflows(self, start: Reading) -> Bool {
+  first_x = Int(x_at(@input, start))
+  for x in first_x..first_x + (piece_size >> dropped_bits(@input)) by block_size {
+    (_, strain) = lanes.run_checked(@steps, lanes.counting<block_rows>(x))
+    if lanes.any_negative(strain) { return true }
+  }
+
+  false
+}
+
+// The readings that share one x, and a figure in degrees that none of their errors is above.
+data Contender { first: Reading, value: Int, ceiling: F64 }
+
+// `floor` is an error that some reading in the stretch is known to reach.
+data Contest { floor: F64 = 0.0, contenders: List<Contender> = [] }
+
+// No reading in the stretch may overflow.
+fn Scan.peak_in(self, stretch: Size) -> Peak {
+  require stretch < stretch_count
+
+  contest = match @input {
+    :narrow => @contest<16>(stretch)
+    :wide => @contest<1>(stretch)
+  }
+
+  unit = accuracy.ticks_per_unit(@result_width)
+  var worst: Peak? = none
+  for contender in contest.contenders {
+    if contender.ceiling < contest.floor { continue }
+
+    // The curve rises, so the worst of the readings that share an x is the first or the last.
+    last = contender.first + (1 << dropped_bits(@input)) - 1
+    for reading in contender.first..=last by max(last - contender.first, 1) {
+      reference = sensor.ticks_at(reading)
+      error = (contender.value * unit - reference).abs()
+      if worst is some(peak) and (error, peak.reading) < (peak.error, reading) { continue }
+      worst = Peak { reading, reference, error }
+    }
+  }
+
+  worst else panic("some reading reaches the floor")
+}
+
+// `sharing` readings share each value of x.
+simd fn Scan.contest<sharing>(self, stretch: Size) -> Contest {
+  require stretch < stretch_count
+
+  first_piece = stretch * stretch_pieces
+  var levels = [0.0; stretch_pieces], slopes = [0.0; stretch_pieces]
+  var strays = [0.0; stretch_pieces], ceilings = [0.0; stretch_pieces]
+  for row in 0..stretch_pieces / lane_count {
+    gaps = @envelope.gaps(first_piece + row * lane_count)
+    for lane in 0..lane_count {
+      at = row * lane_count + lane
+      cubic = cubic_of<sharing>(first_piece + at)
+      stray = gaps.stray[lane] + cubic.spread + cubic.spread_slope.abs() + cubic.slack
+      (levels[at], slopes[at], strays[at]) = (gaps.level[lane], gaps.slope[lane], stray)
+      ceilings[at] = gaps.level[lane].abs() + gaps.slope[lane].abs() + stray
+    }
+  }
+
+  // Starting from the likeliest piece raises the floor soonest.
+  var likeliest = 0, highest = 0.0
+  for at in 0..stretch_pieces {
+    likeliest = if ceilings[at] > highest { at } else { likeliest }
+    highest = larger(highest, ceilings[at])
+  }
+
+  var contest = Contest {}
+  block_readings = block_size * sharing
+  reach = F64(block_readings) / F64(piece_size)
+  for turn in 0..stretch_pieces {
+    at = if turn <= likeliest { likeliest - turn } else { turn }
+    if ceilings[at] < contest.floor { continue }
+    for offset in 0..piece_size by block_readings {
+      middle = sketch.place(F64(offset) + F64(block_readings - 1) / 2.0)
+      ceiling = (levels[at] + slopes[at] * middle).abs() + slopes[at].abs() * reach + strays[at]
+      if ceiling >= contest.floor { @run_block<sharing>(first_piece + at, offset, edit contest) }
+    }
+  }
+
+  contest
+}
+
+// A piece of the sketch, as an x sees it. The readings that share the x lie to each side of the
+// cubic, by up to `spread + spread_slope * place`, give or take the slack.
+data Cubic { terms: [F64; 4], spread: F64, spread_slope: F64, slack: F64 }
+
+inline fn cubic_of<sharing>(piece: Size) -> Cubic {
+  require piece < sketch.piece_count
+
+  columns = sketch.curve.terms
+  terms = [columns[0][piece], columns[1][piece], columns[2][piece], columns[3][piece]]
+  side = F64(sharing - 1) / F64(piece_size)
+  Cubic {
+    terms,
+    spread: side * terms[1],
+    spread_slope: side * 2.0 * terms[2],
+    slack: sketch.curve.slack[piece] + side * (side * terms[2].abs() + 4.0 * terms[3].abs()),
+  }
+}
+
+inline fn Scan.run_block<sharing>(self, piece: Size, offset: Size, edit contest: Contest) {
+  first = piece * piece_size + offset
+  values =
+    lanes.run(@steps, lanes.counting<block_rows>(first / sharing - reading_count / sharing / 2))
+
+  cubic = cubic_of<sharing>(piece)
+  unit = if @result_width is :narrow { 1.0 / 16.0 } else { 1.0 / 1_048_576.0 }
+  first_place = sketch.place(F64(offset) + F64(sharing - 1) / 2.0)
+  var errors = [0.0; block_size], largest = [0.0; lane_count]
+  for row in 0..block_rows {
+    for lane in 0..lane_count {
+      i = row * lane_count + lane
+      place = first_place + F64(i32(i * sharing)) / F64(piece_size / 2)
+      terms = cubic.terms
+      estimate = terms[3].mul_add(place, terms[2]).mul_add(place, terms[1]).mul_add(place, terms[0])
+      var error = F64(i32.wrap(values[row][lane])).mul_add(unit, -estimate).abs()
+      if sharing > 1 { error += cubic.spread_slope.mul_add(place, cubic.spread) }
+      errors[i] = error
+      largest[lane] = larger(largest[lane], error)
+    }
+  }
+
+  least = contest.floor - cubic.slack
+  var contends = false
+  for lane in 0..lane_count { contends |= largest[lane] >= least }
+  if not contends { return }
+
+  for error in largest { contest.floor = larger(contest.floor, error - cubic.slack) }
+  var chosen = masks.bitmask_x64(i => errors[i] + cubic.slack >= contest.floor)
+  while chosen != 0 {
+    i = masks.first_set_bit(chosen)
+    contest.contenders.push(Contender {
+      first: first + i * sharing,
+      value: lanes.value_of(values[i / lane_count][i % lane_count]),
+      ceiling: errors[i] + cubic.slack,
+    })
+
+    chosen = masks.clear_first_set_bit(chosen)
+  }
 }

@@ -1,73 +1,71 @@
 import ./grids { Layout }
 import ./remez
-import ./routine { Rounding, Width }
-import ./samples { RoutineSeed }
+import ./routine { Rounding, Shift, Stage }
+import ./samples { NearStart, RoutineSeed }
 
-const sample_size = 4096
-type SampleNumber = Int where 0 <= it < reading_count / sample_size
+type Stretch = Int where 0 <= it < stretch_count
 
-fn plain_worst_in(routine: Routine, start: Reading, references: [Ticks]) -> Reading {
-  var worst = start, largest = 0
-  for i, reference in references {
-    value = routine.run(start + i) else return start + i
+fn plain_peak_in(routine: Routine, stretch: Stretch) -> Peak? {
+  var worst: Peak? = none
+  for reading in stretch * stretch_size..(stretch + 1) * stretch_size {
+    value = try routine.run(reading)
     ticks = Int(value) * if routine.result_width() is :narrow { 1 << 39 } else { 1 << 23 }
+    reference = sensor.ticks_at(reading)
     error = (ticks - reference).abs()
-    if error > largest { (worst, largest) = (start + i, error) }
+    if error > (worst?.error else -1) { worst = Peak { reading, reference, error } }
   }
 
   worst
 }
 
-// These follow the routine to within a unit or so, so a result that's wrong anywhere would stand
-// out as the worst. A negative result is out of a reference's range, and gets only the noise.
-fn close_references(routine: Routine, start: Reading) -> List<Ticks> {
-  unit = accuracy.ticks_per_unit(routine.result_width())
-  List.filled_by(sample_size, i => {
-    value = max(Int(routine.run(start + i) else 0), 0)
-    Ticks(value * unit + (i * 7919 + start) % 4093 * (unit / 16_384))
-  })
+fn fast_peak_in(routine: Routine, stretch: Stretch) -> Peak? {
+  scan = try Scan.new(routine)
+  if scan.stretch_overflows(stretch * stretch_size) { return none }
+  scan.peak_in(stretch)
 }
 
-test "the vector scan agrees with the plain one" (seed: RoutineSeed, number: SampleNumber) {
+test "the vector scan agrees with the plain one" (seed: RoutineSeed, stretch: Stretch) {
   routine = seed.routine()
-  for start in [number * sample_size, reading_count / 2] {
-    references = close_references(routine, start)
-    expect worst_in(routine, start, references) == plain_worst_in(routine, start, references)
+  for tried in [stretch, stretch_count / 2] {
+    expect fast_peak_in(routine, tried) == plain_peak_in(routine, tried)
   }
 }
 
-test "both scans put an overflow at the very same reading" {
+test "they agree where many readings come close to the worst" (near: NearStart, stretch: Stretch) {
+  routine = near.routine()
+  expect fast_peak_in(routine, stretch) == plain_peak_in(routine, stretch)
+}
+
+test "they agree on every stretch of a routine" {
+  (degree, input, narrow_stages) = each((3, Width.wide, 0), (13, :narrow, 9), (24, :wide, 1))
+  layout = Layout { input, narrow_stages, last_rounding: :down }
+  routine =
+    grids.round(remez.fit(degree, sensor.celsius).coefficients, layout) else panic("refused")
+  plain = List.filled_by(stretch_count, n => plain_peak_in(routine, n) else panic("it overflows"))
+  expect peaks(routine) == plain
+}
+
+test "both scans see an overflow at the very same slope" {
   width = each(Width.all)
   direction = each(-1, 1)
 
   // The coefficient decides whether the sum or the shifted term is the first to overflow.
   coefficient = i32(each(-1, 0, 1) * 100)
-  shift: Shift = each(0, 1, 5)
-  slope = direction * ((width.limit() << shift) / 3000)
-  routine = Routine {
-    input: :wide,
-    stages: [
-      Stage { width, coefficient, shift, rounding: each(Rounding.all) },
-      Stage { width: :wide, coefficient: i32(slope) },
-    ],
-  }
+  last = Stage { width, coefficient, shift: Shift(each(0, 1, 5, 15)), rounding: each(Rounding.all) }
 
-  start = reading_count / 2
-  references = close_references(routine, start)
-  expected = plain_worst_in(routine, start, references)
-  expect routine.run(expected) is none and worst_in(routine, start, references) == expected
+  // A line is furthest out at its ends.
+  steepest = (width.limit() << last.shift) / 500_000 + 2
+  slope = steepest.partition_point(n => {
+    line = sloping(last, direction * n)
+    line.run(0) is not none and line.run(reading_count - 1) is not none
+  })
+
+  expect peaks(sloping(last, direction * slope)) is none
+  expect Scan.new(sloping(last, direction * (slope - 1))) is some(scan) and not scan.overflows()
 }
 
-test "a block may end on a width's limit, but not one past it" {
-  width = each(Width.all)
-  (slope, edge) = each((1, width.limit() - 1), (-1, -width.limit()))
-  excess = each(0, 1)
-  stages: List<Stage> = [
-    Stage { width: :narrow, coefficient: i32(slope) },
-    Stage { width, coefficient: i32(edge + slope * (excess - (block_size - 1))) },
-  ]
-  var results = [i32(0); block_size]
-  expect run_block(stages.filter_map(stage => Step.of(stage)), 0, edit results) == (excess == 0)
+fn sloping(last: Stage, slope: Int) -> Routine {
+  Routine { input: :wide, stages: [last, Stage { width: :wide, coefficient: i32(slope) }] }
 }
 
 test "a scan finds the reading that the audit does" {
@@ -75,5 +73,6 @@ test "a scan finds the reading that the audit does" {
   layout = Layout { input: :narrow, narrow_stages: 5, last_rounding: :nearest }
   routine = grids.round(remez.fit(9, sensor.celsius).coefficients, layout) else panic("refused")
   expect accuracy.audit(routine, curve) is some(worst)
-    and worst_readings(routine, curve).has(worst.reading)
+    and peaks(routine) is some(found)
+    and found.any(peak => peak.reading == worst.reading)
 }

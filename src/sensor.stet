@@ -47,7 +47,7 @@ pub fn reference_curve() -> Curve {
   Curve { ticks: parallel.filled_by(reading_count, reading => ticks_at(reading)) }
 }
 
-fn ticks_at(reading: Reading) -> Ticks {
+pub fn ticks_at(reading: Reading) -> Ticks {
   ticks = celsius(reading) * F64(1 << tick_bits)
   ticks.to_int(0, max_ticks - 1) else panic("the sensor's range is below 2,048 °C")
 }
