@@ -30,10 +30,24 @@ pub fn layouts(degree: Size) -> List<Layout> {
   all_layouts
 }
 
+// A polynomial in terms of one width of x, which all the layouts with that width share.
+pub type Centered { input: Width, coefficients: List<F64>, peaks: List<F64> }
+
+pub fn Centered.new(coefficients: [F64], input: Width) -> Centered {
+  shifted = polynomial.shifted(coefficients, center_offset(input))
+  Centered { input, peaks: polynomial.step_peaks(shifted), coefficients: shifted }
+}
+
 // Returns none if the polynomial's size doesn't suit the layout.
 pub fn round(coefficients: [F64], layout: Layout) -> Routine? {
-  var wanted = polynomial.shifted(coefficients, center_offset(layout.input))
-  var routine = try blank_routine(wanted, layout)
+  Centered.new(coefficients, layout.input).round(layout)
+}
+
+pub fn Centered.round(self, layout: Layout) -> Routine? {
+  require layout.input == @input
+
+  var wanted = copy @coefficients
+  var routine = try blank_routine(@peaks, layout)
   grids = fraction_bits(routine)
   for k, stage in routine.stages { wanted[k] += average_loss(stage).ldexp(-grids[k]) }
   for k, count in try snap(wanted, grids) { routine.stages[k].coefficient = count }
@@ -79,9 +93,9 @@ pub fn average_loss(stage: Stage) -> F64 {
 }
 
 // Gives each stage the finest grid that its width has room for. The coefficients are left at 0.
-fn blank_routine(coefficients: [F64], layout: Layout) -> Routine? {
+fn blank_routine(peaks: [F64], layout: Layout) -> Routine? {
   var stages = List<Stage>(), product_grid: Int? = none
-  for k, peak in reverse polynomial.step_peaks(coefficients) {
+  for k, peak in reverse peaks {
     width: Width = if stages.size < layout.narrow_stages { :narrow } else { :wide }
     var grid = width.result_fraction_bits()
     if k > 0 {

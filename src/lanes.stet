@@ -3,9 +3,12 @@
 // A value is the low 32 bits of a 64-bit lane, and the rest of the lane is ignored. So a step is
 // three instructions, and its shift can be unsigned, which is the only 64-bit kind that AVX2 has.
 // Nothing here wraps unless a stage overflows, and `Step.strain` shows when one does.
-import ./routine { Routine, Shift, Stage }
+import ./routine { Routine, Shift, Stage, Width }
 
 pub const lane_count = 8
+
+// The ticks in a unit of a wide result. A narrow one's unit is 16 bits larger.
+const wide_unit = 1 << 23
 
 pub type Row = [Int; lane_count]
 pub type FloatRow = [F64; lane_count]
@@ -94,4 +97,17 @@ pub inline fn counting<rows>(first: Int) -> [Row; rows] {
   }
 
   numbers
+}
+
+pub inline fn largest(row: Row) -> Int {
+  var most = Int.min_value()
+  for lane in 0..lane_count { most = max(most, row[lane]) }
+  most
+}
+
+// Returns a result's distance from a reference, in ticks. If the result fits its width, both are
+// within 2^54 ticks of 0.
+pub inline fn error_of(lane: Int, width: Width, reference: Int) -> Int {
+  ticks = (value_of(lane) * wide_unit) <<% (if width is :narrow { 16 } else { 0 })
+  max(ticks -% reference, reference -% ticks)
 }

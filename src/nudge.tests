@@ -1,48 +1,69 @@
 import ./cost
 import ./grids { Layout }
 import ./remez { Fit }
-import ./routine { Stage }
+import ./plain
+import ./samples { NearStart, RoutineSeed }
+import ./sensor { Reading }
 
 fn rounded(fit: Fit, narrow_stages: Size) -> Routine {
   layout = Layout { input: :narrow, narrow_stages, last_rounding: :down }
   grids.round(fit.coefficients, layout) else panic("the layout was refused")
 }
 
-fn known_error(routine: Routine, edit trouble: Trouble, curve: Curve) -> ErrorTicks {
-  trouble.worst_below(Int.max_value(), routine, curve) else panic("the routine overflows")
+fn known_error(routine: Routine, edit trouble: Trouble) -> ErrorTicks {
+  steps = lanes.steps_of(routine) else panic("a coefficient overflows")
+  trouble.worst_below(Int.max_value(), steps, routine.result_width()) else panic("it overflows")
 }
 
 test "nudging lowers the error, says by how much, and leaves the cost alone" {
-  curve = sensor.reference_curve()
   fit = remez.fit(11, sensor.celsius)
   start = rounded(fit, each(0, 6, 12))
-  var trouble = Trouble.new(fit.peaks), routine = copy start
-  before = known_error(start, edit trouble, curve)
-  after = improve(edit routine, before, edit trouble, curve)
-  expect after < before and after == known_error(routine, edit trouble, curve)
+  var trouble = Trouble.new(:narrow, fit.peaks), routine = copy start
+  before = known_error(start, edit trouble)
+  after = improve(edit routine, before, edit trouble)
+  expect after < before and after == known_error(routine, edit trouble)
   expect cost.cycles(routine) == cost.cycles(start)
 }
 
 test "it finds its way back from a coefficient that was knocked off" {
-  curve = sensor.reference_curve()
   fit = remez.fit(3, sensor.celsius)
-  var trouble = Trouble.new(fit.peaks), routine = rounded(fit, 4)
+  var trouble = Trouble.new(:narrow, fit.peaks), routine = rounded(fit, 4)
   routine.stages[0].coefficient += each(-16, 16)
-  knocked = known_error(routine, edit trouble, curve)
-  after = improve(edit routine, knocked, edit trouble, curve)
+  knocked = known_error(routine, edit trouble)
+  after = improve(edit routine, knocked, edit trouble)
   expect F64(after).ldexp(-tick_bits) < fit.error + 0.15
 }
 
-test "the smallest move is one unit of a grid" {
-  expect single_move(0, 0.0, [4, 4, 4]) == [1, 0, 0]
-  expect single_move(2, 0.0, [5, 4, 4]) == [-1, 0, 1]
+fn check_against_plain(start: Routine, peaks: [Reading]) {
+  var known = plain.first_known(peaks), trouble = Trouble.new(start.input, peaks)
+  error = plain.worst_below(Int.max_value(), start, edit known) else return
+  var expected = copy start, routine = copy start
+  expect improve(edit routine, error, edit trouble)
+    == plain.improve(edit expected, error, edit known)
+  expect routine == expected
+}
+
+test "it makes the plain version's choices" (near: NearStart, others: [Reading; 12]) {
+  check_against_plain(near.routine(), near.start().fit().peaks + others)
+}
+
+// These errors are huge, so many of the moves overflow.
+test "it makes them for any routine" (seed: RoutineSeed, reading: Reading) {
+  for peak in [reading, sensor.reading_count / 2 + reading % 64] {
+    check_against_plain(seed.routine(), [peak])
+  }
 }
 
 test "a move that would overflow a coefficient is passed over" {
-  routine = Routine { input: :wide, stages: [Stage { width: :wide, coefficient: 1 << 30 }] }
-  var candidate = copy routine
-  expect apply([(1 << 30) - 1], routine, edit candidate)
-  expect not apply([1 << 30], routine, edit candidate)
+  // A lower a1 would raise the result at the cold end, but a1 is as low as it can be.
+  stages: List<Stage> = [
+    Stage { width: :wide, coefficient: 0, shift: 30 },
+    Stage { width: :wide, coefficient: i32.min_value() },
+  ]
+  var routine = Routine { input: :wide, stages }, trouble = Trouble.new(:wide, [0])
+  check_against_plain(routine, [0])
+  _ = improve(edit routine, known_error(routine, edit trouble), edit trouble)
+  expect routine.stages[1].coefficient < 0
 }
 
 test "a pair of moves may add up to more than 32 bits" {
@@ -51,5 +72,11 @@ test "a pair of moves may add up to more than 32 bits" {
     Stage { width: :wide, coefficient: 0, shift: 17 },
     Stage { width: :wide, coefficient: 0 },
   ]
-  expect neighborhood(Routine { input: :wide, stages }, 1500.0).has([-3000 << 20, 0, 3000 << 18])
+  routine = Routine { input: :wide, stages }
+  moves = Moves.new(routine, 1500.0)
+  expect moves.counts_of(2)[0] - moves.counts_of(0)[0] == -3000 << 20
+
+  var descent = Descent.new(routine, Int(1) << 54), trouble = Trouble.new(:wide, [0])
+  descent.try_candidate(moves, 4, 1, edit trouble)
+  expect descent.routine == routine
 }

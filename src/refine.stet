@@ -7,7 +7,6 @@ import ./accuracy { Degrees, ErrorTicks }
 import ./nudge
 import ./routine { Routine }
 import ./scan
-import ./sensor { Curve }
 import ./starts { Start }
 import ./trouble { Trouble }
 
@@ -32,27 +31,25 @@ pub type Refinement {
   pub readonly best: Passed? = none,  // the most accurate candidate that has passed a scan
 }
 
-// Returns none if the start is hopeless.
-pub fn Refinement.begin(start: Start, tolerance: Degrees, curve: Curve) -> Refinement? {
-  routine = start.routine()
-  var trouble = Trouble.new(start.fit().peaks)
-  error = try trouble.worst_below(Int.max_value(), routine, curve)
-  if not is_tolerable(error / hopeless_ratio, tolerance) { return none }
-  Refinement { routine, trouble, error }
+pub fn is_hopeful(start: Start, tolerance: Degrees) -> Bool {
+  start.fit().error <= F64(tolerance) and is_tolerable(start.error / hopeless_ratio, tolerance)
 }
 
-pub fn Refinement.advance(edit self, tolerance: Degrees, curve: Curve) {
-  @is_finished = not @round(tolerance, curve)
+pub fn Refinement.new(start: Start) -> Refinement {
+  trouble = Trouble.new(start.layout.input, start.fit().peaks)
+  Refinement { routine: start.routine(), trouble, error: start.error }
 }
+
+pub fn Refinement.advance(edit self, tolerance: Degrees) { @is_finished = not @round(tolerance) }
 
 // Returns whether another round is worth running.
-fn Refinement.round(edit self, tolerance: Degrees, curve: Curve) -> Bool {
-  hoped_for = nudge.improve(edit @routine, @error, edit @trouble, curve)
+fn Refinement.round(edit self, tolerance: Degrees) -> Bool {
+  hoped_for = nudge.improve(edit @routine, @error, edit @trouble)
   if not is_tolerable(hoped_for - hoped_for / near_miss_share, tolerance) { return false }
 
   // The troublesome readings now include the worst of all, so this error is the true one.
   peaks = scan.peaks(@routine) else return false
-  @trouble.learn(peaks.map(peak => peak.reading))
+  for peak in peaks { @trouble.learn(peak.reading, peak.reference) }
   @scans += 1
   @error = peaks.map(peak => peak.error).max() else panic("a scan finds a peak in each stretch")
   if is_tolerable(@error, tolerance) and @error < (@best?.error else Int.max_value()) {

@@ -18,7 +18,7 @@ pub fn cheapest(tolerance: Degrees, curve: Curve) -> Found? {
       and found.worst.error <= tolerance
   }
 
-  routine = (try first_to_pass(tolerance, curve)).routine
+  routine = (try first_to_pass(tolerance)).routine
   worst = accuracy.audit(routine, curve) else panic("the search chose a routine that overflows")
   if worst.error > tolerance { panic("the search chose a routine that's out of tolerance") }
   Found { routine, worst }
@@ -26,13 +26,13 @@ pub fn cheapest(tolerance: Degrees, curve: Curve) -> Found? {
 
 // Refines the starts in order of cost, several at once. Degrees are mixed, since a higher one wins
 // if its spare accuracy lets it use narrower arithmetic.
-fn first_to_pass(tolerance: Degrees, curve: Curve) -> Passed? {
-  hopeful = starts.cheapest_first.filter(start => start.fit().error <= F64(tolerance))
+fn first_to_pass(tolerance: Degrees) -> Passed? {
+  hopeful = starts.cheapest_first.filter(start => refine.is_hopeful(start, tolerance))
   finished = parallel.work_through(
     Agenda { end: hopeful.size },
     at_once: max_running,
     next: (edit agenda) => agenda.next(),
-    run: (take job) => job.advanced(hopeful[job.rank], tolerance, curve),
+    run: (take job) => job.advanced(hopeful[job.rank], tolerance),
     finish: (edit agenda, take job) => agenda.record(job),
   )
 
@@ -42,11 +42,9 @@ fn first_to_pass(tolerance: Degrees, curve: Curve) -> Passed? {
 // One start's next round. Its rank is its place in order of cost.
 data Job { rank: Size, refinement: Refinement? = none }
 
-fn Job.advanced(take self, start: Start, tolerance: Degrees, curve: Curve) -> Job {
-  var refinement = take @refinement
-    else Refinement.begin(start, tolerance, curve)
-    else return Job { rank: @rank }
-  refinement.advance(tolerance, curve)
+fn Job.advanced(take self, start: Start, tolerance: Degrees) -> Job {
+  var refinement = take @refinement else Refinement.new(start)
+  refinement.advance(tolerance)
   Job { rank: @rank, refinement }
 }
 
@@ -68,7 +66,7 @@ fn Agenda.next(edit self) -> Job? {
 
 fn Agenda.record(edit self, take job: Job) {
   if job.rank >= @end { return }
-  refinement = job.refinement else return
+  refinement = job.refinement else panic("a job that has run has a refinement")
   if refinement.best is some(passed) {
     (@winner, @end) = (passed, job.rank + 1)
     @paused.retain(other => other.rank < job.rank)

@@ -1,6 +1,7 @@
 import random
 import ./cost
 import ./grids
+import ./plain
 import ./remez { Fit }
 import ./starts { max_degree }
 
@@ -44,14 +45,16 @@ test "nudging saves a degree" {
 // The plain version tries every layout of every degree, and doesn't stop early.
 test "no layout that passes is cheaper than the one chosen" {
   tolerance: Degrees = each(450, 85.85, 7.87, 4.2)
-  curve = sensor.reference_curve()
   var costs = List<Int>()
   for degree in 0..=6 {
+    fit = starts.fits[degree]
     for layout in grids.layouts(degree) {
-      routine = grids.round(starts.fits[degree].coefficients, layout) else continue
-      start = Start { degree: u8(degree), layout, cycles: u16(cost.cycles(routine)) }
-      var refinement = Refinement.begin(start, tolerance, curve) else continue
-      while not refinement.is_finished { refinement.advance(tolerance, curve) }
+      routine = grids.round(fit.coefficients, layout) else continue
+      var known = plain.first_known(fit.peaks)
+      error = plain.worst_below(Int.max_value(), routine, edit known) else continue
+      start = Start { degree: u8(degree), layout, cycles: u16(cost.cycles(routine)), error }
+      var refinement = Refinement.new(start)
+      while not refinement.is_finished { refinement.advance(tolerance) }
       if refinement.best is some(passed) { costs.push(cost.cycles(passed.routine)) }
     }
   }
@@ -63,18 +66,17 @@ test "no layout that passes is cheaper than the one chosen" {
 test "rounds that run at the same time may end in any order" {
   order = each(0..3)
   tolerance: Degrees = 0.73
-  curve = sensor.reference_curve()
-  hopeful = starts.cheapest_first.filter(start => start.fit().error <= F64(tolerance))
+  hopeful = starts.cheapest_first.filter(start => refine.is_hopeful(start, tolerance))
   var agenda = Agenda { end: hopeful.size }, running = List<Job>(), rng = random.new(u64(order))
   loop {
     while running.size < max_running and agenda.next() is some(job) { running.push(job) }
     if running.is_empty() { break }
     job = running.remove(if order == 0 { running.size - 1 } else { rng.below(running.size) })
     start = hopeful[job.rank]
-    agenda.record(job.advanced(start, tolerance, curve))
+    agenda.record(job.advanced(start, tolerance))
   }
 
-  expect agenda.winner is not none and agenda.winner == first_to_pass(tolerance, curve)
+  expect agenda.winner is not none and agenda.winner == first_to_pass(tolerance)
 }
 
 test "a higher degree wins if it can use narrower arithmetic" {

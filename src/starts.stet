@@ -1,10 +1,13 @@
 // Where the search may start: each degree's fit, in each layout. These depend only on the sensor,
 // so they're worked out when the program is built.
+import ./accuracy { ErrorTicks }
 import ./cost
 import ./grids { Layout }
 import ./remez { Fit }
-import ./routine { Routine }
+import ./routine { Routine, Width }
+import ./lanes
 import ./sensor
+import ./trouble { Trouble }
 
 // The coefficients grow with the degree, so their grids get coarser. Well before this degree, that
 // loses more accuracy in 32 bits than the better fit gains.
@@ -15,7 +18,8 @@ pub const fits = List.filled_by(max_degree + 1, degree => remez.fit(degree, sens
 // Of two that cost the same, the one with the lower degree comes first.
 pub const cheapest_first = all_starts()
 
-pub data Start { degree: u8, layout: Layout, cycles: u16 }
+// The error is the worst on the readings that are troublesome from the start.
+pub data Start { degree: u8, layout: Layout, cycles: u16, error: ErrorTicks }
 
 pub fn Start.fit(self) -> read Fit { fits[@degree] }
 
@@ -25,16 +29,29 @@ pub fn Start.routine(self) -> Routine {
 
 fn all_starts() -> List<Start> {
   var starts = List<Start>()
-  for degree, fit in fits {
-    for layout in grids.layouts(degree) {
-      routine = grids.round(fit.coefficients, layout) else continue
-
-      // With nothing to round, this would repeat the layout that rounds down.
-      if layout.last_rounding is :nearest and routine.stages[0].bias() == 0 { continue }
-      starts.push(Start { degree: u8(degree), layout, cycles: u16(cost.cycles(routine)) })
-    }
+  for degree in 0..=max_degree {
+    for input in Width.all { starts.append(starts_of(u8(degree), input)) }
   }
 
   starts.sort_by(start => start.cycles)
+  starts
+}
+
+// Leaves out the layouts that don't suit the fit, or that overflow from the start.
+fn starts_of(degree: u8, input: Width) -> List<Start> {
+  centered = grids.Centered.new(fits[degree].coefficients, input)
+  var starts = List<Start>(), known = Trouble.new(input, fits[degree].peaks)
+  for layout in grids.layouts(degree) {
+    if layout.input != input { continue }
+    routine = centered.round(layout) else continue
+
+    // With nothing to round, this would repeat the layout that rounds down.
+    if layout.last_rounding is :nearest and routine.stages[0].bias() == 0 { continue }
+
+    steps = lanes.steps_of(routine) else continue
+    error = known.worst_below(Int.max_value(), steps, routine.result_width()) else continue
+    starts.push(Start { degree, layout, cycles: u16(cost.cycles(routine)), error })
+  }
+
   starts
 }

@@ -1,41 +1,94 @@
 // The readings that are known to be troublesome. Trying these first drops nearly every bad
 // candidate after a few readings, instead of a million.
+import masks
 import ./accuracy { ErrorTicks }
-import ./routine { Routine, dropped_bits }
-import ./sensor { Curve, Reading }
+import ./lanes { Step, lane_count }
+import ./routine { Width, dropped_bits, x_at }
+import ./sensor { Reading, Ticks }
 
-// The order only affects speed. The reading that last sank a candidate is tried first.
-pub type Trouble { readings: List<Reading> }
+// This many readings are tried together.
+const batch_rows = 4
+const batch_size = batch_rows * lane_count
+
+// Each reading is held as its x and its reference. The lists are whole batches, so there are
+// repeats after the first `count`. The order only affects speed.
+pub type Trouble {
+  input: Width,
+  count: Size = 0,
+  pub readonly xs: List<Int> = [],
+  pub readonly references: List<Int> = [],
+}
 
 // Starts with a fit's peaks. A narrow x is furthest out at the first and last of the readings that
 // share it, so those are added too.
-pub fn Trouble.new(peaks: [Reading]) -> Trouble {
+pub fn Trouble.new(input: Width, peaks: [Reading]) -> Trouble {
+  require peaks.size > 0
+
   sharing = 1 << dropped_bits(:narrow)
-  var trouble = Trouble { readings: [] }
+  var trouble = Trouble { input }
   for peak in peaks {
     first = peak.round_down(sharing)
-    trouble.learn([peak, Reading(first), Reading(first + sharing - 1)])
+    for reading in [peak, Reading(first), Reading(first + sharing - 1)] {
+      trouble.learn(reading, sensor.ticks_at(reading))
+    }
   }
 
   trouble
 }
 
-pub fn Trouble.learn(edit self, readings: [Reading]) {
-  for reading in readings { @readings.push_unique(reading) }
+pub simd fn Trouble.learn(edit self, reading: Reading, reference: Ticks) {
+  // No two readings have the same reference.
+  if @references.count(known => known == reference) > 0 { return }
+  x = Int(x_at(@input, reading))
+  if @count == @xs.size {
+    @xs.grow_by(batch_size, x)
+    @references.grow_by(batch_size, reference)
+  }
+
+  (@xs[@count], @references[@count]) = (x, reference)
+  @count += 1
 }
 
-// Returns the routine's worst error on these readings, or none at the first one that overflows or
-// whose error reaches the bound.
-pub fn Trouble.worst_below(edit self, bound: Int, routine: Routine, curve: Curve) -> ErrorTicks? {
-  var worst: ErrorTicks = 0
-  for i in 0..@readings.size {
-    if accuracy.error_at(routine, curve, @readings[i]) is some(error) and error < bound {
-      worst = max(worst, error)
-    } else {
-      for later in reverse 1..=i { @readings.swap(later - 1, later) }
+// Returns a routine's worst error on these readings, or none at the first batch in which one
+// overflows or reaches the bound. That reading moves to the front.
+pub simd fn Trouble.worst_below(edit self, bound: Int, steps: [Step], width: Width) -> ErrorTicks? {
+  var worst = [0; lane_count]
+  for at in 0..@xs.size by batch_size {
+    (batch_xs, references) = (@xs[at..at + batch_size], @references[at..at + batch_size])
+    var xs = [[0; lane_count]; batch_rows], errors = [0; batch_size]
+    for row in 0..batch_rows {
+      for lane in 0..lane_count { xs[row][lane] = batch_xs[row * lane_count + lane] }
+    }
+
+    (values, strain) = lanes.run_checked(steps, xs)
+    for row in 0..batch_rows {
+      for lane in 0..lane_count {
+        i = row * lane_count + lane
+        errors[i] = lanes.error_of(values[row][lane], width, references[i])
+        worst[lane] = max(worst[lane], errors[i])
+      }
+    }
+
+    var signs = copy strain
+    for lane in 0..lane_count { signs[lane] |= bound -% 1 -% worst[lane] }
+    if lanes.any_negative(signs) {
+      highest = lanes.largest(worst)
+      if highest >= bound {
+        @promote(at + masks.first_set_bit(masks.bitmask_x32(i => errors[i] == highest)))
+      }
+
       return none
     }
   }
 
-  worst
+  lanes.largest(worst)
+}
+
+fn Trouble.promote(edit self, at: Size) {
+  require at < @count
+
+  (x, reference) = (@xs[at], @references[at])
+  @xs.copy_items(0, 1, at)
+  @references.copy_items(0, 1, at)
+  (@xs[0], @references[0]) = (x, reference)
 }

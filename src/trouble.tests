@@ -1,32 +1,44 @@
-import ./routine { Stage }
+import ./routine { Routine, Stage }
 
 const one_degree = 1 << sensor.tick_bits
-const thousand = Routine { input: :wide, stages: [Stage { width: :narrow, coefficient: 16_000 }] }
 
-// `thousand` is out by 1, 2, 3 and 4 degrees on the first four readings.
-fn bumpy_curve() -> Curve {
-  var ticks = List.filled(sensor.reading_count, sensor.Ticks(1000 * one_degree))
-  for reading in 0..4 { ticks[reading] += (reading + 1) * one_degree }
-  Curve { ticks }
+fn constant(coefficient: i32) -> List<Step> {
+  routine = Routine { input: :wide, stages: [Stage { width: :narrow, coefficient }] }
+  lanes.steps_of(routine) else panic("the coefficient overflows")
 }
 
-expect Trouble.new([0, 37]).readings == [0, 15, 37, 32, 47]
+// A constant 1,000 degrees is out by one more degree on each reading than on the one before.
+fn bumpy(readings: [Reading]) -> Trouble {
+  var trouble = Trouble { input: :wide }
+  for reading in readings { trouble.learn(reading, (1001 + reading) * one_degree) }
+  trouble
+}
+
+fn Trouble.readings(self) -> List<Int> { @xs[..@count].map(x => x + sensor.reading_count / 2) }
+
+expect Trouble.new(:wide, [0, 37]).readings() == [0, 15, 37, 32, 47]
 
 test "a candidate has to stay strictly below the bound" {
-  curve = bumpy_curve()
-  var trouble = Trouble { readings: [0, 2, 1] }
-  expect trouble.worst_below(3 * one_degree + 1, thousand, curve) == 3 * one_degree
-  expect trouble.worst_below(3 * one_degree, thousand, curve) is none
+  var trouble = bumpy([0, 2, 1])
+  expect trouble.worst_below(3 * one_degree + 1, constant(16_000), :narrow) == 3 * one_degree
+  expect trouble.worst_below(3 * one_degree, constant(16_000), :narrow) is none
 }
 
 test "the reading that sank a candidate is tried first next time" {
-  var trouble = Trouble { readings: [0, 1, 2, 3] }
-  expect trouble.worst_below(3 * one_degree, thousand, bumpy_curve()) is none
-  expect trouble.readings == [2, 0, 1, 3]
+  count = each(4, batch_size, batch_size + 1)
+  readings = List.filled_by(count, i => Reading(i))
+  var trouble = bumpy(readings)
+  expect trouble.worst_below(count * one_degree, constant(16_000), :narrow) is none
+  expect trouble.readings() == [count - 1] + List.filled_by(count - 1, i => i)
 }
 
 test "an overflow sinks a candidate, whatever the bound" {
-  too_large = Routine { input: :wide, stages: [Stage { width: :narrow, coefficient: 32_768 }] }
-  var trouble = Trouble.new([0])
-  expect trouble.worst_below(Int.max_value(), too_large, bumpy_curve()) is none
+  stages: List<Stage> = [
+    Stage { width: :narrow, coefficient: 16_000 },
+    Stage { width: :narrow, coefficient: 1 },
+  ]
+  steps = lanes.steps_of(Routine { input: :wide, stages }) else panic("the coefficients fit")
+  var trouble = Trouble.new(:wide, [0])
+  expect trouble.worst_below(Int.max_value(), steps, :narrow) is none
+  expect Step.of(Stage { width: :narrow, coefficient: 32_768 }) is none
 }

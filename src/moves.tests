@@ -1,0 +1,25 @@
+import ./plain
+import ./routine { Shift, Stage }
+import ./samples { NearStart }
+
+// Its result counts sixteenths, and a shift of 15 keeps the same grid.
+fn with_shifts(shifts: [Shift]) -> Routine {
+  stages = shifts.map(shift => Stage { width: :narrow, coefficient: 0, shift })
+  Routine { input: :narrow, stages }
+}
+
+test "the smallest move is one unit of a grid" {
+  expect Moves.new(with_shifts([15, 15, 0]), 0.0).counts_of(0) == [1, 0, 0]
+  expect Moves.new(with_shifts([14, 15, 0]), 0.0).counts_of(2) == [-1, 0, 1]
+}
+
+test "the moves are the plain ones" (near: NearStart, halvings: u8) {
+  routine = near.routine()
+  degrees = F64(3000).ldexp(-Int(halvings % 32))
+  moves = Moves.new(routine, degrees)
+  for k in 0..routine.stages.size {
+    expected = plain.single_move(k, degrees, grids.fraction_bits(routine))
+    expect ((moves.usable >> (2 * k)) & 3) == if expected is none { 0 } else { 3 }
+    if expected is some(counts) { expect moves.counts_of(k) == counts }
+  }
+}

@@ -1,0 +1,93 @@
+// The search as it was before tuning: one candidate at a time, on one reading at a time. The fast
+// code has to make exactly the same choices.
+import ./accuracy { ErrorTicks }
+import ./grids
+import ./polynomial
+import ./routine { Routine }
+import ./sensor { Reading, tick_bits }
+
+// A reading, and its reference in ticks.
+pub type Known = (Reading, Int)
+
+pub fn first_known(peaks: [Reading]) -> List<Known> {
+  peaks
+    .flat_map(peak => [peak, Reading(peak / 16 * 16), Reading(peak / 16 * 16 + 15)])
+    .map(reading => (reading, Int(sensor.ticks_at(reading))))
+}
+
+pub fn worst_below(bound: Int, routine: Routine, edit known: List<Known>) -> ErrorTicks? {
+  var worst: ErrorTicks = 0
+  unit = if routine.result_width() is :narrow { 1 << 39 } else { 1 << 23 }
+  for i in 0..known.size {
+    (reading, reference) = known[i]
+    error = (Int(try routine.run(reading)) * unit - reference).abs()
+    if error >= bound {
+      for later in reverse 1..=i { known.swap(later - 1, later) }
+      return none
+    }
+
+    worst = max(worst, error)
+  }
+
+  worst
+}
+
+pub fn improve(edit routine: Routine, error: ErrorTicks, edit known: List<Known>) -> ErrorTicks {
+  var least = error, candidate = copy routine
+  for size in [1.0 / 16.0, 1.0 / 64.0, 1.0 / 256.0] {
+    moves = neighborhood(routine, size * F64(least).ldexp(-tick_bits))
+    for _ in 0..4 {
+      before = least
+      for move in moves {
+        if apply(move, routine, edit candidate)
+            and worst_below(least, candidate, edit known) is some(lower) {
+          least = lower
+          swap(edit routine, edit candidate)
+        }
+      }
+
+      if least == before { break }
+    }
+  }
+
+  least
+}
+
+// How many units to add to each coefficient.
+type Move = List<Int>
+
+// Returns false if a coefficient would overflow.
+fn apply(move: Move, routine: Routine, edit candidate: Routine) -> Bool {
+  for k, stage in routine.stages {
+    candidate.stages[k].coefficient = i32.of(stage.coefficient + move[k]) else return false
+  }
+
+  true
+}
+
+fn neighborhood(routine: Routine, degrees: F64) -> List<Move> {
+  fraction_bits = grids.fraction_bits(routine)
+  singles = List
+    .filled_by(fraction_bits.size, k => k)
+    .filter_map(k => single_move(k, degrees, fraction_bits))
+  var moves = List<Move>()
+  for i, single in singles {
+    for sign in [1, -1] {
+      moves.push(single.map(count => sign * count))
+      for other in singles[..i] {
+        for other_sign in [1, -1] {
+          moves.push(List.filled_by(single.size, k => sign * single[k] + other_sign * other[k]))
+        }
+      }
+    }
+  }
+
+  moves
+}
+
+pub fn single_move(k: Size, degrees: F64, fraction_bits: [Int]) -> Move? {
+  units = max(degrees.ldexp(max(k - 1, 0) + fraction_bits[k]).round(), 1.0)
+  var change = polynomial.monic_chebyshev(k).map(share => share * units.ldexp(-fraction_bits[k]))
+  change.grow_to(fraction_bits.size, 0.0)
+  (try grids.snap(change, fraction_bits)).map(count => Int(count))
+}
