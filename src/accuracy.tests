@@ -1,4 +1,8 @@
+import ./grids { Layout }
+import ./plain
 import ./routine { Stage }
+import ./samples { NearStart, RoutineSeed }
+import ./starts
 
 const one_degree = 1 << tick_bits
 
@@ -6,23 +10,51 @@ fn constant(width: Width, coefficient: i32) -> Routine {
   Routine { input: :wide, stages: [Stage { width, coefficient }] }
 }
 
-fn flat_curve(degrees: Int) -> Curve {
-  Curve { ticks: List.filled(reading_count, Ticks(degrees * one_degree)) }
-}
-
 test "a constant is worst at the farther end of the range" {
-  curve = sensor.reference_curve()
-  cold = audit(constant(:narrow, 1000 * 16), curve) else panic("a constant can't overflow")
+  cold = audit(constant(:narrow, 1000 * 16), 0) else panic("a constant can't overflow")
   expect cold.reading == reading_count - 1 and (cold.error - 600).abs() <= 0.000001
-  hot = audit(constant(:wide, 1500 << 20), curve) else panic("a constant can't overflow")
+  hot = audit(constant(:wide, 1500 << 20), reading_count - 1) else panic("it can't overflow")
   expect hot.reading == 0 and (hot.error - 800).abs() <= 0.000001
 }
 
-test "one reading that's off by one tick is found" {
-  reading: Reading = each(0, 654_321, reading_count - 1)
-  var curve = flat_curve(1000)
-  curve.ticks[reading] += each(-1, 1)
-  expect audit(constant(:narrow, 1000 * 16), curve) == Worst { error: 0.000001, reading }
+test "it finds what the plain audit does, whichever reading is suspected" {
+  (degree, input, narrow_stages) = each((2, Width.wide, 0), (9, :narrow, 9), (12, :wide, 3))
+  layout = Layout { input, narrow_stages, last_rounding: :nearest }
+  routine = grids.round(starts.fits[degree].coefficients, layout) else panic("refused")
+  expected = plain.audit(routine) else panic("the routine overflows")
+  for suspect in [expected.reading, Reading(654_321)] { expect audit(routine, suspect) == expected }
+}
+
+fn check_block(routine: Routine, reading: Reading) {
+  error = error_at(routine, reading)
+  steps = lanes.steps_of(routine) else {
+    expect error is none
+    return
+  }
+
+  sharing = 1 << dropped_bits(routine.input)
+  first = reading.round_down(block_size * sharing)
+  doubts = match routine.input {
+    :narrow => doubtful<16>(steps, routine.result_width(), first, error else (1 << 55))
+    :wide => doubtful<1>(steps, routine.result_width(), first, error else (1 << 55))
+  }
+
+  expect ((doubts >> ((reading - first) / sharing)) & 1) == 1
+}
+
+test "a reading that overflows, or reaches the bound by one tick, is doubted" (
+  seed: RoutineSeed,
+  near: NearStart,
+  reading: Reading,
+) {
+  check_block(near.routine(), reading)
+  check_block(seed.routine(), reading)
+  check_block(seed.routine(), reading_count / 2 + reading % 64 - 32)
+}
+
+test "of two readings that are as bad, the earlier is named" {
+  (early, late) = (Measured { reading: 3, error: 7 }, Measured { reading: 4, error: 7 })
+  expect worse(early, late) == early and worse(late, early) == early
 }
 
 test "a routine that overflows on only the last reading has no error to report" {
@@ -32,7 +64,7 @@ test "a routine that overflows on only the last reading has no error to report" 
   ]
   routine = Routine { input: :wide, stages }
   expect routine.run(reading_count - 2) is not none
-  expect audit(routine, flat_curve(1000)) is none
+  expect audit(routine, 0) is none
 }
 
 expect rounded_up(0) == 0 and rounded_up(one_degree) == 1 and rounded_up(one_degree + 1) == 1.000001

@@ -1,9 +1,9 @@
-import ./accuracy
+import ./plain
 import ./remez
 
 fn worst_error(routine: Routine?) -> F64 {
   made = routine else panic("the layout was refused")
-  worst = accuracy.audit(made, sensor.reference_curve()) else panic("the routine overflowed")
+  worst = plain.audit(made) else panic("the routine overflowed")
   F64(worst.error)
 }
 

@@ -105,9 +105,12 @@ pub inline fn largest(row: Row) -> Int {
   most
 }
 
-// Returns a result's distance from a reference, in ticks. If the result fits its width, both are
-// within 2^54 ticks of 0.
+// If the result fits its width, this is within 2^54 of 0, as a reference is.
+pub inline fn ticks_of(lane: Int, width: Width) -> Int {
+  (value_of(lane) * wide_unit) <<% (if width is :narrow { 16 } else { 0 })
+}
+
 pub inline fn error_of(lane: Int, width: Width, reference: Int) -> Int {
-  ticks = (value_of(lane) * wide_unit) <<% (if width is :narrow { 16 } else { 0 })
+  ticks = ticks_of(lane, width)
   max(ticks -% reference, reference -% ticks)
 }

@@ -17,7 +17,7 @@ Options is cli.Cli { tolerance as "TOLERANCE" }
 
 fn main() -> u8 {
   options = cli.read<Options>("pyrofit") catch e { return cli.report(e) }
-  found = search.cheapest(options.tolerance, sensor.reference_curve())
+  found = search.cheapest(options.tolerance)
     else return io.report(1, "pyrofit: no routine was found within {options.tolerance} °C")
 
   io.write_stdout(report(found, options.tolerance)) catch e {

@@ -1,10 +1,20 @@
 // The search as it was before tuning: one candidate at a time, on one reading at a time. The fast
 // code has to make exactly the same choices.
-import ./accuracy { ErrorTicks }
+import ./accuracy { ErrorTicks, Worst }
 import ./grids
 import ./polynomial
 import ./routine { Routine }
-import ./sensor { Reading, tick_bits }
+import ./sensor { Reading, reading_count, tick_bits }
+
+pub fn audit(routine: Routine) -> Worst? {
+  var largest: ErrorTicks = 0, worst_reading: Reading = 0
+  for reading in 0..reading_count {
+    error = try accuracy.error_at(routine, reading)
+    if error > largest { (largest, worst_reading) = (error, reading) }
+  }
+
+  Worst { error: accuracy.rounded_up(largest), reading: worst_reading }
+}
 
 // A reading, and its reference in ticks.
 pub type Known = (Reading, Int)

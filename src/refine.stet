@@ -7,6 +7,7 @@ import ./accuracy { Degrees, ErrorTicks }
 import ./nudge
 import ./routine { Routine }
 import ./scan
+import ./sensor { Reading }
 import ./starts { Start }
 import ./trouble { Trouble }
 
@@ -20,7 +21,7 @@ const near_miss_share = 10
 // How many times one layout may be tried on every reading.
 const max_scans = 16
 
-pub data Passed { routine: Routine, error: ErrorTicks }
+pub data Passed { routine: Routine, error: ErrorTicks, reading: Reading }
 
 pub type Refinement {
   routine: Routine,
@@ -51,9 +52,10 @@ fn Refinement.round(edit self, tolerance: Degrees) -> Bool {
   peaks = scan.peaks(@routine) else return false
   for peak in peaks { @trouble.learn(peak.reading, peak.reference) }
   @scans += 1
-  @error = peaks.map(peak => peak.error).max() else panic("a scan finds a peak in each stretch")
+  worst = peaks.max_by(peak => peak.error) else panic("a scan finds a peak in each stretch")
+  @error = worst.error
   if is_tolerable(@error, tolerance) and @error < (@best?.error else Int.max_value()) {
-    @best = Passed { routine: @routine, error: @error }
+    @best = Passed { routine: @routine, error: @error, reading: worst.reading }
   }
 
   @error != hoped_for and @scans < max_scans

@@ -1,4 +1,5 @@
 import ./grids { Layout }
+import ./plain
 import ./remez
 import ./routine { Rounding, Shift, Stage }
 import ./samples { NearStart, RoutineSeed }
@@ -69,10 +70,9 @@ fn sloping(last: Stage, slope: Int) -> Routine {
 }
 
 test "a scan finds the reading that the audit does" {
-  curve = sensor.reference_curve()
   layout = Layout { input: :narrow, narrow_stages: 5, last_rounding: :nearest }
   routine = grids.round(remez.fit(9, sensor.celsius).coefficients, layout) else panic("refused")
-  expect accuracy.audit(routine, curve) is some(worst)
+  expect plain.audit(routine) is some(worst)
     and peaks(routine) is some(found)
     and found.any(peak => peak.reading == worst.reading)
 }

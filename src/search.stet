@@ -3,7 +3,6 @@ import parallel
 import ./accuracy { Degrees, Worst, is_true_worst, is_within }
 import ./refine { Passed, Refinement }
 import ./routine { Routine }
-import ./sensor { Curve }
 import ./starts { Start }
 
 // Any that run beyond the one that passes are wasted, so more would seldom help.
@@ -11,15 +10,15 @@ const max_running = 8
 
 pub data Found { routine: Routine, worst: Worst }
 
-pub fn cheapest(tolerance: Degrees, curve: Curve) -> Found? {
-  claim if result is some(found) {
-    is_within(tolerance, found.routine, curve)
-      and is_true_worst(found.worst, found.routine, curve)
+pub fn cheapest(tolerance: Degrees) -> Found? {
+  tested claim if result is some(found) {
+    is_within(tolerance, found.routine)
+      and is_true_worst(found.worst, found.routine)
       and found.worst.error <= tolerance
   }
 
-  routine = (try first_to_pass(tolerance)).routine
-  worst = accuracy.audit(routine, curve) else panic("the search chose a routine that overflows")
+  Passed { routine, reading, .. } = try first_to_pass(tolerance)
+  worst = accuracy.audit(routine, reading) else panic("the search chose a routine that overflows")
   if worst.error > tolerance { panic("the search chose a routine that's out of tolerance") }
   Found { routine, worst }
 }

@@ -4,6 +4,7 @@ import ./grids
 import ./plain
 import ./remez { Fit }
 import ./starts { max_degree }
+import ./sensor
 
 // Returns the fit in each layout, cheapest first.
 fn rounded_routines(fit: Fit, cheaper_than: Int?) -> List<Routine> {
@@ -15,7 +16,7 @@ fn rounded_routines(fit: Fit, cheaper_than: Int?) -> List<Routine> {
 }
 
 fn find(tolerance: Degrees) -> Found {
-  cheapest(tolerance, sensor.reference_curve()) else panic("nothing is within {tolerance}")
+  cheapest(tolerance) else panic("nothing is within {tolerance}")
 }
 
 test "a loose tolerance needs only a constant" {
@@ -28,14 +29,11 @@ test "an error that equals the tolerance passes" {
   expect find(found.worst.error - 0.000001) != found
 }
 
-test "nothing is within a tolerance of zero" {
-  expect cheapest(0, sensor.reference_curve()) is none
-}
+test "nothing is within a tolerance of zero" { expect cheapest(0) is none }
 
 test "nudging saves a degree" {
-  curve = sensor.reference_curve()
   for start in rounded_routines(remez.fit(11, sensor.celsius), cheaper_than: 81) {
-    expect accuracy.audit(start, curve) is some(worst) and worst.error > 0.2
+    expect plain.audit(start) is some(worst) and worst.error > 0.2
   }
 
   found = find(0.2)
@@ -80,20 +78,18 @@ test "rounds that run at the same time may end in any order" {
 }
 
 test "a higher degree wins if it can use narrower arithmetic" {
-  curve = sensor.reference_curve()
   fit = remez.fit(8, sensor.celsius)
   dearest = rounded_routines(fit, cheaper_than: none).last() else panic("there are layouts")
-  expect accuracy.audit(dearest, curve) is some(worst) and worst.error <= 0.73
+  expect plain.audit(dearest) is some(worst) and worst.error <= 0.73
   expect find(0.73).routine.degree() == 9
 }
 
 test "accuracy is already getting worse by the highest degree" {
-  curve = sensor.reference_curve()
   layout = grids.Layout { input: :wide, narrow_stages: 0, last_rounding: :nearest }
   errors = [max_degree - 5, max_degree].map(degree => {
     routine =
       grids.round(remez.fit(degree, sensor.celsius).coefficients, layout) else panic("refused")
-    (accuracy.audit(routine, curve) else panic("the routine overflows")).error
+    (plain.audit(routine) else panic("the routine overflows")).error
   })
 
   expect errors[1] > errors[0] * 2

@@ -2,7 +2,6 @@
 //
 // It sees one wavelength, so its signal follows Planck's law. A 20-bit converter spans the signals
 // from the coldest temperature to the hottest.
-import parallel
 
 pub const reading_bits = 20
 pub const reading_count = 1 << reading_bits
@@ -36,18 +35,18 @@ pub const tick_bits = 43
 
 // No temperature here reaches 2^11 °C.
 pub const whole_degree_bits = 11
-const max_ticks = 1 << (whole_degree_bits + tick_bits)
+pub const max_ticks = 1 << (whole_degree_bits + tick_bits)
 
 pub type Ticks = Int where 0 <= it < max_ticks
 
-// The reference curve's value at every reading.
-pub data Curve { ticks: List<Ticks> } where ticks.size == reading_count
-
-pub fn reference_curve() -> Curve {
-  Curve { ticks: parallel.filled_by(reading_count, reading => ticks_at(reading)) }
-}
-
 pub fn ticks_at(reading: Reading) -> Ticks {
+  claim result == exact_ticks(reading)
+
   ticks = celsius(reading) * F64(1 << tick_bits)
   ticks.to_int(0, max_ticks - 1) else panic("the sensor's range is below 2,048 °C")
+}
+
+// The 0 is never used, since building the sketch calls `ticks_at` on every reading.
+pub spec fn exact_ticks(reading: Reading) -> Int {
+  (celsius(reading) * F64(1 << tick_bits)).to_int(0, max_ticks - 1) else 0
 }

@@ -9,10 +9,9 @@ test "the curve undoes Planck's law" (reading: Reading) {
   expect (fraction * 1_048_575.0).is_near(F64(reading), 1e-6)
 }
 
-test "the table rises, and holds the curve with no rounding" {
-  curve = reference_curve()
-  for reading, ticks in curve.ticks {
-    expect F64(ticks).ldexp(-tick_bits) == celsius(reading)
-    expect reading == 0 or ticks > curve.ticks[reading - 1]
+test "the ticks rise, and hold the curve with no rounding" {
+  for reading in 0..reading_count {
+    expect F64(ticks_at(reading)).ldexp(-tick_bits) == celsius(reading)
+    expect reading == 0 or ticks_at(reading) > ticks_at(reading - 1)
   }
 }

@@ -1,7 +1,6 @@
 // The reference curve as cubic pieces, each with a measured bound on how far out it is. It's much
 // smaller than a table and quicker than the formula, and it says which few readings need that.
-import ./polynomial
-import ./sensor { Reading, celsius, reading_count }
+import ./sensor { Reading, celsius, max_ticks, reading_count, tick_bits }
 
 pub const piece_size = 1024
 pub const piece_count = reading_count / piece_size
@@ -9,30 +8,72 @@ pub const piece_count = reading_count / piece_size
 // Covers the rounding of a few float operations on temperatures, each under 2^-41 °C.
 const rounding_slack = 1e-10
 
+pub type PieceNumber = Int where 0 <= it < piece_count
+type Column = [F64; piece_count]
+
 // Item p of each array belongs to piece p. The terms are in degrees, and in powers of `place`.
-pub data Sketch { terms: [[F64; piece_count]; 4], slack: [F64; piece_count] }
+// The `where` is tested on every reading as the program is built, and the audit's proof rests on
+// it.
+pub data Sketch { terms: [Column; 4], slack: Column }
+  where every reading in 0..reading_count { is_bracketed(terms, slack, reading) }
 
 pub const curve = draw()
 
 // Maps a piece's readings onto -1..1.
 pub inline fn place(offset: F64) -> F64 { (offset + 0.5) / F64(piece_size / 2) - 1.0 }
 
+pub data Piece { terms: [F64; 4], slack: F64 }
+
+pub inline fn Sketch.piece(self, number: PieceNumber) -> Piece { piece_of(@terms, @slack, number) }
+
+inline fn piece_of(terms: [Column; 4], slack: Column, number: PieceNumber) -> Piece {
+  Piece {
+    terms: [terms[0][number], terms[1][number], terms[2][number], terms[3][number]],
+    slack: slack[number],
+  }
+}
+
+pub inline fn Piece.estimate(self, at: F64) -> F64 {
+  @terms[3].mul_add(at, @terms[2]).mul_add(at, @terms[1]).mul_add(at, @terms[0])
+}
+
+// The reference is at least `below(offset)` at that offset, and at most `above(offset)`. As the
+// curve rises, those also bound a run of readings by its first and its last.
+pub inline fn Piece.below(self, offset: i32) -> Int {
+  in_ticks(@estimate(place(F64(offset))) - @slack)
+}
+
+pub inline fn Piece.above(self, offset: i32) -> Int {
+  in_ticks(@estimate(place(F64(offset))) + @slack)
+}
+
+inline fn in_ticks(degrees: F64) -> Int {
+  (degrees * F64(1 << tick_bits)).to_int_clamped(0, max_ticks)
+}
+
+fn is_bracketed(terms: [Column; 4], slack: Column, reading: Reading) -> Bool {
+  piece = piece_of(terms, slack, reading / piece_size)
+  (offset, ticks) = (i32(reading % piece_size), sensor.ticks_at(reading))
+  first = offset / 16 * 16
+  piece.below(offset) <= ticks <= piece.above(offset)
+    and piece.below(first) <= ticks <= piece.above(first + 15)
+}
+
 fn draw() -> Sketch {
-  var sketch = Sketch { terms: [[0.0; piece_count]; 4], slack: [0.0; piece_count] }
-  for piece in 0..piece_count {
-    first = piece * piece_size
-    terms = interpolate(first)
+  var terms = [[0.0; piece_count]; 4], slack = [0.0; piece_count]
+  for number in 0..piece_count {
+    first = number * piece_size
+    piece = Piece { terms: interpolate(first), slack: 0.0 }
     var furthest = 0.0
     for offset in 0..piece_size {
-      estimate = polynomial.evaluate(terms, place(F64(offset)))
-      furthest = max(furthest, (estimate - celsius(first + offset)).abs())
+      furthest = max(furthest, (piece.estimate(place(F64(offset))) - celsius(first + offset)).abs())
     }
 
-    for power, term in terms { sketch.terms[power][piece] = term }
-    sketch.slack[piece] = furthest + rounding_slack
+    for power, term in piece.terms { terms[power][number] = term }
+    slack[number] = furthest + rounding_slack
   }
 
-  sketch
+  Sketch { terms, slack }
 }
 
 // Returns the cubic through the readings nearest a piece's four Chebyshev points. Those are in

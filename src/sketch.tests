@@ -1,3 +1,5 @@
+import ./polynomial
+
 test "every reading is within its piece's slack, which is tiny" {
   for piece in 0..piece_count {
     terms = curve.terms.map(column => column[piece])
