@@ -17,16 +17,31 @@ pub type FloatRow = [F64; lane_count]
 // is one for which both the shifted term and the stage's value fit.
 pub data Step { addend: Int, shift: Shift, lowest: Int, highest: Int }
 
-// Returns none if the coefficient itself overflows.
-pub inline fn Step.of(stage: Stage) -> Step? {
-  if not stage.width.holds(stage.coefficient) { return none }
-  (limit, unit, coefficient) = (stage.width.limit(), 1 << stage.shift, Int(stage.coefficient))
-  Step {
-    addend: coefficient * unit + stage.bias(),
+// What a stage's step keeps, whatever its coefficient. The limit is scaled like an addend.
+pub data Frame { bias: u32, shift: Shift, limit: Int where 0 < it <= 1 << 61 }
+
+pub fn Frame.of(stage: Stage) -> Frame {
+  Frame {
+    bias: u32(stage.bias()),
     shift: stage.shift,
-    lowest: (max(coefficient, 0) - limit) * unit,
-    highest: (min(coefficient, 0) + limit) * unit - 1,
+    limit: stage.width.limit() * (1 << stage.shift),
   }
+}
+
+// Returns none if the coefficient itself overflows.
+pub inline fn Frame.step(self, addend: Int) -> Step? {
+  scaled = addend - @bias
+  if scaled < -@limit or scaled >= @limit { return none }
+  Step {
+    addend,
+    shift: @shift,
+    lowest: max(scaled, 0) - @limit,
+    highest: min(scaled, 0) + @limit - 1,
+  }
+}
+
+pub fn Step.of(stage: Stage) -> Step? {
+  Frame.of(stage).step(Int(stage.coefficient) * (1 << stage.shift) + stage.bias())
 }
 
 // Item k is stage k, so the last runs first.
@@ -68,11 +83,12 @@ pub inline fn run<rows>(steps: [Step], xs: [Row; rows]) -> [Row; rows] {
 pub inline fn run_checked<rows>(steps: [Step], xs: [Row; rows]) -> ([Row; rows], Row) {
   var values = [[0; lane_count]; rows], strain = [0; lane_count]
   for step in reverse steps {
-    var least = [Int.max_value(); lane_count], most = [Int.min_value(); lane_count]
+    var least = [0; lane_count], most = [0; lane_count]
     for row in 0..rows {
       for lane in 0..lane_count {
         sum = sum_of(values[row][lane], xs[row][lane], step.addend)
-        (least[lane], most[lane]) = (min(least[lane], sum), max(most[lane], sum))
+        least[lane] = if row == 0 { sum } else { min(least[lane], sum) }
+        most[lane] = if row == 0 { sum } else { max(most[lane], sum) }
         values[row][lane] = step.shifted(sum)
       }
     }
@@ -83,10 +99,22 @@ pub inline fn run_checked<rows>(steps: [Step], xs: [Row; rows]) -> ([Row; rows],
   (values, strain)
 }
 
-pub inline fn any_negative(row: Row) -> Bool {
-  var signs = 0
-  for lane in 0..lane_count { signs |= row[lane] }
-  signs < 0
+// Returns a bit for each lane that's below the bound.
+pub inline fn below(row: Row, bound: Int) -> u8 {
+  var bits: u8 = 0
+  for lane in 0..lane_count {
+    bits |= if row[lane] < bound { u8(1) << lane } else { 0 }
+  }
+
+  bits
+}
+
+pub inline fn any_negative(row: Row) -> Bool { below(row, 0) != 0 }
+
+pub inline fn row_at(items: [Int], at: Size) -> Row {
+  var row = [0; lane_count]
+  row.copy_from(items[at..at + lane_count])
+  row
 }
 
 // Returns consecutive numbers.

@@ -2,6 +2,7 @@ import ./cost
 import ./grids { Layout }
 import ./remez { Fit }
 import ./plain
+import ./routine { Stage }
 import ./samples { NearStart, RoutineSeed }
 import ./sensor { Reading }
 
@@ -74,9 +75,8 @@ test "a pair of moves may add up to more than 32 bits" {
   ]
   routine = Routine { input: :wide, stages }
   moves = Moves.new(routine, 1500.0)
-  expect moves.counts_of(2)[0] - moves.counts_of(0)[0] == -3000 << 20
+  expect (moves.row_of(4)[0][4] + moves.row_of(1)[0][1]) >> 19 == -3000 << 20
 
   var descent = Descent.new(routine, Int(1) << 54), trouble = Trouble.new(:wide, [0])
-  descent.try_candidate(moves, 4, 1, edit trouble)
-  expect descent.routine == routine
+  expect not descent.try_candidate(moves, 4, 1, edit trouble)
 }

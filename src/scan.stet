@@ -134,7 +134,12 @@ simd fn Scan.contest<sharing>(self, stretch: Size) -> Contest {
     highest = larger(highest, ceilings[at])
   }
 
-  var contest = Contest {}
+  // Its line is highest at one end, and the reading there is within the stray of that.
+  reach_to_end = 1.0 - F64(sharing) / F64(piece_size)
+  var contest = Contest {
+    floor: levels[likeliest].abs() + slopes[likeliest].abs() * reach_to_end - strays[likeliest],
+  }
+
   block_readings = block_size * sharing
   reach = F64(block_readings) / F64(piece_size)
   for turn in 0..stretch_pieces {
@@ -176,13 +181,14 @@ inline fn Scan.run_block<sharing>(self, piece: Size, offset: Size, edit contest:
   cubic = cubic_of<sharing>(piece)
   unit = if @result_width is :narrow { 1.0 / 16.0 } else { 1.0 / 1_048_576.0 }
   first_place = sketch.place(F64(offset) + F64(sharing - 1) / 2.0)
-  var errors = [0.0; block_size], largest = [0.0; lane_count]
+  var results = [i32(0); block_size], errors = [0.0; block_size], largest = [0.0; lane_count]
   for row in 0..block_rows {
     for lane in 0..lane_count {
       i = row * lane_count + lane
       place = first_place + F64(i32(i * sharing)) / F64(piece_size / 2)
       terms = cubic.terms
       estimate = terms[3].mul_add(place, terms[2]).mul_add(place, terms[1]).mul_add(place, terms[0])
+      results[i] = i32.wrap(values[row][lane])
       var error = F64(i32.wrap(values[row][lane])).mul_add(unit, -estimate).abs()
       if sharing > 1 { error += cubic.spread_slope.mul_add(place, cubic.spread) }
       errors[i] = error
@@ -201,7 +207,7 @@ inline fn Scan.run_block<sharing>(self, piece: Size, offset: Size, edit contest:
     i = masks.first_set_bit(chosen)
     contest.contenders.push(Contender {
       first: first + i * sharing,
-      value: lanes.value_of(values[i / lane_count][i % lane_count]),
+      value: results[i],
       ceiling: errors[i] + cubic.slack,
     })
 

@@ -2,7 +2,7 @@
 // candidate after a few readings, instead of a million.
 import masks
 import ./accuracy { ErrorTicks }
-import ./lanes { Step, lane_count }
+import ./lanes { Row, Step, lane_count }
 import ./routine { Width, dropped_bits, x_at }
 import ./sensor { Reading, Ticks }
 
@@ -11,12 +11,12 @@ const batch_rows = 4
 const batch_size = batch_rows * lane_count
 
 // Each reading is held as its x and its reference. The lists are whole batches, so there are
-// repeats after the first `count`. The order only affects speed.
+// repeats after the known ones. The order only affects speed.
 pub type Trouble {
   input: Width,
-  count: Size = 0,
-  pub readonly xs: List<Int> = [],
-  pub readonly references: List<Int> = [],
+  known: Set<Reading> = Set(),
+  xs: List<Int> = [],
+  references: List<Int> = [],
 }
 
 // Starts with a fit's peaks. A narrow x is furthest out at the first and last of the readings that
@@ -36,18 +36,21 @@ pub fn Trouble.new(input: Width, peaks: [Reading]) -> Trouble {
   trouble
 }
 
-pub simd fn Trouble.learn(edit self, reading: Reading, reference: Ticks) {
-  // No two readings have the same reference.
-  if @references.count(known => known == reference) > 0 { return }
+pub fn Trouble.learn(edit self, reading: Reading, reference: Ticks) {
+  at = @known.size
+  if not @known.add(reading) { return }
   x = Int(x_at(@input, reading))
-  if @count == @xs.size {
+  if at == @xs.size {
     @xs.grow_by(batch_size, x)
     @references.grow_by(batch_size, reference)
   }
 
-  (@xs[@count], @references[@count]) = (x, reference)
-  @count += 1
+  (@xs[at], @references[at]) = (x, reference)
 }
+
+pub inline fn Trouble.first_xs(self) -> Row { lanes.row_at(@xs, 0) }
+
+pub inline fn Trouble.first_references(self) -> Row { lanes.row_at(@references, 0) }
 
 // Returns a routine's worst error on these readings, or none at the first batch in which one
 // overflows or reaches the bound. That reading moves to the front.
@@ -85,7 +88,7 @@ pub simd fn Trouble.worst_below(edit self, bound: Int, steps: [Step], width: Wid
 }
 
 fn Trouble.promote(edit self, at: Size) {
-  require at < @count
+  require at < @known.size
 
   (x, reference) = (@xs[at], @references[at])
   @xs.copy_items(0, 1, at)

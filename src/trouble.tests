@@ -14,7 +14,7 @@ fn bumpy(readings: [Reading]) -> Trouble {
   trouble
 }
 
-fn Trouble.readings(self) -> List<Int> { @xs[..@count].map(x => x + sensor.reading_count / 2) }
+fn Trouble.readings(self) -> List<Int> { @xs[..@known.size].map(x => x + sensor.reading_count / 2) }
 
 expect Trouble.new(:wide, [0, 37]).readings() == [0, 15, 37, 32, 47]
 
