@@ -31,7 +31,13 @@ pub fn audit(routine: Routine, suspect: Reading) -> Worst? {
   tested claim if result is some(worst) { is_true_worst(worst, routine) }
 
   suspected = Measured { reading: suspect, error: try error_at(routine, suspect) }
-  parts = parallel.filled_by(part_count, part => worst_in_part(routine, part, suspected))
+
+  // A narrow x has so few values that it isn't worth waking the other cores.
+  parts = match routine.input {
+    :narrow => List.filled_by(part_count, part => worst_in_part(routine, part, suspected))
+    :wide => parallel.filled_by(part_count, part => worst_in_part(routine, part, suspected))
+  }
+
   var worst = suspected
   for part in parts { worst = worse(worst, try part) }
   Worst { error: rounded_up(worst.error), reading: worst.reading }

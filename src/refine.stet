@@ -21,6 +21,9 @@ const near_miss_share = 10
 // How many times one layout may be tried on every reading.
 const max_scans = 16
 
+// The first 16 readings share a narrow x, so its result is at least this far from one of them.
+const least_narrow_error = (sensor.ticks_at(15) - sensor.ticks_at(0)) / 2
+
 pub data Passed { routine: Routine, error: ErrorTicks, reading: Reading }
 
 pub type Refinement {
@@ -33,7 +36,9 @@ pub type Refinement {
 }
 
 pub fn is_hopeful(start: Start, tolerance: Degrees) -> Bool {
-  start.fit().error <= F64(tolerance) and is_tolerable(start.error / hopeless_ratio, tolerance)
+  start.fit().error <= F64(tolerance)
+    and is_tolerable(start.error / hopeless_ratio, tolerance)
+    and (start.layout.input is :wide or is_tolerable(least_narrow_error, tolerance))
 }
 
 pub fn Refinement.new(start: Start) -> Refinement {

@@ -27,12 +27,22 @@ pub fn cheapest(tolerance: Degrees) -> Found? {
 // if its spare accuracy lets it use narrower arithmetic.
 fn first_to_pass(tolerance: Degrees) -> Passed? {
   hopeful = starts.cheapest_first.filter(start => refine.is_hopeful(start, tolerance))
+  var agenda = Agenda { end: hopeful.size }
+
+  // The cheapest start often passes in its first round. If it does, there's no other to run, and
+  // starting the threads would take longer than the search.
+  while (agenda.begun == 0 or agenda.end == 1) and agenda.next() is some(job) {
+    start = hopeful[job.rank]
+    agenda.record(job.advanced(start, tolerance))
+  }
+
+  if agenda.end <= 1 { return agenda.winner }
   finished = parallel.work_through(
-    Agenda { end: hopeful.size },
+    agenda,
     at_once: max_running,
-    next: (edit agenda) => agenda.next(),
+    next: (edit shared) => shared.next(),
     run: (take job) => job.advanced(hopeful[job.rank], tolerance),
-    finish: (edit agenda, take job) => agenda.record(job),
+    finish: (edit shared, take job) => shared.record(job),
   )
 
   finished.winner

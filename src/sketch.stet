@@ -8,6 +8,9 @@ pub const piece_count = reading_count / piece_size
 // Covers the rounding of a few float operations on temperatures, each under 2^-41 °C.
 const rounding_slack = 1e-10
 
+// In ticks. A piece rises by under 4 °C, which is under 2^30 of these.
+const rise_step = 1 << 15
+
 pub type PieceNumber = Int where 0 <= it < piece_count
 type Column = [F64; piece_count]
 
@@ -39,13 +42,19 @@ pub inline fn Piece.estimate(self, at: F64) -> F64 {
 
 // The reference is at least `below(offset)` at that offset, and at most `above(offset)`. As the
 // curve rises, those also bound a run of readings by its first and its last.
-pub inline fn Piece.below(self, offset: i32) -> Int {
-  in_ticks(@estimate(place(F64(offset))) - @slack)
+pub inline fn Piece.below(self, offset: i32) -> Int { @ticks_near(offset) - @margin() }
+
+pub inline fn Piece.above(self, offset: i32) -> Int { @ticks_near(offset) + @margin() }
+
+// Vectors only convert floats to 31 bits, so just the rise from the piece's middle is converted.
+inline fn Piece.ticks_near(self, offset: i32) -> Int {
+  at = place(F64(offset))
+  rise = @terms[3].mul_add(at, @terms[2]).mul_add(at, @terms[1]) * at
+  steps = (rise * F64((1 << tick_bits) / rise_step)).to_int_clamped(-(1 << 30), 1 << 30)
+  in_ticks(@terms[0]) + steps * rise_step
 }
 
-pub inline fn Piece.above(self, offset: i32) -> Int {
-  in_ticks(@estimate(place(F64(offset))) + @slack)
-}
+inline fn Piece.margin(self) -> Int { in_ticks(@slack) + rise_step }
 
 inline fn in_ticks(degrees: F64) -> Int {
   (degrees * F64(1 << tick_bits)).to_int_clamped(0, max_ticks)
