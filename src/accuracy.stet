@@ -5,10 +5,10 @@
 // of the curve. A reading that could be the worst is then measured exactly.
 import masks
 import parallel
-import ./lanes { Step, lane_count }
-import ./routine { Routine, Width, dropped_bits, exact_result, stays_in_width }
+import ./lanes { Row, Step, are_steps_of, lane_after, lane_count, stays_in_range }
+import ./routine { Routine, Width, exact_result, exact_x, stays_in_width }
 import ./sensor { Reading, exact_ticks, reading_count, tick_bits }
-import ./sketch { piece_size }
+import ./sketch { Piece, Sketch, piece_size }
 
 const part_count = 32
 const part_size = reading_count / part_count
@@ -27,19 +27,26 @@ pub data Worst { error: Degrees, reading: Reading }
 // Returns the routine's worst error and the first reading that has it, or none if any reading
 // overflows. Any suspect gives the same answer, but it's much quicker if that's one of the worst.
 pub fn audit(routine: Routine, suspect: Reading) -> Worst? {
-  tested claim (result is not none) == every r in 0..reading_count { stays_in_width(routine, r) }
-  tested claim if result is some(worst) { is_true_worst(worst, routine) }
+  claim (result is not none) == every r in 0..reading_count { stays_in_width(routine, r) }
+  claim if result is some(worst) { is_true_worst(worst, routine) }
 
   suspected = Measured { reading: suspect, error: try error_at(routine, suspect) }
+  steps = lanes.steps_of(routine) else panic("a coefficient that overflows does so on any reading")
 
   // A narrow x has so few values that it isn't worth waking the other cores.
   parts = match routine.input {
-    :narrow => List.filled_by(part_count, part => worst_in_part(routine, part, suspected))
-    :wide => parallel.filled_by(part_count, part => worst_in_part(routine, part, suspected))
+    :narrow => List.filled_by(part_count, part => worst_in_part(routine, steps, part, suspected))
+    :wide => parallel.filled_by(part_count, part => worst_in_part(routine, steps, part, suspected))
   }
 
   var worst = suspected
-  for part in parts { worst = worse(worst, try part) }
+  for part, found in parts {
+    invariant is_measured(worst, routine) and are_within(routine, 0, part * part_size, worst.error)
+
+    prove is_worst_in_part(found, routine, part)
+    worst = worse(worst, try found)
+  }
+
   Worst { error: rounded_up(worst.error), reading: worst.reading }
 }
 
@@ -51,50 +58,161 @@ fn worse(a: Measured, b: Measured) -> Measured {
 }
 
 // Returns the worst of `known` and a part's readings, or none if one of them overflows.
-fn worst_in_part(routine: Routine, part: Int, known: Measured) -> Measured? {
+fn worst_in_part(routine: Routine, steps: [Step], part: Int, known: Measured) -> Measured? {
   require 0 <= part < part_count
+  proved require are_steps_of(steps, routine.stages), is_measured(known, routine)
+  claim is_worst_in_part(result, routine, part)
 
-  steps = try lanes.steps_of(routine)
-  sharing = 1 << dropped_bits(routine.input)
+  match routine.input {
+    :narrow => worst_in_blocks<16>(routine, steps, part, known)
+    :wide => worst_in_blocks<1>(routine, steps, part, known)
+  }
+}
+
+// `sharing` readings share each value of x.
+fn worst_in_blocks<sharing>(
+  routine: Routine,
+  steps: [Step],
+  part: Int,
+  known: Measured,
+) -> Measured? {
+  require 0 <= part < part_count
+  proved require are_steps_of(steps, routine.stages),
+    is_measured(known, routine),
+    is_sharing(routine, sharing)
+  claim is_worst_in_part(result, routine, part)
+
   var worst = known
-  for first in part * part_size..(part + 1) * part_size by block_size * sharing {
-    var doubts = match routine.input {
-      :narrow => doubtful<16>(steps, routine.result_width(), first, worst.error)
-      :wide => doubtful<1>(steps, routine.result_width(), first, worst.error)
-    }
+  for block in 0..part_size / (block_size * sharing) {
+    invariant is_measured(worst, routine)
+    invariant are_within(
+      routine,
+      part * part_size,
+      part * part_size + block * (block_size * sharing),
+      worst.error,
+    )
 
-    while doubts != 0 {
-      start = first + masks.first_set_bit(doubts) * sharing
-      for reading in start..start + sharing {
-        worst = worse(worst, Measured { reading, error: try error_at(routine, reading) })
-      }
-
-      doubts = masks.clear_first_set_bit(doubts)
-    }
+    first = part * part_size + block * (block_size * sharing)
+    doubts = doubtful<sharing>(routine, steps, first, worst.error)
+    if doubts != 0 { worst = try settle<sharing>(routine, first, doubts, worst) }
   }
 
   worst
 }
 
-// Runs a block of xs, each shared by `sharing` readings. Returns a bit for each, which is set
-// unless it's sure not to overflow, and its readings' errors are all sure to be below the bound.
-simd fn doubtful<sharing>(steps: [Step], width: Width, first: Reading, bound: ErrorTicks) -> u64 {
-  xs = lanes.counting<block_rows>((first - reading_count / 2) / sharing)
+// Measures the readings of a block's doubtful xs, one at a time.
+fn settle<sharing>(routine: Routine, first: Reading, doubts: u64, known: Measured) -> Measured? {
+  require first + block_size * sharing <= reading_count
+  proved require is_measured(known, routine),
+    are_cleared(routine, first, sharing, doubts, known.error)
+  claim if result is some(worst) {
+    is_measured(worst, routine)
+      and worst.error >= known.error
+      and are_within(routine, first, first + block_size * sharing, worst.error)
+  } else {
+    any r in 0..reading_count { not stays_in_width(routine, r) }
+  }
+
+  var worst = known
+  for reading in first..first + block_size * sharing {
+    invariant is_measured(worst, routine) and worst.error >= known.error
+    invariant are_within(routine, first, reading, worst.error)
+
+    if ((doubts >> ((reading - first) / sharing)) & 1) == 0 { continue }
+    worst = worse(worst, Measured { reading, error: try error_at(routine, reading) })
+  }
+
+  worst
+}
+
+// Runs a block of xs. Returns a bit for each, which is set unless it's sure not to overflow, and
+// its readings' errors are all sure to be below the bound.
+simd fn doubtful<sharing>(
+  routine: Routine,
+  steps: [Step],
+  first: Reading,
+  bound: ErrorTicks,
+) -> u64 {
+  require first % (block_size * sharing) == 0
+  proved require are_steps_of(steps, routine.stages), is_sharing(routine, sharing)
+  claim are_cleared(routine, first, sharing, result, bound)
+
+  xs = lanes.counting<block_rows>(i32(first / sharing - reading_count / sharing / 2))
   (values, strain) = lanes.run_checked(steps, xs)
   if lanes.any_negative(strain) { return u64.max_value() }
 
-  piece = sketch.curve.piece(first / piece_size)
-  offset = i32(first % piece_size)
+  width = routine.result_width()
+  ceilings =
+    ceilings_of<sharing>(values, width, sketch.curve.piece(first / piece_size), first % piece_size)
+  doubts = masks.bitmask_x64(i => ceilings[i] >= bound)
+  prove every r in first..first + block_size * sharing {
+    is_cleared(routine, r, (r - first) / sharing, doubts, bound)
+  } by {
+    i = (r - first) / sharing
+    x = xs[i / lane_count][i % lane_count]
+    prove x == exact_x(routine.input, r)
+    prove r / piece_size == first / piece_size
+      and r % piece_size / sharing * sharing == first % piece_size + i * sharing
+    prove has_bit(doubts, i) == (ceilings[i] >= bound)
+    ceiling_is_above(routine, steps, sketch.curve, r, sharing)
+  }
+
+  doubts
+}
+
+inline fn ceilings_of<sharing>(
+  values: [Row; block_rows],
+  width: Width,
+  piece: Piece,
+  offset: Size,
+) -> [Int; block_size] {
+  require offset + block_size * sharing <= piece_size
+  claim every i in 0..block_size {
+    result[i] == ceiling(
+      values[i / lane_count][i % lane_count],
+      width,
+      piece,
+      i32(offset + i * sharing),
+      i32(offset + i * sharing + sharing - 1),
+    )
+  }
+
   var ceilings = [0; block_size]
   for row in 0..block_rows {
+    invariant every i in 0..row * lane_count {
+      ceilings[i] == ceiling(
+        values[i / lane_count][i % lane_count],
+        width,
+        piece,
+        i32(offset + i * sharing),
+        i32(offset + i * sharing + sharing - 1),
+      )
+    }
+
     for lane in 0..lane_count {
+      invariant every i in 0..row * lane_count + lane {
+        ceilings[i] == ceiling(
+          values[i / lane_count][i % lane_count],
+          width,
+          piece,
+          i32(offset + i * sharing),
+          i32(offset + i * sharing + sharing - 1),
+        )
+      }
+
       i = row * lane_count + lane
-      (ticks, start) = (lanes.ticks_of(values[row][lane], width), offset + i32(i * sharing))
-      ceilings[i] = max(ticks -% piece.below(start), piece.above(start + i32(sharing - 1)) -% ticks)
+      start = i32(offset) + i32(i * sharing)
+      ceilings[i] = ceiling(values[row][lane], width, piece, start, start + i32(sharing - 1))
     }
   }
 
-  masks.bitmask_x64(i => ceilings[i] >= bound)
+  ceilings
+}
+
+// No reading from one offset to the other has a larger error than this, if the lane is its result.
+inline fn ceiling(lane: Int, width: Width, piece: Piece, from: i32, to: i32) -> Int {
+  ticks = lanes.ticks_of(lane, width)
+  max(ticks -% piece.below(from), piece.above(to) -% ticks)
 }
 
 // Returns none if the routine overflows on this reading.
@@ -138,4 +256,59 @@ spec fn exact_error(routine: Routine, reading: Int) -> Int {
 
 spec fn is_at_most(ticks: Int, millionths: Int) -> Bool {
   ticks * 1_000_000 <= millionths * (1 << 43)
+}
+
+spec fn is_measured(measured: Measured, routine: Routine) -> Bool {
+  measured.error == exact_error(routine, measured.reading)
+}
+
+spec fn are_within(routine: Routine, start: Int, end: Int, error: Int) -> Bool {
+  every r in 0..reading_count {
+    if start <= r < end {
+      stays_in_width(routine, r) and exact_error(routine, r) <= error
+    }
+  }
+}
+
+spec fn is_worst_in_part(found: Measured?, routine: Routine, part: Int) -> Bool {
+  worst = found else return any r in 0..reading_count { not stays_in_width(routine, r) }
+  is_measured(worst, routine)
+    and are_within(routine, part * part_size, (part + 1) * part_size, worst.error)
+}
+
+spec fn is_sharing(routine: Routine, sharing: Int) -> Bool {
+  sharing == if routine.input is :narrow { 16 } else { 1 }
+}
+
+spec fn are_cleared(routine: Routine, first: Int, sharing: Int, doubts: u64, bound: Int) -> Bool {
+  every r in first..first + block_size * sharing {
+    is_cleared(routine, r, (r - first) / sharing, doubts, bound)
+  }
+}
+
+spec fn is_cleared(routine: Routine, reading: Int, bit: Int, doubts: u64, bound: Int) -> Bool {
+  has_bit(doubts, bit)
+    or (stays_in_width(routine, reading) and exact_error(routine, reading) < bound)
+}
+
+proof fn ceiling_is_above(
+  routine: Routine,
+  steps: [Step],
+  curve: Sketch,
+  reading: Reading,
+  sharing: Int,
+) {
+  require are_steps_of(steps, routine.stages), is_sharing(routine, sharing)
+  require stays_in_range(steps, exact_x(routine.input, reading))
+  claim stays_in_width(routine, reading)
+  claim exact_error(routine, reading) <= ceiling(
+    lane_after(steps, exact_x(routine.input, reading)),
+    routine.result_width(),
+    curve.piece(reading / piece_size),
+    i32(reading % piece_size / sharing * sharing),
+    i32(reading % piece_size / sharing * sharing + sharing - 1),
+  )
+
+  lanes.lane_is_exact(steps, routine.stages, routine.input, exact_x(routine.input, reading))
+  sketch.brackets(curve, reading, sharing)
 }

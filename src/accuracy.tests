@@ -1,6 +1,6 @@
 import ./grids { Layout }
 import ./plain
-import ./routine { Stage }
+import ./routine { Stage, dropped_bits }
 import ./samples { NearStart, RoutineSeed }
 import ./starts
 
@@ -35,8 +35,8 @@ fn check_block(routine: Routine, reading: Reading) {
   sharing = 1 << dropped_bits(routine.input)
   first = reading.round_down(block_size * sharing)
   doubts = match routine.input {
-    :narrow => doubtful<16>(steps, routine.result_width(), first, error else (1 << 55))
-    :wide => doubtful<1>(steps, routine.result_width(), first, error else (1 << 55))
+    :narrow => doubtful<16>(routine, steps, first, error else (1 << 55))
+    :wide => doubtful<1>(routine, steps, first, error else (1 << 55))
   }
 
   expect ((doubts >> ((reading - first) / sharing)) & 1) == 1

@@ -98,30 +98,30 @@ pub spec fn stays_in_width(routine: Routine, reading: Int) -> Bool {
   }
 }
 
-spec fn exact_x(input: Width, reading: Int) -> Int {
+pub spec fn exact_x(input: Width, reading: Int) -> Int {
   if input is :narrow { reading / 16 - 32_768 } else { reading - 524_288 }
 }
 
-spec fn exact_value(stages: [Stage], x: Int) -> Int {
+pub spec fn exact_value(stages: [Stage], x: Int) -> Int {
   if stages.is_empty() { return 0 }
   exact_term(stages[0], exact_value(stages[1..], x), x) + stages[0].coefficient
 }
 
-spec fn exact_term(stage: Stage, previous: Int, x: Int) -> Int {
+pub spec fn exact_term(stage: Stage, previous: Int, x: Int) -> Int {
   (previous * x + exact_bias(stage)).floor_div(1 << stage.shift)
 }
 
-spec fn exact_bias(stage: Stage) -> Int {
+pub spec fn exact_bias(stage: Stage) -> Int {
   if stage.rounding is :nearest { (1 << stage.shift) / 2 } else { 0 }
 }
 
-spec fn stage_fits(stages: [Stage], k: Int, input: Width, x: Int) -> Bool {
+pub spec fn stage_fits(stages: [Stage], k: Int, input: Width, x: Int) -> Bool {
   previous = exact_value(stages[k + 1..], x)
   sum_fits(stages[k], previous, x)
     and (k + 1 == stages.size or product_fits(stages[k], previous, stages[k + 1].width, x, input))
 }
 
-spec fn sum_fits(stage: Stage, previous: Int, x: Int) -> Bool {
+pub spec fn sum_fits(stage: Stage, previous: Int, x: Int) -> Bool {
   term = exact_term(stage, previous, x)
   fits(term, stage.width.bits)
     and fits(stage.coefficient, stage.width.bits)
@@ -134,10 +134,10 @@ spec fn product_fits(stage: Stage, previous: Int, width: Width, x: Int, input: W
   fits(previous * x, bits) and fits(previous * x + exact_bias(stage), bits)
 }
 
-spec fn fits(value: Int, bits: Int) -> Bool { -(1 << (bits - 1)) <= value < 1 << (bits - 1) }
+pub spec fn fits(value: Int, bits: Int) -> Bool { -(1 << (bits - 1)) <= value < 1 << (bits - 1) }
 
 // This is why `apply` needn't test its product.
-proof fn product_has_room(stage: Stage, previous: Int, width: Width, x: Int, input: Width) {
+pub proof fn product_has_room(stage: Stage, previous: Int, width: Width, x: Int, input: Width) {
   require fits(previous, width.bits), fits(x, input.bits)
   claim product_fits(stage, previous, width, x, input)
 }

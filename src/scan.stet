@@ -69,7 +69,7 @@ fn Scan.stretch_overflows(self, start: Reading) -> Bool {
 simd fn Scan.piece_overflows(self, start: Reading) -> Bool {
   first_x = Int(x_at(@input, start))
   for x in first_x..first_x + (piece_size >> dropped_bits(@input)) by block_size {
-    (_, strain) = lanes.run_checked(@steps, lanes.counting<block_rows>(x))
+    (_, strain) = lanes.run_checked(@steps, lanes.counting<block_rows>(i32(x)))
     if lanes.any_negative(strain) { return true }
   }
 
@@ -175,8 +175,10 @@ inline fn cubic_of<sharing>(piece: Size) -> Cubic {
 
 inline fn Scan.run_block<sharing>(self, piece: Size, offset: Size, edit contest: Contest) {
   first = piece * piece_size + offset
-  values =
-    lanes.run(@steps, lanes.counting<block_rows>(first / sharing - reading_count / sharing / 2))
+  values = lanes.run(
+    @steps,
+    lanes.counting<block_rows>(i32(first / sharing - reading_count / sharing / 2)),
+  )
 
   cubic = cubic_of<sharing>(piece)
   unit = if @result_width is :narrow { 1.0 / 16.0 } else { 1.0 / 1_048_576.0 }

@@ -11,7 +11,7 @@ const max_running = 8
 pub data Found { routine: Routine, worst: Worst }
 
 pub fn cheapest(tolerance: Degrees) -> Found? {
-  tested claim if result is some(found) {
+  claim if result is some(found) {
     is_within(tolerance, found.routine)
       and is_true_worst(found.worst, found.routine)
       and found.worst.error <= tolerance

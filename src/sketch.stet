@@ -1,6 +1,6 @@
 // The reference curve as cubic pieces, each with a measured bound on how far out it is. It's much
 // smaller than a table and quicker than the formula, and it says which few readings need that.
-import ./sensor { Reading, celsius, max_ticks, reading_count, tick_bits }
+import ./sensor { Reading, celsius, exact_ticks, max_ticks, reading_count, tick_bits }
 
 pub const piece_size = 1024
 pub const piece_count = reading_count / piece_size
@@ -66,6 +66,17 @@ fn is_bracketed(terms: [Column; 4], slack: Column, reading: Reading) -> Bool {
   first = offset / 16 * 16
   piece.below(offset) <= ticks <= piece.above(offset)
     and piece.below(first) <= ticks <= piece.above(first + 15)
+}
+
+// What the `where` says, of a reading that's one of `sharing` that share an x.
+pub proof fn brackets(sketch: Sketch, reading: Reading, sharing: Int) {
+  require sharing == 1 or sharing == 16
+  claim sketch.piece(reading / piece_size).below(i32(reading % piece_size / sharing * sharing))
+    <= exact_ticks(reading)
+  claim exact_ticks(reading) <= sketch.piece(reading / piece_size)
+    .above(i32(reading % piece_size / sharing * sharing + sharing - 1))
+
+  prove is_bracketed(sketch.terms, sketch.slack, reading)
 }
 
 fn draw() -> Sketch {
