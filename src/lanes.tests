@@ -1,4 +1,3 @@
-import arrays
 import ./routine { Width, x_at }
 import ./samples { RoutineSeed }
 import ./sensor { Reading, reading_count }
@@ -8,13 +7,17 @@ test "vectors work out what the routine does, and see the same overflows" (
   readings: [Reading; lane_count],
 ) {
   routine = seed.routine()
-  rows = [readings, arrays.map(readings, reading => Reading(reading_count / 2 + reading % 64 - 32))]
+  var rows = [readings; 2], xs = [[0; lane_count]; 2]
+  for edit reading in rows[1] { reading = reading_count / 2 + reading % 64 - 32 }
+  for row in 0..2 {
+    for lane, reading in rows[row] { xs[row][lane] = x_at(routine.input, reading) }
+  }
+
   steps = steps_of(routine) else {
     expect routine.run(readings[0]) is none
     return
   }
 
-  xs = arrays.map(rows, row => arrays.map(row, reading => Int(x_at(routine.input, reading))))
   (values, strain) = run_checked(steps, xs)
   expect run(steps, xs) == values
   for lane in 0..lane_count {

@@ -88,6 +88,7 @@ inline fn Descent.try_pairs(edit self, moves: Moves, move: Size, edit trouble: T
   lower = moves.usable & ((u64(1) << move.round_down(2)) - 1)
   var others = lower
   while others != 0 {
+    // Each pass takes the lowest row of moves that's left.
     if @is_stale { _ = @prepare(moves, move, trouble) }
     first = masks.first_set_bit(others).round_down(lane_count)
     top = min(first / 2 + row_coefficients, move / 2)

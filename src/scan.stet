@@ -11,7 +11,7 @@ import ./lanes { Step, lane_count }
 import ./polynomial { larger }
 import ./routine { Routine, Width, dropped_bits, x_at }
 import ./sensor { Reading, Ticks, reading_count }
-import ./sketch { piece_size }
+import ./sketch { Piece, PieceNumber, piece_size }
 
 // One scan teaches the search about every peak of the error, and not just the highest.
 const stretch_count = 64
@@ -34,18 +34,26 @@ pub fn peaks(routine: Routine) -> List<Peak>? {
   parallel.filled_by(stretch_count, n => scan.peak_in(n))
 }
 
-type Scan { input: Width, result_width: Width, steps: List<Step>, envelope: Envelope }
+type Scan {
+  input: Width,
+  ticks_per_unit: Int,
+  degrees_per_unit: F64,
+  steps: List<Step>,
+  envelope: Envelope,
+}
 
 // Returns none if a coefficient overflows.
 fn Scan.new(routine: Routine) -> Scan? {
   Scan {
     input: routine.input,
-    result_width: routine.result_width(),
+    ticks_per_unit: accuracy.ticks_per_unit(routine.result_width()),
+    degrees_per_unit: F64(1).ldexp(-routine.result_width().result_fraction_bits()),
     steps: try lanes.steps_of(routine),
     envelope: Envelope.new(routine),
   }
 }
 
+// Each level looks closer at the parts that the one before couldn't clear.
 fn Scan.overflows(self) -> Bool {
   for first in 0..reading_count by lane_count * stretch_size {
     for lane, risk in @envelope.overflow_risks(first, stretch_size) {
@@ -91,7 +99,6 @@ fn Scan.peak_in(self, stretch: Size) -> Peak {
     :wide => @contest<1>(stretch)
   }
 
-  unit = accuracy.ticks_per_unit(@result_width)
   var worst: Peak? = none
   for contender in contest.contenders {
     if contender.ceiling < contest.floor { continue }
@@ -100,7 +107,7 @@ fn Scan.peak_in(self, stretch: Size) -> Peak {
     last = contender.first + (1 << dropped_bits(@input)) - 1
     for reading in contender.first..=last by max(last - contender.first, 1) {
       reference = sensor.ticks_at(reading)
-      error = (contender.value * unit - reference).abs()
+      error = (contender.value * @ticks_per_unit - reference).abs()
       if worst is some(peak) and (error, peak.reading) < (peak.error, reading) { continue }
       worst = Peak { reading, reference, error }
     }
@@ -114,18 +121,7 @@ simd fn Scan.contest<sharing>(self, stretch: Size) -> Contest {
   require stretch < stretch_count
 
   first_piece = stretch * stretch_pieces
-  var levels = [0.0; stretch_pieces], slopes = [0.0; stretch_pieces]
-  var strays = [0.0; stretch_pieces], ceilings = [0.0; stretch_pieces]
-  for row in 0..stretch_pieces / lane_count {
-    gaps = @envelope.gaps(first_piece + row * lane_count)
-    for lane in 0..lane_count {
-      at = row * lane_count + lane
-      cubic = cubic_of<sharing>(first_piece + at)
-      stray = gaps.stray[lane] + cubic.spread + cubic.spread_slope.abs() + cubic.slack
-      (levels[at], slopes[at], strays[at]) = (gaps.level[lane], gaps.slope[lane], stray)
-      ceilings[at] = gaps.level[lane].abs() + gaps.slope[lane].abs() + stray
-    }
-  }
+  Survey { levels, slopes, strays, ceilings } = @survey<sharing>(first_piece)
 
   // Starting from the likeliest piece raises the floor soonest.
   var likeliest = 0, highest = 0.0
@@ -155,62 +151,82 @@ simd fn Scan.contest<sharing>(self, stretch: Size) -> Contest {
   contest
 }
 
+// On each of a stretch's pieces, the signed error is within a stray of `level + slope * place`. So
+// no error there is above the ceiling.
+data Survey { levels: ByPiece, slopes: ByPiece, strays: ByPiece, ceilings: ByPiece }
+type ByPiece = [F64; stretch_pieces]
+
+inline fn Scan.survey<sharing>(self, first_piece: Size) -> Survey {
+  require first_piece + stretch_pieces <= sketch.piece_count
+
+  var levels = [0.0; stretch_pieces], slopes = [0.0; stretch_pieces]
+  var strays = [0.0; stretch_pieces], ceilings = [0.0; stretch_pieces]
+  for row in 0..stretch_pieces / lane_count {
+    gaps = @envelope.gaps(first_piece + row * lane_count)
+    for lane in 0..lane_count {
+      at = row * lane_count + lane
+      band = band_of<sharing>(first_piece + at)
+      stray = gaps.stray[lane] + band.spread + band.spread_slope.abs() + band.slack
+      (levels[at], slopes[at], strays[at]) = (gaps.level[lane], gaps.slope[lane], stray)
+      ceilings[at] = gaps.level[lane].abs() + gaps.slope[lane].abs() + stray
+    }
+  }
+
+  Survey { levels, slopes, strays, ceilings }
+}
+
 // A piece of the sketch, as an x sees it. The readings that share the x lie to each side of the
-// cubic, by up to `spread + spread_slope * place`, give or take the slack.
-data Cubic { terms: [F64; 4], spread: F64, spread_slope: F64, slack: F64 }
+// piece's estimate, by up to `spread + spread_slope * place`, give or take the slack.
+data Band { piece: Piece, spread: F64, spread_slope: F64, slack: F64 }
 
-inline fn cubic_of<sharing>(piece: Size) -> Cubic {
-  require piece < sketch.piece_count
-
-  columns = sketch.curve.terms
-  terms = [columns[0][piece], columns[1][piece], columns[2][piece], columns[3][piece]]
+inline fn band_of<sharing>(number: PieceNumber) -> Band {
+  piece = sketch.curve.piece(number)
   side = F64(sharing - 1) / F64(piece_size)
-  Cubic {
-    terms,
-    spread: side * terms[1],
-    spread_slope: side * 2.0 * terms[2],
-    slack: sketch.curve.slack[piece] + side * (side * terms[2].abs() + 4.0 * terms[3].abs()),
+
+  // The spread is the first part of the cubic's change over `side`, and this bounds the rest.
+  rest = side * (side * piece.terms[2].abs() + 4.0 * piece.terms[3].abs())
+  Band {
+    piece,
+    spread: side * piece.terms[1],
+    spread_slope: side * 2.0 * piece.terms[2],
+    slack: piece.slack + rest,
   }
 }
 
-inline fn Scan.run_block<sharing>(self, piece: Size, offset: Size, edit contest: Contest) {
+inline fn Scan.run_block<sharing>(self, piece: PieceNumber, offset: Size, edit contest: Contest) {
   first = piece * piece_size + offset
-  values = lanes.run(
-    @steps,
-    lanes.counting<block_rows>(i32(first / sharing - reading_count / sharing / 2)),
-  )
+  first_x = i32(first / sharing - reading_count / sharing / 2)
+  values = lanes.run(@steps, lanes.counting<block_rows>(first_x))
 
-  cubic = cubic_of<sharing>(piece)
-  unit = if @result_width is :narrow { 1.0 / 16.0 } else { 1.0 / 1_048_576.0 }
+  band = band_of<sharing>(piece)
   first_place = sketch.place(F64(offset) + F64(sharing - 1) / 2.0)
   var results = [i32(0); block_size], errors = [0.0; block_size], largest = [0.0; lane_count]
   for row in 0..block_rows {
     for lane in 0..lane_count {
       i = row * lane_count + lane
       place = first_place + F64(i32(i * sharing)) / F64(piece_size / 2)
-      terms = cubic.terms
-      estimate = terms[3].mul_add(place, terms[2]).mul_add(place, terms[1]).mul_add(place, terms[0])
-      results[i] = i32.wrap(values[row][lane])
-      var error = F64(i32.wrap(values[row][lane])).mul_add(unit, -estimate).abs()
-      if sharing > 1 { error += cubic.spread_slope.mul_add(place, cubic.spread) }
-      errors[i] = error
+      value = i32.wrap(values[row][lane])
+      var error = F64(value).mul_add(@degrees_per_unit, -band.piece.estimate(place)).abs()
+      if sharing > 1 { error += band.spread_slope.mul_add(place, band.spread) }
+      (results[i], errors[i]) = (value, error)
       largest[lane] = larger(largest[lane], error)
     }
   }
 
-  least = contest.floor - cubic.slack
+  // Most blocks have no contender.
+  least = contest.floor - band.slack
   var contends = false
   for lane in 0..lane_count { contends |= largest[lane] >= least }
   if not contends { return }
 
-  for error in largest { contest.floor = larger(contest.floor, error - cubic.slack) }
-  var chosen = masks.bitmask_x64(i => errors[i] + cubic.slack >= contest.floor)
+  for error in largest { contest.floor = larger(contest.floor, error - band.slack) }
+  var chosen = masks.bitmask_x64(i => errors[i] + band.slack >= contest.floor)
   while chosen != 0 {
     i = masks.first_set_bit(chosen)
     contest.contenders.push(Contender {
       first: first + i * sharing,
       value: results[i],
-      ceiling: errors[i] + cubic.slack,
+      ceiling: errors[i] + band.slack,
     })
 
     chosen = masks.clear_first_set_bit(chosen)

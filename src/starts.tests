@@ -1,3 +1,6 @@
+import ./plain
+import ./samples { NearStart }
+
 test "the starts are in order of cost, and then of degree" {
   expect cheapest_first.map(start => (start.cycles, start.degree)).is_sorted()
   for start in cheapest_first { expect cost.cycles(start.routine()) == start.cycles }
@@ -11,4 +14,10 @@ test "each degree has a start, and its cheapest costs more than the one before" 
   })
 
   for degree in 1..firsts.size { expect firsts[degree] > firsts[degree - 1] }
+}
+
+test "a start's error is the plain one" (near: NearStart) {
+  start = near.start()
+  var known = plain.first_known(start.fit().peaks)
+  expect plain.worst_below(Int.max_value(), start.routine(), edit known) == start.error
 }
