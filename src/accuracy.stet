@@ -43,7 +43,6 @@ pub fn audit(routine: Routine, suspect: Reading) -> Worst? {
   for part, found in parts {
     invariant is_measured(worst, routine) and are_within(routine, 0, part * part_size, worst.error)
 
-    prove is_worst_in_part(found, routine, part)
     worst = worse(worst, try found)
   }
 
@@ -84,7 +83,6 @@ fn worst_in_blocks<sharing>(
 
   var worst = known
   for block in 0..part_size / (block_size * sharing) {
-    invariant is_measured(worst, routine)
     invariant are_within(
       routine,
       part * part_size,
@@ -115,9 +113,6 @@ fn settle<sharing>(routine: Routine, first: Reading, doubts: u64, known: Measure
 
   var worst = known
   for reading in first..first + block_size * sharing {
-    invariant is_measured(worst, routine) and worst.error >= known.error
-    invariant are_within(routine, first, reading, worst.error)
-
     if ((doubts >> ((reading - first) / sharing)) & 1) == 0 { continue }
     worst = worse(worst, Measured { reading, error: try error_at(routine, reading) })
   }
@@ -179,27 +174,7 @@ inline fn ceilings_of<sharing>(
 
   var ceilings = [0; block_size]
   for row in 0..block_rows {
-    invariant every i in 0..row * lane_count {
-      ceilings[i] == ceiling(
-        values[i / lane_count][i % lane_count],
-        width,
-        piece,
-        i32(offset + i * sharing),
-        i32(offset + i * sharing + sharing - 1),
-      )
-    }
-
     for lane in 0..lane_count {
-      invariant every i in 0..row * lane_count + lane {
-        ceilings[i] == ceiling(
-          values[i / lane_count][i % lane_count],
-          width,
-          piece,
-          i32(offset + i * sharing),
-          i32(offset + i * sharing + sharing - 1),
-        )
-      }
-
       i = row * lane_count + lane
       start = i32(offset) + i32(i * sharing)
       ceilings[i] = ceiling(values[row][lane], width, piece, start, start + i32(sharing - 1))

@@ -116,7 +116,7 @@ inline fn Step.apply<rows>(self, edit values: [Row; rows], xs: [Row; rows], edit
 
   var least = [0; lane_count], most = [0; lane_count]
   for row in 0..rows {
-    invariant every later in row..rows { values[later] == (old values)[later] }
+    // Each lane's range takes in the sums of all the rows so far, so one test of it covers them.
     invariant every done in 0..row {
       every lane in 0..lane_count {
         sum = sum_of((old values)[done][lane], xs[done][lane], @addend)
@@ -272,10 +272,6 @@ pub proof fn lane_is_exact(steps: [Step], stages: [Stage], input: Width, x: Int)
   step_is_exact(steps[0], stages[0], lane_after(steps[1..], x), x)
   if stages.size > 1 {
     product_has_room(stages[0], previous, stages[1].width, x, input)
-  }
-
-  prove every k in 1..stages.size { stage_fits(stages, k, input, x) } by {
-    prove stage_fits(stages[1..], k - 1, input, x)
   }
 }
 

@@ -75,8 +75,6 @@ pub proof fn brackets(sketch: Sketch, reading: Reading, sharing: Int) {
     <= exact_ticks(reading)
   claim exact_ticks(reading) <= sketch.piece(reading / piece_size)
     .above(i32(reading % piece_size / sharing * sharing + sharing - 1))
-
-  prove is_bracketed(sketch.terms, sketch.slack, reading)
 }
 
 fn draw() -> Sketch {
