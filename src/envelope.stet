@@ -31,6 +31,9 @@ pub fn Envelope.new(routine: Routine) -> Envelope {
     (unit, limit, count) = (F64(1).ldexp(-grid), F64(stage.width.limit()), F64(stage.coefficient))
     coefficient = (count - grids.average_loss(stage)) * unit
 
+    // A coefficient that overflows by itself leaves no room at all.
+    room = if stage.width.holds(stage.coefficient) { limit - count.abs() / 2.0 - 1.0 } else { -1.0 }
+
     // No derivative is larger than it would be at 1 if every coefficient were positive.
     for order in reverse 1..=taylor_terms { majorant[order] += majorant[order - 1] }
     majorant[0] += coefficient.abs()
@@ -41,7 +44,7 @@ pub fn Envelope.new(routine: Routine) -> Envelope {
       coefficient,
       noise,
       middle: count / 2.0 * unit,
-      room: (limit - count.abs() / 2.0 - 1.0) * unit,
+      room: room * unit,
       tail: majorant[taylor_terms],
     })
   }

@@ -1,3 +1,4 @@
+import ./routine { Stage }
 import ./samples { NearStart, RoutineSeed }
 
 type Piece = Int where 0 <= it <= piece_count - lane_count
@@ -30,4 +31,13 @@ test "any routine stays inside its envelope" (seed: RoutineSeed, piece: Piece) {
 
 test "a fitted routine stays inside its envelope" (near: NearStart, piece: Piece) {
   for first in [0, piece] { check_bounds(near.routine(), first) }
+}
+
+test "a coefficient that overflows is a risk, even where the term and the sum fit" {
+  stages: List<Stage> = [
+    Stage { width: :narrow, coefficient: 0, shift: 6, rounding: :nearest },
+    Stage { width: :narrow, coefficient: -33732, shift: 3, rounding: :nearest },
+    Stage { width: :wide, coefficient: 2006 },
+  ]
+  for first in [0, piece_count / 2 - 4] { check_bounds(Routine { input: :narrow, stages }, first) }
 }
