@@ -3,6 +3,9 @@
 ## Open questions
 - The brief doesn't say what units the routine returns. A 16-bit result counts sixteenths of a
   degree, and a 32-bit one counts 2^-20 °C. Converting them for display isn't part of the cost.
+- Must the fitting happen in each run? The Remez fits and their costs don't depend on the tolerance,
+  so they're worked out when the program is built. Nudging, choosing the winner and checking it on
+  every reading still happen in each run, and no answer is stored.
 
 ## Rules that must always hold
 1. The worst error that I'm told is the true worst over every reading, against the reference curve.
@@ -20,4 +23,5 @@
 - Degrees run from 0 to 30. Past about 25, 32-bit rounding loses more than the better fit gains, so
   nothing passes below about 0.00025 °C.
 - Of two routines that cost the same, the one with the lower degree is printed.
+- If several readings share the worst error, the lowest of them is named.
 - The same tolerance always gives the same output, on any number of cores.

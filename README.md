@@ -30,8 +30,9 @@ int32_t temperature(int32_t reading) {
 ```
 
 If nothing passes, it says so on standard error and exits with 1, as `tmp/pyrofit 0.0001` does. It
-exits with 2 for a bad command line, and 3 if its output was lost. A search takes at most about a
-second on four cores, and 20 MB.
+exits with 2 for a bad command line, and 3 if its output was lost. On four cores with AVX-512, most
+searches take a few milliseconds, and the slowest about a tenth of a second and 3 MB. With only AVX2
+they take about twice as long.
 
 | Tolerance, °C | 10 | 1 | 0.1 | 0.01 | 0.001 | 0.00025 |
 |-|-|-|-|-|-|-|
@@ -47,19 +48,33 @@ takes a cycle for each word, and a multiplication takes 4 for each pair of words
 many words as its two factors together.
 
 ## How it searches
-1. Remez exchange fits each degree in turn (src/remez.stet).
+The first two steps depend only on the sensor, so they run when the program is built
+(src/starts.stet). So does drawing a sketch of the curve, in 1,024 cubic pieces (src/sketch.stet).
+That makes a fresh build take some tens of seconds. The other steps happen on every run.
+
+1. Remez exchange fits each degree (src/remez.stet).
 2. Each fit is rounded onto grids in many layouts, which differ in the width of x, in how many stages
-   are 16-bit, and in how the last shift rounds (src/grids.stet). The cheapest are tried first.
-3. Coefficients are nudged among their neighbors (src/nudge.stet). A candidate is tried on known
-   troublesome readings first (src/trouble.stet), and a promising one on all of them
-   (src/scan.stet), which finds more such readings.
-4. The winner is measured again by plain code (src/accuracy.stet), and that's what is reported.
+   are 16-bit, and in how the last shift rounds (src/grids.stet).
+3. The layouts that might meet the tolerance are refined, cheapest first and several at once, until
+   one passes (src/search.stet, src/refine.stet).
+4. Refining nudges coefficients among their neighbors (src/nudge.stet). A candidate is tried on known
+   troublesome readings first (src/trouble.stet). A promising one is scanned for its worst readings
+   (src/scan.stet), which finds more such readings. The scan skips those that a bound on the routine
+   rules out (src/envelope.stet).
+5. The winner is run on every value of x, with none skipped and every overflow checked
+   (src/accuracy.stet), and that's what is reported. Each result is compared with the sketch, and
+   with the curve's formula if it could be the worst.
 
 ## What's proved
-- The final measurement gives the true worst error over every reading, against the table of the
-  reference curve, rounded up to a millionth of a degree. The reading that it names has that error.
+- The final measurement gives the true worst error over every reading, against the curve's formula
+  as computed in 64-bit floats, rounded up to a millionth of a degree. The reading that it names has
+  that error, once it's rounded the same way.
 - That measurement refuses a routine exactly when some coefficient, product, shifted term or sum
   overflows its width on some reading.
+
+## What's checked on every build
+The first proof needs the sketch's bounds to hold the formula's value at every reading. The build
+tests all of them, and stops if one doesn't.
 
 ## What's checked on every run
 The winner has to get through that measurement, with no overflow and within the tolerance. If a bug
@@ -69,7 +84,9 @@ in the search chose one that didn't, the program would stop and print no routine
 - That the printed C and its figures are what was measured. One test interprets the text of
   generated routines, as on a processor with a 16-bit `int`. Another compiles the program's output,
   traps overflows, and compares every reading with a curve that's worked out separately.
-- That the table follows Planck's law, that Remez finds the best fit, and the cycle counts.
-- That the vector scan agrees with a plain one.
+- That the formula follows Planck's law, that Remez finds the best fit, and the cycle counts.
+- That the fast nudging and scanning make the same choices as plain versions (src/plain.tests,
+  src/scan.tests), and that a sweep of 41 tolerances prints what the untuned program did, on one
+  core and on four (test/sweep.sh).
 - That the search finds routines, picks the cheapest of those that pass, and never picks a costlier
   one for a looser tolerance. It's a heuristic, so a cheaper routine than the one printed may exist.
