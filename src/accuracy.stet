@@ -41,7 +41,7 @@ pub fn audit(routine: Routine, suspect: Reading) -> Worst? {
 
   var worst = suspected
   for part, found in parts {
-    invariant is_measured(worst, routine) and are_within(routine, 0, part * part_size, worst.error)
+    invariant is_measured(worst, routine) and are_outranked(routine, 0, part * part_size, worst)
 
     worst = worse(worst, try found)
   }
@@ -83,11 +83,11 @@ fn worst_in_blocks<sharing>(
 
   var worst = known
   for block in 0..part_size / (block_size * sharing) {
-    invariant are_within(
+    invariant are_outranked(
       routine,
       part * part_size,
       part * part_size + block * (block_size * sharing),
-      worst.error,
+      worst,
     )
 
     first = part * part_size + block * (block_size * sharing)
@@ -105,8 +105,8 @@ fn settle<sharing>(routine: Routine, first: Reading, doubts: u64, known: Measure
     are_cleared(routine, first, sharing, doubts, known.error)
   claim if result is some(worst) {
     is_measured(worst, routine)
-      and worst.error >= known.error
-      and are_within(routine, first, first + block_size * sharing, worst.error)
+      and outranks(worst, known.reading, known.error)
+      and are_outranked(routine, first, first + block_size * sharing, worst)
   } else {
     any r in 0..reading_count { not stays_in_width(routine, r) }
   }
@@ -210,10 +210,21 @@ pub fn rounded_up(error: ErrorTicks) -> Degrees {
 }
 
 // No reading is worse than the stated error, and the stated reading is worse than one millionth of
-// a degree less.
+// a degree less. Before any rounding, it's the worst reading, and the lowest of those that tie.
 pub spec fn is_true_worst(worst: Worst, routine: Routine) -> Bool {
   is_within(worst.error, routine)
     and not is_at_most(exact_error(routine, worst.reading), worst.error.units - 1)
+    and is_first_worst(worst.reading, routine)
+}
+
+spec fn is_first_worst(reading: Reading, routine: Routine) -> Bool {
+  every r in 0..reading_count {
+    if r < reading {
+      exact_error(routine, r) < exact_error(routine, reading)
+    } else {
+      exact_error(routine, r) <= exact_error(routine, reading)
+    }
+  }
 }
 
 pub spec fn is_within(limit: Degrees, routine: Routine) -> Bool {
@@ -237,10 +248,14 @@ spec fn is_measured(measured: Measured, routine: Routine) -> Bool {
   measured.error == exact_error(routine, measured.reading)
 }
 
-spec fn are_within(routine: Routine, start: Int, end: Int, error: Int) -> Bool {
+spec fn outranks(worst: Measured, reading: Int, error: Int) -> Bool {
+  error < worst.error or (error == worst.error and worst.reading <= reading)
+}
+
+spec fn are_outranked(routine: Routine, start: Int, end: Int, worst: Measured) -> Bool {
   every r in 0..reading_count {
     if start <= r < end {
-      stays_in_width(routine, r) and exact_error(routine, r) <= error
+      stays_in_width(routine, r) and outranks(worst, r, exact_error(routine, r))
     }
   }
 }
@@ -248,7 +263,7 @@ spec fn are_within(routine: Routine, start: Int, end: Int, error: Int) -> Bool {
 spec fn is_worst_in_part(found: Measured?, routine: Routine, part: Int) -> Bool {
   worst = found else return any r in 0..reading_count { not stays_in_width(routine, r) }
   is_measured(worst, routine)
-    and are_within(routine, part * part_size, (part + 1) * part_size, worst.error)
+    and are_outranked(routine, part * part_size, (part + 1) * part_size, worst)
 }
 
 spec fn is_sharing(routine: Routine, sharing: Int) -> Bool {

@@ -57,6 +57,12 @@ test "of two readings that are as bad, the earlier is named" {
   expect worse(early, late) == early and worse(late, early) == early
 }
 
+test "a tie between the two ends goes to the cold one, whichever is suspected" {
+  halfway = Routine { ..constant(:narrow, 1150 * 16), input: each(Width.all) }
+  expect error_at(halfway, 0) == error_at(halfway, reading_count - 1)
+  expect audit(halfway, each(0, 654_321, reading_count - 1)) == Worst { error: 450, reading: 0 }
+}
+
 test "a routine that overflows on only the last reading has no error to report" {
   stages: List<Stage> = [
     Stage { width: :wide, coefficient: i32.max_value() - 524_286 },
