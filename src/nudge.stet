@@ -5,6 +5,7 @@
 // better is taken at once. plain.tests has the version that tries them one at a time.
 import masks
 import ./accuracy { ErrorTicks }
+import ./cost { exact_cycles }
 import ./lanes { Frame, Row, Step, lane_count }
 import ./moves { Moves, row_coefficients }
 import ./routine { Routine, Width }
@@ -19,6 +20,9 @@ const max_sweeps = 4
 // Lowers the routine's worst error on the troublesome readings, which starts at `error`, and
 // returns the new one. Only the coefficients change, so the cost doesn't.
 pub fn improve(edit routine: Routine, error: ErrorTicks, edit trouble: Trouble) -> ErrorTicks {
+  claim exact_cycles(routine) == exact_cycles(old routine)
+  claim routine.stages.size == (old routine).stages.size
+
   var descent = Descent.new(routine, error)
   for size in move_sizes {
     moves = Moves.new(routine, size * F64(descent.least).ldexp(-tick_bits))
@@ -32,6 +36,7 @@ pub fn improve(edit routine: Routine, error: ErrorTicks, edit trouble: Trouble) 
     stage.coefficient = i32(descent.steps[k].addend >> stage.shift)
   }
 
+  proof cost.coefficients_cost_nothing(routine, old routine)
   descent.least
 }
 
