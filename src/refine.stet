@@ -4,11 +4,12 @@
 // The tolerance only decides when this gives up, and never which candidate comes next. That's why a
 // layout that passes one tolerance also passes every looser one.
 import ./accuracy { Degrees, ErrorTicks }
+import ./cost { exact_cycles }
 import ./nudge
 import ./routine { Routine }
 import ./scan
-import ./sensor { Reading }
-import ./starts { Start }
+import ./sensor { Reading, max_ticks, tick_bits }
+import ./starts { Start, is_priced_as }
 import ./trouble { Trouble }
 
 // Nudging doesn't win back half of an error, so a routine that's further out isn't worth the time.
@@ -26,46 +27,182 @@ const least_narrow_error = (sensor.ticks_at(15) - sensor.ticks_at(0)) / 2
 
 pub data Passed { routine: Routine, error: ErrorTicks, reading: Reading }
 
+pub fn is_hopeful(start: Start, tolerance: Degrees) -> Bool {
+  is_tolerable(least_error(start), tolerance)
+}
+
+// No refinement of this start is expected to do better.
+fn least_error(start: Start) -> ErrorTicks {
+  fitted = (start.fit().error * F64(1 << tick_bits)).to_int_clamped(0, max_ticks)
+  shared = if start.layout.input is :narrow { least_narrow_error } else { 0 }
+  max(max(fitted, shared), start.error / hopeless_ratio)
+}
+
+// The error is the worst on the troublesome readings.
+data Candidate { routine: Routine, trouble: Trouble, error: ErrorTicks }
+
+fn Candidate.of(start: Start) -> Candidate {
+  claim is_priced_as(result.routine, start)
+
+  trouble = Trouble.new(start.layout.input, start.fit().peaks)
+  Candidate { routine: start.routine(), trouble, error: start.error }
+}
+
+fn Candidate.nudge(edit self) {
+  claim are_alike(@routine, old @routine)
+
+  @error = nudge.improve(edit @routine, @error, edit @trouble)
+}
+
+// Returns the worst reading, or none if any overflows. The troublesome readings then include the
+// worst of all, so the error is the true one.
+fn Candidate.scan(edit self) -> Reading? {
+  claim @routine == old @routine
+
+  peaks = try scan.peaks(@routine)
+  for peak in peaks { @trouble.learn(peak.reading, peak.reference) }
+  worst = peaks.max_by(peak => peak.error) else panic("a scan finds a peak in each stretch")
+  @error = worst.error
+  worst.reading
+}
+
 pub type Refinement {
-  routine: Routine,
-  trouble: Trouble,
-  error: ErrorTicks,  // on the troublesome readings
-  scans: Int = 0,
+  pub readonly start: Start,
+  pub readonly tolerance: Degrees,
+  candidate: Candidate,
+  scans: Size = 0,
   pub readonly is_finished: Bool = false,
   pub readonly best: Passed? = none,  // the most accurate candidate that has passed a scan
 }
+  // However it's paused and resumed, it ends with the start's outcome.
+  claim outcome(@start, @tolerance)
+    == if @is_finished {
+      @best
+    } else {
+      best_after(@candidate, @best, max_scans - @scans, @tolerance)
+    }
+  claim @is_finished or @scans < max_scans
+  claim @best is none or outcome(@start, @tolerance) is not none
 
-pub fn is_hopeful(start: Start, tolerance: Degrees) -> Bool {
-  start.fit().error <= F64(tolerance)
-    and is_tolerable(start.error / hopeless_ratio, tolerance)
-    and (start.layout.input is :wide or is_tolerable(least_narrow_error, tolerance))
+pub fn Refinement.new(start: Start, tolerance: Degrees) -> Refinement {
+  claim result.start == start and result.tolerance == tolerance
+
+  candidate = Candidate.of(start)
+  Refinement { start, tolerance, candidate }
 }
 
-pub fn Refinement.new(start: Start) -> Refinement {
-  trouble = Trouble.new(start.layout.input, start.fit().peaks)
-  Refinement { routine: start.routine(), trouble, error: start.error }
-}
+// Runs one round.
+pub fn Refinement.advance(edit self) {
+  claim @start == old @start and @tolerance == old @tolerance
 
-pub fn Refinement.advance(edit self, tolerance: Degrees) { @is_finished = not @round(tolerance) }
-
-// Returns whether another round is worth running.
-fn Refinement.round(edit self, tolerance: Degrees) -> Bool {
-  hoped_for = nudge.improve(edit @routine, @error, edit @trouble)
-  if not is_tolerable(hoped_for - hoped_for / near_miss_share, tolerance) { return false }
-
-  // The troublesome readings now include the worst of all, so this error is the true one.
-  peaks = scan.peaks(@routine) else return false
-  for peak in peaks { @trouble.learn(peak.reading, peak.reference) }
-  @scans += 1
-  worst = peaks.max_by(peak => peak.error) else panic("a scan finds a peak in each stretch")
-  @error = worst.error
-  if is_tolerable(@error, tolerance) and @error < (@best?.error else Int.max_value()) {
-    @best = Passed { routine: @routine, error: @error, reading: worst.reading }
+  if @is_finished { return }
+  @candidate.nudge()
+  prove identical(nudged(old @candidate), some(@candidate))
+  hoped_for = @candidate.error
+  spec before = @candidate
+  if not is_worth_scanning(hoped_for, @tolerance) {
+    @is_finished = true
+    return
   }
 
-  @error != hoped_for and @scans < max_scans
+  reading = @candidate.scan() else {
+    @is_finished = true
+    return
+  }
+
+  prove identical(scanned(before), some((@candidate, reading)))
+  error = @candidate.error
+  if is_tolerable(error, @tolerance) and error < (@best?.error else Int.max_value()) {
+    @best = Passed { routine: @candidate.routine, error, reading }
+  }
+
+  @scans += 1
+  @is_finished = error == hoped_for or @scans == max_scans
+}
+
+fn is_worth_scanning(error: ErrorTicks, tolerance: Degrees) -> Bool {
+  is_tolerable(error - error / near_miss_share, tolerance)
 }
 
 fn is_tolerable(error: ErrorTicks, tolerance: Degrees) -> Bool {
   accuracy.rounded_up(error) <= tolerance
+}
+
+// The rest of this file says what refining a start comes to, if it's run to its end. It takes the
+// nudges and the scans as they are, and relies only on their not being told the tolerance.
+
+pub spec fn outcome(start: Start, tolerance: Degrees) -> Passed? {
+  first = first_candidate(start) else return none
+  best_after(first, none, max_scans, tolerance)
+}
+
+spec fn best_after(
+  candidate: Candidate,
+  best: Passed?,
+  rounds: Int,
+  tolerance: Degrees,
+) -> Passed? {
+  decreases rounds
+  claim best is none or result is not none
+
+  if rounds <= 0 { return best }
+  hope = nudged(candidate) else return best
+  if not is_worth_scanning(hope.error, tolerance) { return best }
+  (next, reading) = scanned(hope) else return best
+  is_better =
+    is_tolerable(next.error, tolerance) and (best is not some(known) or next.error < known.error)
+  kept = if is_better {
+    some(Passed { routine: next.routine, error: next.error, reading })
+  } else {
+    best
+  }
+
+  if next.error == hope.error { kept } else { best_after(next, kept, rounds - 1, tolerance) }
+}
+
+// These three only put the steps in a form that a claim can call. To a proof, each is also none if
+// its step panics.
+fn first_candidate(start: Start) -> Candidate? { Candidate.of(start) }
+
+fn nudged(candidate: Candidate) -> Candidate? {
+  var next = copy candidate
+  next.nudge()
+  next
+}
+
+fn scanned(candidate: Candidate) -> (Candidate, Reading)? {
+  var next = copy candidate
+  reading = try next.scan()
+  (next, reading)
+}
+
+spec fn are_alike(a: Routine, b: Routine) -> Bool {
+  exact_cycles(a) == exact_cycles(b) and a.stages.size == b.stages.size
+}
+
+pub proof fn cost_is_kept(start: Start, tolerance: Degrees) {
+  claim if outcome(start, tolerance) is some(passed) { is_priced_as(passed.routine, start) }
+
+  if first_candidate(start) is some(first) { rounds_keep_cost(first, none, max_scans, tolerance) }
+}
+
+proof fn rounds_keep_cost(candidate: Candidate, best: Passed?, rounds: Int, tolerance: Degrees) {
+  require if best is some(known) { are_alike(known.routine, candidate.routine) }
+  claim if best_after(candidate, best, rounds, tolerance) is some(passed) {
+    are_alike(passed.routine, candidate.routine)
+  }
+}
+
+pub proof fn looser_still_passes(start: Start, tight: Degrees, loose: Degrees) {
+  require tight <= loose
+  claim if is_hopeful(start, tight) { is_hopeful(start, loose) }
+  claim outcome(start, tight) is none or outcome(start, loose) is not none
+
+  if first_candidate(start) is some(first) { looser_goes_as_far(first, max_scans, tight, loose) }
+}
+
+proof fn looser_goes_as_far(candidate: Candidate, rounds: Int, tight: Degrees, loose: Degrees) {
+  require tight <= loose
+  claim best_after(candidate, none, rounds, tight) is none
+    or best_after(candidate, none, rounds, loose) is not none
 }

@@ -52,8 +52,8 @@ fn first_to_pass(tolerance: Degrees) -> Passed? {
 data Job { rank: Size, refinement: Refinement? = none }
 
 fn Job.advanced(take self, start: Start, tolerance: Degrees) -> Job {
-  var refinement = take @refinement else Refinement.new(start)
-  refinement.advance(tolerance)
+  var refinement = take @refinement else Refinement.new(start, tolerance)
+  refinement.advance()
   Job { rank: @rank, refinement }
 }
 

@@ -51,8 +51,8 @@ test "no layout that passes is cheaper than the one chosen" {
       var known = plain.first_known(fit.peaks)
       error = plain.worst_below(Int.max_value(), routine, edit known) else continue
       start = Start { degree: u8(degree), layout, cycles: u16(cost.cycles(routine)), error }
-      var refinement = Refinement.new(start)
-      while not refinement.is_finished { refinement.advance(tolerance) }
+      var refinement = Refinement.new(start, tolerance)
+      while not refinement.is_finished { refinement.advance() }
       if refinement.best is some(passed) { costs.push(cost.cycles(passed.routine)) }
     }
   }

@@ -1,7 +1,7 @@
 // Where the search may start: each degree's fit, in each layout. These depend only on the sensor,
 // so they're worked out when the program is built.
 import ./accuracy { ErrorTicks }
-import ./cost
+import ./cost { exact_cycles }
 import ./grids { Layout }
 import ./remez { Fit }
 import ./routine { Routine, Width }
@@ -18,13 +18,31 @@ pub const fits = List.filled_by(max_degree + 1, degree => remez.fit(degree, sens
 // Of two that cost the same, the one with the lower degree comes first.
 pub const cheapest_first = all_starts()
 
-// The error is the worst on the readings that are troublesome from the start.
+// The error is the worst on the readings that are troublesome from the start. The search's proof
+// rests on the `where`, which is tested on every start as the program is built.
 pub data Start { degree: u8, layout: Layout, cycles: u16, error: ErrorTicks }
+  where is_listed_truly(degree, layout, cycles)
 
 pub fn Start.fit(self) -> read Fit { fits[@degree] }
 
 pub fn Start.routine(self) -> Routine {
-  grids.round(@fit().coefficients, @layout) else panic("a start's layout suits its fit")
+  claim is_priced_as(result, self)
+
+  rounded(@degree, @layout) else panic("a start's layout suits its fit")
+}
+
+fn rounded(degree: u8, layout: Layout) -> Routine? {
+  grids.round((try fits.get(degree)).coefficients, layout)
+}
+
+fn is_listed_truly(degree: u8, layout: Layout, cycles: u16) -> Bool {
+  rounded(degree, layout) is some(routine)
+    and routine.degree() == degree
+    and cost.cycles(routine) == cycles
+}
+
+pub spec fn is_priced_as(routine: Routine, start: Start) -> Bool {
+  exact_cycles(routine) == start.cycles and routine.stages.size == start.degree + 1
 }
 
 fn all_starts() -> List<Start> {
