@@ -6,6 +6,7 @@ import ./cost
 import ./listing
 import ./search { Found }
 import ./sensor
+import ./starts
 
 // Prints the cheapest integer routine that it can find for turning a pyrometer's readings into
 // temperatures. Exits with 1 if none is within the tolerance.
@@ -17,7 +18,7 @@ Options is cli.Cli { tolerance as "TOLERANCE" }
 
 fn main() -> u8 {
   options = cli.read<Options>("pyrofit") catch e { return cli.report(e) }
-  found = search.cheapest(options.tolerance)
+  found = search.cheapest(starts.ranking, options.tolerance)
     else return io.report(1, "pyrofit: no routine was found within {options.tolerance} °C")
 
   io.write_stdout(report(found, options.tolerance)) catch e {

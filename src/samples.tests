@@ -21,7 +21,7 @@ fn StageSeed.stage(self) -> Stage {
 pub data NearStart { number: u32, knocks: [i8; 3] }
 
 pub fn NearStart.start(self) -> Start {
-  starts.cheapest_first[Int(@number *% 0x9e37_79b9) % starts.cheapest_first.size]
+  starts.ranking.cheapest_first[Int(@number *% 0x9e37_79b9) % starts.ranking.cheapest_first.size]
 }
 
 pub fn NearStart.routine(self) -> Routine {

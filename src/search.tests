@@ -1,7 +1,9 @@
 import random
+import ./agenda { Job }
 import ./cost
 import ./grids
 import ./plain
+import ./refine { Refinement }
 import ./remez { Fit }
 import ./starts { max_degree }
 import ./sensor
@@ -16,7 +18,7 @@ fn rounded_routines(fit: Fit, cheaper_than: Int?) -> List<Routine> {
 }
 
 fn find(tolerance: Degrees) -> Found {
-  cheapest(tolerance) else panic("nothing is within {tolerance}")
+  cheapest(starts.ranking, tolerance) else panic("nothing is within {tolerance}")
 }
 
 test "a loose tolerance needs only a constant" {
@@ -29,7 +31,7 @@ test "an error that equals the tolerance passes" {
   expect find(found.worst.error - 0.000001) != found
 }
 
-test "nothing is within a tolerance of zero" { expect cheapest(0) is none }
+test "nothing is within a tolerance of zero" { expect cheapest(starts.ranking, 0) is none }
 
 test "nudging saves a degree" {
   for start in rounded_routines(remez.fit(11, sensor.celsius), cheaper_than: 81) {
@@ -64,17 +66,16 @@ test "no layout that passes is cheaper than the one chosen" {
 test "rounds that run at the same time may end in any order" {
   order = each(0..3)
   tolerance: Degrees = 0.73
-  hopeful = starts.cheapest_first.filter(start => refine.is_hopeful(start, tolerance))
-  var agenda = Agenda { end: hopeful.size }, running = List<Job>(), rng = random.new(u64(order))
+  hopeful = starts.ranking.cheapest_first.filter(start => refine.is_hopeful(start, tolerance))
+  var agenda = Agenda.new(hopeful, tolerance), running = List<Job>(), rng = random.new(u64(order))
   loop {
     while running.size < max_running and agenda.next() is some(job) { running.push(job) }
     if running.is_empty() { break }
     job = running.remove(if order == 0 { running.size - 1 } else { rng.below(running.size) })
-    start = hopeful[job.rank]
-    agenda.record(job.advanced(start, tolerance))
+    agenda.record(job.advanced())
   }
 
-  expect agenda.winner is not none and agenda.winner == first_to_pass(tolerance)
+  expect agenda.winner is not none and agenda.winner == first_to_pass(starts.ranking, tolerance)
 }
 
 test "a higher degree wins if it can use narrower arithmetic" {

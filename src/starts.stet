@@ -15,13 +15,21 @@ pub const max_degree = 30
 
 pub const fits = List.filled_by(max_degree + 1, degree => remez.fit(degree, sensor.celsius))
 
-// Of two that cost the same, the one with the lower degree comes first.
-pub const cheapest_first = all_starts()
+pub const ranking = Ranking { cheapest_first: all_starts() }
+
+// Of two that cost the same, the one with the lower degree comes first. The search's proof rests on
+// the `where`, which is tested as the program is built.
+pub data Ranking { cheapest_first: List<Start> }
+  where every j in 0..cheapest_first.size {
+    every i in 0..j { cheapest_first[i].price() <= cheapest_first[j].price() }
+  }
 
 // The error is the worst on the readings that are troublesome from the start. The search's proof
 // rests on the `where`, which is tested on every start as the program is built.
 pub data Start { degree: u8, layout: Layout, cycles: u16, error: ErrorTicks }
   where is_listed_truly(degree, layout, cycles)
+
+fn Start.price(self) -> (u16, u8) { (@cycles, @degree) }
 
 pub fn Start.fit(self) -> read Fit { fits[@degree] }
 

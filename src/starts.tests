@@ -2,15 +2,16 @@ import ./plain
 import ./samples { NearStart }
 
 test "the starts are in order of cost, and then of degree" {
-  expect cheapest_first.map(start => (start.cycles, start.degree)).is_sorted()
-  for start in cheapest_first { expect cost.cycles(start.routine()) == start.cycles }
+  expect ranking.cheapest_first.map(start => (start.cycles, start.degree)).is_sorted()
+  for start in ranking.cheapest_first { expect cost.cycles(start.routine()) == start.cycles }
 }
 
 // This is why going by cost finds what going degree by degree would, which stops at the first
 // degree that has nothing cheaper to offer.
 test "each degree has a start, and its cheapest costs more than the one before" {
   firsts = List.filled_by(max_degree + 1, degree => {
-    cheapest_first.first_where(start => start.degree == degree)?.cycles else panic("it has none")
+    ranking.cheapest_first.first_where(start => start.degree == degree)?.cycles
+      else panic("it has none")
   })
 
   for degree in 1..firsts.size { expect firsts[degree] > firsts[degree - 1] }

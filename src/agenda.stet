@@ -1,0 +1,87 @@
+// Shares out the rounds of a search, and keeps track of which start has won.
+import ./accuracy { Degrees }
+import ./refine { Passed, Refinement, outcome }
+import ./starts { Start }
+
+// One start's next round. Its rank is its place in order of cost.
+pub type Job { rank: Size, start: Start, tolerance: Degrees, refinement: Refinement? = none }
+
+pub fn Job.advanced(take self) -> Job {
+  var refinement = take @refinement else Refinement.new(@start, @tolerance)
+  refinement.advance()
+  Job { rank: @rank, start: @start, tolerance: @tolerance, refinement }
+}
+
+// Rounds may end in any order. Every rank below `end` is refined to its finish, so the winner is
+// the one that taking them in turn would find.
+pub type Agenda {
+  pub readonly starts: List<Start>,
+  pub readonly tolerance: Degrees,
+  pub readonly begun: Size = 0,
+  pub readonly end: Size,  // No rank from here on can win.
+  pub readonly winner: Passed? = none,
+  is_finished: List<Bool>,  // by rank
+  paused: List<Job> = [],
+}
+  claim @end <= @starts.size and @is_finished.size == @starts.size
+  // Ranks are only dropped for a cheaper one that passes.
+  claim if @winner is none {
+    @end == @starts.size
+  } else {
+    @end > 0 and outcome(@starts[@end - 1], @tolerance) is not none
+  }
+  // A finished rank has either failed, or is the winner.
+  claim every rank in 0..@end {
+    if @is_finished[rank] {
+      outcome(@starts[rank], @tolerance) == if rank == @end - 1 { @winner } else { none }
+    }
+  }
+
+pub fn Agenda.new(starts: [Start], tolerance: Degrees) -> Agenda {
+  Agenda { starts, tolerance, end: starts.size, is_finished: List.filled(starts.size, false) }
+}
+
+pub fn Agenda.next(edit self) -> Job? {
+  if @paused.find_min_by(job => job.rank) is some(at) { return @paused.swap_remove(at) }
+  if @begun >= @end { return none }
+  @begun += 1
+  Job { rank: @begun - 1, start: @starts[@begun - 1], tolerance: @tolerance }
+}
+
+pub fn Agenda.record(edit self, take job: Job) {
+  if job.rank >= @end { return }
+  refinement = job.refinement else panic("a job that has run has a refinement")
+  if refinement.start != @starts[job.rank] or refinement.tolerance != @tolerance {
+    panic("a job comes back to the agenda that gave it out")
+  }
+
+  if refinement.best is some(passed) {
+    (@winner, @end) = (passed, job.rank + 1)
+    @paused.retain(other => other.rank < job.rank)
+  }
+
+  @is_finished[job.rank] = refinement.is_finished
+  if not refinement.is_finished { @paused.push(job) }
+}
+
+pub fn Agenda.is_settled(self) -> Bool {
+  claim if result { @winner == first_outcome(@starts, @tolerance) }
+
+  is_settled = @is_finished[..@end].all(is_finished => is_finished)
+  proof if is_settled and @end > 0 { failures_are_skipped(@starts, @end - 1, @tolerance) }
+  is_settled
+}
+
+// What taking the starts in turn would find.
+pub spec fn first_outcome(starts: [Start], tolerance: Degrees) -> Passed? {
+  start = starts.first() else return none
+  outcome(start, tolerance) else first_outcome(starts[1..], tolerance)
+}
+
+proof fn failures_are_skipped(starts: [Start], count: Int, tolerance: Degrees) {
+  require 0 <= count <= starts.size
+  require every rank in 0..count { outcome(starts[rank], tolerance) is none }
+  claim first_outcome(starts, tolerance) == first_outcome(starts[count..], tolerance)
+
+  if count > 0 { failures_are_skipped(starts[1..], count - 1, tolerance) }
+}
