@@ -1,7 +1,9 @@
 // Prints a routine as a C function, which is right whether an int has 16 bits or more.
+import ./c
 import ./grids
 import ./routine { Routine, Width, dropped_bits, midpoint }
 import ./sensor
+import ./translation { computes, declaration_at, is_translation, line_count }
 
 const preamble = """
   #include <stdint.h>
@@ -10,6 +12,8 @@ const preamble = """
   """
 
 pub fn c_source(routine: Routine) -> Text {
+  claim is_listing_of(result, routine)
+
   result_width = routine.result_width()
   var source = "{preamble}\n\n"
   source.add("// Takes a reading from 0 to {sensor.reading_count - 1}, and returns degrees Celsius")
@@ -18,16 +22,44 @@ pub fn c_source(routine: Routine) -> Text {
 
   lines = statements(routine)
   column = lines.map(line => line.code.size).max() else panic("a routine has a stage")
-  for line in lines {
-    source.add("  {line.code.pad_end(column)}  // units of 2^{-line.grid}\n")
+  spec opening = source
+  prove opening
+    == heading(routine)
+      + c.type_text(translation.type_of(result_width))
+      + " temperature(int32_t reading) \{\n"
+  spec var written = List<c.Line>()
+  for at, line in lines {
+    invariant written.size == at and source == opening + written.flat_map(each => c.line_text(each))
+    invariant every i, each in written { each.declaration == declaration_at(routine, i) }
+
+    spec next = c.Line {
+      declaration: declaration_at(routine, at),
+      padding: column - line.code.char_count(),
+      exponent: -line.grid,
+    }
+
+    text = "  {line.code.pad_end(column)}  // units of 2^{-line.grid}\n"
+    prove text == c.line_text(next)
+    source.add(text)
+    spec written = written + [next]
   }
 
+  spec function = c.Function {
+    result_kind: translation.type_of(result_width),
+    lines: written,
+    answer: :a(0),
+  }
+
+  proof translation.is_faithful(function, routine)
+  prove source + "  return a0;\n}\n" == heading(routine) + c.function_text(function)
   source + "  return a0;\n}\n"
 }
 
 data Statement { code: Text, grid: Int }
 
 fn statements(routine: Routine) -> List<Statement> {
+  claim result.size == line_count(routine) and are_spelled(result, routine)
+
   var lines = List<Statement>()
   if routine.degree() > 0 {
     code = "{c_type(routine.input)} x = {x_expression(routine.input)};"
@@ -35,6 +67,8 @@ fn statements(routine: Routine) -> List<Statement> {
   }
 
   for k, grid in reverse grids.fraction_bits(routine) {
+    invariant lines.size == line_count(routine) - k and are_spelled(lines, routine)
+
     code = "{c_type(routine.stages[k].width)} a{k} = {stage_expression(routine, k)};"
     lines.push(Statement { code, grid })
   }
@@ -43,12 +77,17 @@ fn statements(routine: Routine) -> List<Statement> {
 }
 
 fn x_expression(input: Width) -> Text {
+  claim result == c.text(translation.x_tree(input))
+
   dropped = dropped_bits(input)
   if dropped == 0 { return "reading - {midpoint(input)}" }
   "({c_type(input)})((reading >> {dropped}) - {midpoint(input)})"
 }
 
 fn stage_expression(routine: Routine, k: Int) -> Text {
+  require 0 <= k < routine.stages.size
+  claim result == c.text(translation.stage_tree(routine, k))
+
   stage = routine.stages[k]
   if k == routine.degree() { return "{stage.coefficient}" }
 
@@ -60,4 +99,28 @@ fn stage_expression(routine: Routine, k: Int) -> Text {
   "({c_type(stage.width)})({term}) {sign} {stage.coefficient.abs()}"
 }
 
-fn c_type(width: Width) -> Text { "int{width.bits}_t" }
+fn c_type(width: Width) -> Text {
+  claim result == c.type_text(translation.type_of(width))
+
+  "int{width.bits}_t"
+}
+
+// The text is a C function that does the routine's arithmetic, under a heading that gives its
+// units.
+pub spec fn is_listing_of(text: [u8], routine: Routine) -> Bool {
+  any function: c.Function {
+    text == heading(routine) + c.function_text(function)
+      and is_translation(function, routine)
+      and computes(function, routine)
+  }
+}
+
+spec fn heading(routine: Routine) -> [u8] {
+  preamble.bytes
+    + "\n\n// Takes a reading from 0 to 1048575, and returns degrees Celsius times 2^"
+    + if routine.stages[0].width is :narrow { "4.\n" } else { "20.\n" }
+}
+
+spec fn are_spelled(lines: [Statement], routine: Routine) -> Bool {
+  every i, line in lines { line.code == c.declaration_text(declaration_at(routine, i)) }
+}

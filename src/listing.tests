@@ -1,4 +1,4 @@
-import ./routine { Stage }
+import ./routine { Rounding, Shift, Stage }
 import ./samples { RoutineSeed }
 import ./sensor { Reading }
 
@@ -30,6 +30,49 @@ test "the printed C computes what was checked, with no overflow" (
   for tried in [reading, sensor.reading_count / 2 + reading % 64 - 32] {
     if routine.run(tried) is some(value) { expect run_c(c_source(routine), tried) == value }
   }
+}
+
+// The proof takes c.stet's word for what C means. This asks an interpreter that shares none of it,
+// where C's types matter most.
+test "the printed C is right at the ends of each width" {
+  (input, first_width, width) = (each(Width.all), each(Width.all), each(Width.all))
+  for first in ends_of(first_width) {
+    for coefficient in ends_of(width) {
+      for shift in [0, 1, 15, 16, 30] {
+        for rounding in Rounding.all {
+          last = Stage { width, coefficient, shift: Shift(shift), rounding }
+          check_ends(Routine {
+            input,
+            stages: [last, Stage { width: first_width, coefficient: first }],
+          })
+        }
+      }
+    }
+  }
+}
+
+fn ends_of(width: Width) -> [i32; 5] { [i32(-width.limit()), -1, 0, 1, i32(width.limit() - 1)] }
+
+fn check_ends(routine: Routine) {
+  source = c_source(routine)
+  for reading in [0, 524_287, 524_288, 524_304, 1_048_575] {
+    if routine.run(reading) is some(value) {
+      expect run_c(source, reading) == value
+    } else {
+      expect run_c(source, reading) fails Overflow {}
+    }
+  }
+}
+
+// The proof relies on this.
+test "a listing won't compile unless >> rounds down" {
+  constant = Routine { input: :narrow, stages: [Stage { width: :narrow, coefficient: 0 }] }
+  expect c_source(constant).lines()[..4] == [
+    "#include <stdint.h>",
+    "",
+    `_Static_assert((INT32_C(-3) >> 1) == -2 && (INT64_C(-3) >> 1) == -2, ">> must round down");`,
+    "",
+  ]
 }
 
 test "the interpreter notices an overflow" {
