@@ -1,12 +1,12 @@
 // pyrofit TOLERANCE
 import cli
 import io
-import ./accuracy { Degrees }
+import ./accuracy { Degrees, is_true_worst, is_within }
 import ./cost
 import ./listing
-import ./search { Found }
+import ./search { Found, choice }
 import ./sensor
-import ./starts
+import ./starts { Ranking }
 
 // Prints the cheapest integer routine that it can find for turning a pyrometer's readings into
 // temperatures. Exits with 1 if none is within the tolerance.
@@ -16,12 +16,35 @@ data Options {
 
 Options is cli.Cli { tolerance as "TOLERANCE" }
 
-fn main() -> u8 {
-  options = cli.read<Options>("pyrofit") catch e { return cli.report(e) }
-  found = search.cheapest(starts.ranking, options.tolerance)
-    else return io.report(1, "pyrofit: no routine was found within {options.tolerance} °C")
+fn main() -> u8 { run(starts.ranking) }
 
-  io.write_stdout(report(found, options.tolerance)) catch e {
+// The real ranking is too large for a proof to look into, so the claims are about any ranking.
+fn run(ranking: Ranking) -> u8 {
+  claim never uses Stdout except [answer, cli.read, cli.report]
+  claim answer.calls.size <= 1
+  claim after cli.read<Options>(_, _, _, _, _) returned options {
+    any answer(_, tolerance) returned code { tolerance == options.tolerance and result == code }
+  }
+
+  options = cli.read<Options>("pyrofit") catch e { return cli.report(e) }
+  answer(ranking, options.tolerance)
+}
+
+// Prints the routine or the refusal, and returns the exit code.
+fn answer(ranking: Ranking, tolerance: Degrees) -> u8 {
+  claim never uses Stdout except [io.write_stdout]
+  claim (result == 1) == (choice(ranking, tolerance) is none)
+  claim if result == 1 { io.write_stdout never called and io.report called }
+  claim if result == 0 {
+    io.printed() is some(text) and is_right_answer(text, ranking, tolerance)
+  }
+
+  claim result <= 1 or (result == 3 and io.write_stdout failed io.Error)
+
+  found = search.cheapest(ranking, tolerance)
+    else return io.report(1, "pyrofit: no routine was found within {tolerance} °C")
+
+  io.write_stdout(report(found, tolerance)) catch e {
     return io.report(3, "pyrofit: output was lost: {e}")
   }
 
@@ -29,13 +52,49 @@ fn main() -> u8 {
 }
 
 fn report(found: Found, tolerance: Degrees) -> Text {
+  claim is_report_of(result, found, tolerance)
+
+  figures(found, tolerance) + listing.c_source(found.routine)
+}
+
+fn figures(found: Found, tolerance: Degrees) -> Text {
+  claim result == exact_figures(found, tolerance)
+
   """
     // Degree:      {found.routine.degree()}
     // Cost:        {cost.cycles(found.routine).with_noun("cycle")}
     // Tolerance:   {tolerance} C
     // Worst error: {found.worst.error} C, at reading {found.worst.reading}
-    // All {sensor.reading_count} readings were checked, and no value overflows on any of them.
-
-    {listing.c_source(found.routine)}
+    // All {sensor.reading_count} readings were checked, and no value overflows on any of them.\n\n
     """
+}
+
+// The text gives the search's choice, which is within the tolerance, and its true worst error.
+spec fn is_right_answer(text: [u8], ranking: Ranking, tolerance: Degrees) -> Bool {
+  any found: Found {
+    is_report_of(text, found, tolerance)
+      and choice(ranking, tolerance)?.routine == found.routine
+      and is_within(tolerance, found.routine)
+      and is_true_worst(found.worst, found.routine)
+  }
+}
+
+spec fn is_report_of(text: [u8], found: Found, tolerance: Degrees) -> Bool {
+  any source: Text {
+    text == exact_figures(found, tolerance) + source
+      and listing.is_listing_of(source, found.routine)
+  }
+}
+
+spec fn exact_figures(found: Found, tolerance: Degrees) -> [u8] {
+  cycles = cost.exact_cycles(found.routine)
+  degree_line = "// Degree:      ".bytes + signed_decimal(found.routine.stages.size - 1) + "\n"
+  cost_line = "// Cost:        ".bytes
+    + decimal_with_commas(cycles)
+    + if cycles == 1 { " cycle\n" } else { " cycles\n" }
+  degree_line
+    + cost_line
+    + "// Tolerance:   {tolerance} C\n"
+    + "// Worst error: {found.worst.error} C, at reading {found.worst.reading}\n"
+    + "// All 1048576 readings were checked, and no value overflows on any of them.\n\n"
 }
