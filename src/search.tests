@@ -3,6 +3,7 @@ import ./agenda { Job }
 import ./cost
 import ./grids
 import ./plain
+import ./prices
 import ./refine { Refinement }
 import ./remez { Fit }
 import ./starts { max_degree }
@@ -32,6 +33,24 @@ test "an error that equals the tolerance passes" {
 }
 
 test "nothing is within a tolerance of zero" { expect cheapest(starts.ranking, 0) is none }
+
+test "each step in cost is where it's listed, to the millionth of a degree" {
+  set_time_limit(120s)
+  at = each(0..prices.all.size)
+  price = prices.all[at]
+  found = find(price.tightest)
+  expect has_price(found.routine, price) and found.worst.error == price.tightest
+
+  if prices.all.get(at + 1) is some(next) {
+    expect next.cycles > price.cycles and has_price(find(price.just_missed()).routine, next)
+  } else {
+    expect cheapest(starts.ranking, price.just_missed()) is none
+  }
+}
+
+fn has_price(routine: Routine, price: prices.Price) -> Bool {
+  cost.cycles(routine) == price.cycles and routine.degree() == price.degree
+}
 
 test "nudging saves a degree" {
   for start in rounded_routines(remez.fit(11, sensor.celsius), cheaper_than: 81) {
