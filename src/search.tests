@@ -66,19 +66,42 @@ test "no layout that passes is cheaper than the one chosen" {
   tolerance: Degrees = each(450, 85.85, 7.87, 4.2)
   var costs = List<Int>()
   for degree in 0..=6 {
-    fit = starts.fits[degree]
     for layout in grids.layouts(degree) {
-      routine = grids.round(fit.coefficients, layout) else continue
-      var known = plain.first_known(fit.peaks)
-      error = plain.worst_below(Int.max_value(), routine, edit known) else continue
-      start = Start { degree: u8(degree), layout, cycles: u16(cost.cycles(routine)), error }
-      var refinement = Refinement.new(start, tolerance)
-      while not refinement.is_finished { refinement.advance() }
-      if refinement.best is some(passed) { costs.push(cost.cycles(passed.routine)) }
+      start = plain_start(degree, layout) else continue
+      if refined(start, tolerance) is some(passed) { costs.push(cost.cycles(passed.routine)) }
     }
   }
 
   expect costs.min() == cost.cycles(find(tolerance).routine)
+}
+
+// The proofs take the list of starts as it is, and don't say that a hopeless one would have failed.
+// So this refines every layout, listed or not and hopeful or not, at the loosest tolerance where it
+// would beat the search. If it fails there, it's proved to fail every tighter one.
+test "at no tolerance does the search pass over a layout that would win" {
+  set_time_limit(120s)
+  degree = each(0..=max_degree)
+  for layout in grids.layouts(degree) {
+    start = plain_start(degree, layout) else continue
+    rival = prices.all.last_where(
+      price => (price.cycles, price.degree) <= (Int(start.cycles), degree)
+    ) else panic("nothing costs less than the first price")
+    expect refined(start, rival.just_missed()) is none
+  }
+}
+
+fn plain_start(degree: Size, layout: grids.Layout) -> Start? {
+  fit = starts.fits[degree]
+  routine = try grids.round(fit.coefficients, layout)
+  var known = plain.first_known(fit.peaks)
+  error = try plain.worst_below(Int.max_value(), routine, edit known)
+  Start { degree: u8(degree), layout, cycles: u16(cost.cycles(routine)), error }
+}
+
+fn refined(start: Start, tolerance: Degrees) -> Passed? {
+  var refinement = Refinement.new(start, tolerance)
+  while not refinement.is_finished { refinement.advance() }
+  refinement.best
 }
 
 // Degree 8 narrowly misses this tolerance, so its starts are still running when degree 9's passes.
