@@ -1,8 +1,9 @@
 // The search as it was before tuning: one candidate at a time, on one reading at a time. The fast
 // code has to make exactly the same choices.
-import ./accuracy { ErrorTicks, Worst }
+import ./accuracy { Degrees, ErrorTicks, Worst }
 import ./grids
 import ./polynomial
+import ./refine { Passed }
 import ./routine { Routine }
 import ./sensor { Reading, reading_count, tick_bits }
 
@@ -40,6 +41,47 @@ pub fn worst_below(bound: Int, routine: Routine, edit known: List<Known>) -> Err
   }
 
   worst
+}
+
+pub fn refined(take routine: Routine, peaks: [Reading], tolerance: Degrees) -> Passed? {
+  var known = first_known(peaks), best: Passed? = none
+  var error = try worst_below(Int.max_value(), routine, edit known)
+  for _ in 0..16 {
+    hoped_for = improve(edit routine, error, edit known)
+    if accuracy.rounded_up(hoped_for - hoped_for / 10) > tolerance { break }
+    measured = scanned(routine, edit known) else break
+    error = measured.error
+    if accuracy.rounded_up(error) <= tolerance and error < (best?.error else Int.max_value()) {
+      best = measured
+    }
+
+    if error == hoped_for { break }
+  }
+
+  best
+}
+
+// Tries every reading, and learns the worst in each of 64 stretches.
+fn scanned(routine: Routine, edit known: List<Known>) -> Passed? {
+  var errors = List<ErrorTicks>()
+  for reading in 0..reading_count { errors.push(try accuracy.error_at(routine, reading)) }
+  stretch_size = reading_count / 64
+  for first in 0..reading_count by stretch_size {
+    peak = Reading(first + first_largest(errors[first..first + stretch_size]))
+    known.push((peak, sensor.ticks_at(peak)))
+  }
+
+  reading = Reading(first_largest(errors))
+  Passed { routine, error: errors[reading], reading }
+}
+
+fn first_largest(errors: [ErrorTicks]) -> Int {
+  var at = 0
+  for i, error in errors {
+    if error > errors[at] { at = i }
+  }
+
+  at
 }
 
 pub fn improve(edit routine: Routine, error: ErrorTicks, edit known: List<Known>) -> ErrorTicks {

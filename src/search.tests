@@ -6,6 +6,7 @@ import ./plain
 import ./prices
 import ./refine { Refinement }
 import ./remez { Fit }
+import ./routine { Width }
 import ./starts { max_degree }
 import ./sensor
 
@@ -88,6 +89,23 @@ test "at no tolerance does the search pass over a layout that would win" {
     ) else panic("nothing costs less than the first price")
     expect refined(start, rival.just_missed()) is none
   }
+}
+
+test "where widths are mixed, the winner is the one that plain nudges and scans would give" {
+  set_time_limit(120s)
+  cycles = each(102, 151, 218, 346, 500)
+  price = prices.all.first_where(price => price.cycles == cycles) else panic("it isn't listed")
+  fit = starts.fits[price.degree]
+  var expected: Passed? = none
+  for routine in rounded_routines(fit, cheaper_than: none) {
+    if expected is none and has_price(routine, price) {
+      expected = plain.refined(routine, fit.peaks, price.tightest)
+    }
+  }
+
+  winner = first_to_pass(starts.ranking, price.tightest) else panic("nothing passes")
+  expect winner == expected
+  expect Width.all.all(width => winner.routine.stages.any(stage => stage.width == width))
 }
 
 fn plain_start(degree: Size, layout: grids.Layout) -> Start? {
