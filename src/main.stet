@@ -21,7 +21,8 @@ fn main() -> u8 { run(starts.ranking) }
 // The real ranking is too large for a proof to look into, so the claims are about any ranking.
 fn run(ranking: Ranking) -> u8 {
   claim never uses Stdout except [answer, cli.read, cli.report]
-  claim answer.calls.size <= 1
+  claim cli.read<Options> called and answer.calls.size <= 1
+  claim before answer(_, _) { cli.read<Options> returned _ }
   claim after cli.read<Options>(_, _, _, _, _) returned options {
     any answer(_, tolerance) returned code { tolerance == options.tolerance and result == code }
   }
