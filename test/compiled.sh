@@ -8,8 +8,8 @@ if ! command -v cc >/dev/null; then
   exit 0
 fi
 
-for tolerance in 500 100 8 1 0.2 0.1 0.035 0.01 0.0003; do
-  "$PROGRAM" $tolerance >printed.c
+# Checks printed.c against $tolerance, and leaves its error and reading in $worst.
+check() {
   bits=$(sed -n 's/.* times 2^\([0-9]*\)\.$/\1/p' printed.c)
   worst=$(sed -n 's/.*Worst error: \([0-9.]*\) C, at reading \([0-9]*\)$/\1 \2/p' printed.c)
 
@@ -24,4 +24,19 @@ for tolerance in 500 100 8 1 0.2 0.1 0.035 0.01 0.0003; do
   cc -std=c11 -O1 -fsanitize=undefined -fsanitize-undefined-trap-on-error -I. "$here/measure.c" \
     -lm -o measure
   ./measure "$bits" $tolerance $worst
+}
+
+for tolerance in 500 100 8 1 0.2 0.1 0.035 0.01 0.0003; do
+  "$PROGRAM" $tolerance >printed.c
+  check
 done
+
+# Then the routine of every step in cost, each found just below the error of the one before.
+tolerance=450 steps=0
+while "$PROGRAM" $tolerance >printed.c; do
+  check
+  tolerance=$(LC_ALL=C awk "BEGIN { printf \"%.6f\", ${worst% *} - 0.000001 }")
+  steps=$((steps + 1))
+done
+
+test $steps -eq 59
