@@ -67,21 +67,11 @@ pub fn Agenda.record(edit self, take job: Job) {
 pub fn Agenda.is_settled(self) -> Bool {
   claim if result { @winner == first_outcome(@starts, @tolerance) }
 
-  is_settled = @is_finished[..@end].all(is_finished => is_finished)
-  proof if is_settled and @end > 0 { failures_are_skipped(@starts, @end - 1, @tolerance) }
-  is_settled
+  @is_finished[..@end].all(is_finished => is_finished)
 }
 
 // What taking the starts in turn would find.
 pub spec fn first_outcome(starts: [Start], tolerance: Degrees) -> Passed? {
   start = starts.first() else return none
   outcome(start, tolerance) else first_outcome(starts[1..], tolerance)
-}
-
-proof fn failures_are_skipped(starts: [Start], count: Int, tolerance: Degrees) {
-  require 0 <= count <= starts.size
-  require every rank in 0..count { outcome(starts[rank], tolerance) is none }
-  claim first_outcome(starts, tolerance) == first_outcome(starts[count..], tolerance)
-
-  if count > 0 { failures_are_skipped(starts[1..], count - 1, tolerance) }
 }

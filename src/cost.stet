@@ -19,6 +19,7 @@ pub fn cycles(routine: Routine) -> Int {
   if dropped_bits(routine.input) > 0 { total += reading_words }
 
   for k, stage in routine.stages[..routine.degree()] {
+    // The total so far is the model's, for the stages below this one.
     invariant total == load + exact_x_cycles(routine.input) + horner_cycles(routine, k)
 
     previous_words = words(routine.stages[k + 1].width)
@@ -76,6 +77,4 @@ pub spec fn have_same_shape(a: Routine, b: Routine) -> Bool {
 pub proof fn coefficients_cost_nothing(a: Routine, b: Routine) {
   require have_same_shape(a, b)
   claim exact_cycles(a) == exact_cycles(b)
-
-  prove every end in 0..a.stages.size { horner_cycles(a, end) == horner_cycles(b, end) }
 }

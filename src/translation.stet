@@ -143,8 +143,6 @@ proof fn stages_are_exact(
 
   x = exact_x(routine.input, reading)
   at = function.lines.size - k - 1
-  prove function.lines[..at + 1][..at] == function.lines[..at]
-  prove function.lines[at].declaration == declaration_at(routine, at)
   if k + 1 < routine.stages.size {
     stages_are_exact(function, routine, k + 1, reading, int)
   } else {
@@ -187,19 +185,12 @@ proof fn stage_is_exact(routine: Routine, k: Int, x: Int, scope: Scope, int: Typ
 
   stage = routine.stages[k]
   previous = exact_value(routine.stages[k + 1..], x)
-  prove routine.stages[k..][1..] == routine.stages[k + 1..]
   prove exact_value(routine.stages[k..], x) == exact_term(stage, previous, x) + stage.coefficient
-  if k + 1 == routine.stages.size {
-    load_is_exact(stage, x, scope, int)
-  } else {
+  if k + 1 < routine.stages.size {
     width = routine.stages[k + 1].width
     term_is_exact(stage, :a(k + 1), previous, width, x, routine.input, scope, int)
     sum_is_exact(stage, term_tree(stage, :a(k + 1), width, routine.input), previous, x, scope, int)
   }
-}
-
-proof fn load_is_exact(stage: Stage, x: Int, scope: Scope, int: Type) {
-  claim comes_to(load_tree(stage), scope, int, exact_term(stage, 0, x) + stage.coefficient)
 }
 
 proof fn term_is_exact(
