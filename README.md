@@ -66,27 +66,62 @@ That makes a fresh build take some tens of seconds. The other steps happen on ev
    with the curve's formula if it could be the worst.
 
 ## What's proved
-- The final measurement gives the true worst error over every reading, against the curve's formula
-  as computed in 64-bit floats, rounded up to a millionth of a degree. The reading that it names has
-  that error, once it's rounded the same way.
-- That measurement refuses a routine exactly when some coefficient, product, shifted term or sum
-  overflows its width on some reading.
+These hold for every run that ends without a panic. That runs do end that way is only tested.
+
+- **The worst error is the true one.** It's the worst over every reading, against the curve's formula
+  as computed in 64-bit floats, rounded up to a millionth of a degree. The reading that's named is
+  the worst before any rounding, and the lowest of those that tie.
+- **No overflow is missed.** The final measurement refuses a routine exactly when some coefficient,
+  product, shifted term or sum overflows its width on some reading.
+- **The printed C does the arithmetic that was checked.** On every reading, it returns the measured
+  routine's result, and no operation, cast or assignment overflows, whether an `int` has 16, 32 or 64
+  bits. This needs no C compiler.
+- **The figures above it are that routine's own:** its degree, its worst error, your tolerance, and
+  its cycles by the cost model.
+- **You get the cheapest routine that the search finds.** No start that it refines gives a cheaper
+  one, or one as cheap with a lower degree. The order in which rounds end makes no difference.
+- **A looser tolerance never gets a costlier routine,** or a refusal where the tighter one had none.
+- **A tolerance is refused exactly when no start gives a routine.** The program then exits with 1,
+  and prints no routine.
+
+### Where the proofs stop
+- They take C's meaning from src/c.stet, a short model of the part of C11 that a listing uses. They
+  don't cover the `#include`, the assertion that `>>` rounds down, or the units in the comment at the
+  end of each line. The result's units, in the comment above the function, are covered.
+- They take the curve's formula as the reference, right or wrong.
+- They take the list of starts, the rule for dropping a hopeless one, the nudging and the scan as
+  they are. So they don't say that any start passes, or that one that's dropped or fails its scan
+  was really out of tolerance.
+- The search is a heuristic, so a cheaper routine than the one printed may exist.
 
 ## What's checked on every build
-The first proof needs the sketch's bounds to hold the formula's value at every reading. The build
-tests all of them, and stops if one doesn't.
+The proofs rest on these, and the build stops if one doesn't hold.
+
+- The sketch's bounds hold the formula's value at every reading.
+- Each start is listed with its routine's true cost and degree, and they're in that order.
 
 ## What's checked on every run
-The winner has to get through that measurement, with no overflow and within the tolerance. If a bug
-in the search chose one that didn't, the program would stop and print no routine.
+If a bug broke one of these, the program would stop and print no routine.
+
+- The winner gets through the final measurement, with no overflow and within the tolerance.
+- The threads have finished refining the winner and every hopeful start that's ranked before it.
 
 ## What's only tested
-- That the printed C and its figures are what was measured. One test interprets the text of
-  generated routines, as on a processor with a 16-bit `int`. Another compiles the program's output,
-  traps overflows, and compares every reading with a curve that's worked out separately.
-- That the formula follows Planck's law, that Remez finds the best fit, and the cycle counts.
+- That the search finds routines. Its cost changes at 59 tolerances, and both sides of each are
+  tested, to the millionth of a degree (src/prices.tests). With the proof about looser tolerances,
+  that fixes the cost at every tolerance.
+- That it passes over nothing that would win. Every layout of every degree, hopeless or not, is
+  refined at the loosest tolerance where it would beat the search, and has to fail. The only ones
+  left out are those that can't be rounded, or that overflow before any nudging.
+- That the search comes to an end in any order of rounds. Just below each step in cost, 30 schedules
+  are simulated (src/agenda.tests). Both ends of each step also run on 1, 2, 3 and 8 cores
+  (test/steps.sh).
+- That src/c.stet is right about C. An interpreter that shares none of it runs the text of generated
+  routines, as on a processor with a 16-bit `int`. Where there's a C compiler, test/compiled.sh also
+  compiles each step's routine, traps overflows, and compares every reading with a curve that's
+  worked out separately.
 - That the fast nudging and scanning make the same choices as plain versions (src/plain.tests,
-  src/scan.tests), and that a sweep of 41 tolerances prints what the untuned program did, on one
-  core and on four (test/sweep.sh).
-- That the search finds routines, picks the cheapest of those that pass, and never picks a costlier
-  one for a looser tolerance. It's a heuristic, so a cheaper routine than the one printed may exist.
+  src/scan.tests), and that a sweep of 41 tolerances prints what the untuned program did
+  (test/sweep.sh).
+- That the formula follows Planck's law, that Remez finds the best fit, that an error equal to the
+  tolerance passes, and that a bad command line is refused.
