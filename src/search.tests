@@ -62,6 +62,20 @@ test "nudging saves a degree" {
   expect found.routine.degree() == 11 and cost.cycles(found.routine) == 80
 }
 
+// Nudging makes the first two of these overflow, and leaves the third less accurate.
+test "a fit that passes once it's rounded isn't lost by nudging it" {
+  cases: List<(Degrees, Size, Width)> = [
+    (0.035, 16, :narrow),
+    (0.045, 15, :narrow),
+    (0.00025, 25, :wide),
+  ]
+  (tolerance, degree, input) = each(cases)
+  layout = grids.Layout { input, narrow_stages: 1, last_rounding: :down }
+  rounded = grids.round(starts.fits[degree].coefficients, layout) else panic("refused")
+  expect plain.audit(rounded) is some(worst) and worst.error <= tolerance
+  expect cost.cycles(find(tolerance).routine) <= cost.cycles(rounded)
+}
+
 // The plain version tries every layout of every degree, and doesn't stop early.
 test "no layout that passes is cheaper than the one chosen" {
   tolerance: Degrees = each(450, 85.85, 7.87, 4.2)
