@@ -101,6 +101,17 @@ pub proof fn choice_is_cheapest(ranking: Ranking, tolerance: Degrees) {
   }
 }
 
+// Whatever nudging does, the answer is as cheap as any hopeful start that passes without it.
+pub proof fn choice_is_as_cheap_as_rounding(ranking: Ranking, tolerance: Degrees, start: Start) {
+  require ranking.cheapest_first.has(start), refine.is_hopeful(start, tolerance)
+  claim if is_within(tolerance, start.routine()) {
+    choice(ranking, tolerance) is some(chosen) and is_as_cheap(chosen.routine, start.routine())
+  }
+
+  refine.cost_is_kept(start, tolerance)
+  choice_is_cheapest(ranking, tolerance)
+}
+
 // Loosening the tolerance never brings a refusal, or a costlier routine.
 pub proof fn looser_is_never_costlier(ranking: Ranking, tight: Degrees, loose: Degrees) {
   require tight <= loose

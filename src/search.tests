@@ -98,11 +98,28 @@ test "at no tolerance does the search pass over a layout that would win" {
   degree = each(0..=max_degree)
   for layout in grids.layouts(degree) {
     start = plain_start(degree, layout) else continue
-    rival = prices.all.last_where(
-      price => (price.cycles, price.degree) <= (Int(start.cycles), degree)
-    ) else panic("nothing costs less than the first price")
-    expect refined(start, rival.just_missed()) is none
+    expect refined(start, loosest_win(start)) is none
   }
+}
+
+// This leaves out the nudging and the scan too, so it doesn't share their mistakes.
+test "at no tolerance would a fit that's only rounded beat the search" {
+  set_time_limit(120s)
+  degree = each(0..=max_degree)
+  for layout in grids.layouts(degree) {
+    start = plain_start(degree, layout) else continue
+    tolerance = loosest_win(start)
+    if accuracy.rounded_up(start.error) > tolerance { continue }
+    if accuracy.audit(start.routine(), 0) is some(worst) { expect worst.error > tolerance }
+  }
+}
+
+// The loosest tolerance at which this start would beat the search, if it passed.
+fn loosest_win(start: Start) -> Degrees {
+  rival = prices.all.last_where(
+    price => (price.cycles, price.degree) <= (Int(start.cycles), Int(start.degree))
+  ) else panic("nothing costs less than the first price")
+  rival.just_missed()
 }
 
 test "where widths are mixed, the winner is the one that plain nudges and scans would give" {
