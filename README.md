@@ -37,7 +37,7 @@ they take about twice as long.
 | Tolerance, °C | 10 | 1 | 0.1 | 0.01 | 0.001 | 0.00025 |
 |-|-|-|-|-|-|-|
 | Degree | 4 | 8 | 13 | 17 | 22 | 25 |
-| Cycles | 31 | 59 | 151 | 368 | 478 | 548 |
+| Cycles | 31 | 59 | 151 | 368 | 478 | 544 |
 
 ## The sensor and the processor
 The sensor follows Planck's law at 2.3 µm, and its 20-bit reading spans 700 to 1,600 °C. The curve
@@ -57,7 +57,8 @@ That makes a fresh build take some tens of seconds. The other steps happen on ev
    are 16-bit, and in how the last shift rounds (src/grids.stet).
 3. The layouts that might meet the tolerance are refined, cheapest first and several at once, until
    one passes (src/search.stet, src/refine.stet).
-4. Refining nudges coefficients among their neighbors (src/nudge.stet). A candidate is tried on known
+4. Refining tries the fit as it was rounded, then nudges coefficients among their neighbors
+   (src/nudge.stet), and keeps the most accurate routine that passes. A candidate is tried on known
    troublesome readings first (src/trouble.stet). A promising one is scanned for its worst readings
    (src/scan.stet), which finds more such readings. The scan skips those that a bound on the routine
    rules out (src/envelope.stet).
@@ -80,6 +81,8 @@ These hold for every run that ends without a panic. That runs do end that way is
   its cycles by the cost model.
 - **You get the cheapest routine that the search finds.** No start that it refines gives a cheaper
   one, or one as cheap with a lower degree. The order in which rounds end makes no difference.
+- **Nudging never loses a routine.** If a start that isn't dropped as hopeless is within your
+  tolerance just as it was rounded, you get a routine that's at least as cheap.
 - **A looser tolerance never gets a costlier routine,** or a refusal where the tighter one had none.
 - **A tolerance is refused exactly when no start gives a routine.** The program then exits with 1,
   and prints no routine.
@@ -107,12 +110,13 @@ If a bug broke one of these, the program would stop and print no routine.
 - The threads have finished refining the winner and every hopeful start that's ranked before it.
 
 ## What's only tested
-- That the search finds routines. Its cost changes at 59 tolerances, and both sides of each are
+- That the search finds routines. Its cost changes at 62 tolerances, and both sides of each are
   tested, to the millionth of a degree (src/prices.tests). With the proof about looser tolerances,
   that fixes the cost at every tolerance.
-- That it passes over nothing that would win. Every layout of every degree, hopeless or not, is
-  refined at the loosest tolerance where it would beat the search, and has to fail. The only ones
-  left out are those that can't be rounded, or that overflow before any nudging.
+- That it passes over no layout that would win. Every layout of every degree, hopeless or not, is
+  measured as it was rounded, and then refined, at the loosest tolerance where it would beat the
+  search. It has to fail both. The only ones left out are those that can't be rounded, or that
+  overflow before any nudging.
 - That the search comes to an end in any order of rounds. Just below each step in cost, 30 schedules
   are simulated (src/agenda.tests). Both ends of each step also run on 1, 2, 3 and 8 cores
   (test/steps.sh).
@@ -121,7 +125,7 @@ If a bug broke one of these, the program would stop and print no routine.
   compiles each step's routine, traps overflows, and compares every reading with a curve that's
   worked out separately.
 - That the fast nudging and scanning make the same choices as plain versions (src/plain.tests,
-  src/scan.tests), and that a sweep of 41 tolerances prints what the untuned program did
+  src/scan.tests), and that a sweep of 41 tolerances prints the routines that are on record
   (test/sweep.sh).
 - That the formula follows Planck's law, that Remez finds the best fit, that an error equal to the
   tolerance passes, and that a bad command line is refused.

@@ -227,6 +227,22 @@ spec fn is_first_worst(reading: Reading, routine: Routine) -> Bool {
   }
 }
 
+// The lowest of the worst readings, up to the last one.
+pub spec fn first_worst(routine: Routine, last: Reading) -> Reading {
+  claim result <= last
+
+  if last == 0 { return 0 }
+  earlier = first_worst(routine, last - 1)
+  if exact_error(routine, last) > exact_error(routine, earlier) { last } else { earlier }
+}
+
+pub proof fn first_worst_is_unique(routine: Routine, reading: Reading, last: Reading) {
+  require is_first_worst(reading, routine), reading <= last
+  claim first_worst(routine, last) == reading
+
+  if reading < last { first_worst_is_unique(routine, reading, last - 1) }
+}
+
 pub spec fn is_within(limit: Degrees, routine: Routine) -> Bool {
   every r in 0..reading_count {
     stays_in_width(routine, r) and is_at_most(exact_error(routine, r), limit.units)
@@ -234,7 +250,7 @@ pub spec fn is_within(limit: Degrees, routine: Routine) -> Bool {
 }
 
 // A narrow result counts 2^-4 °C, a wide one 2^-20 °C, and a tick is 2^-43 °C.
-spec fn exact_error(routine: Routine, reading: Int) -> Int {
+pub spec fn exact_error(routine: Routine, reading: Int) -> Int {
   value = exact_result(routine, reading)
   ticks = if routine.stages[0].width is :narrow { value * (1 << 39) } else { value * (1 << 23) }
   max(ticks - exact_ticks(reading), exact_ticks(reading) - ticks)

@@ -59,7 +59,7 @@ test "rounds may end in any order, just below every step in cost" {
 
 test "rounds may end in any order, where the winner only just passes" {
   set_time_limit(120s)
-  check_orders(prices.all[each(7, 11, 14, 16, 22, 30, 42, 58)].tightest)
+  check_orders(prices.all[each(7, 11, 14, 16, 23, 32, 46, 61)].tightest)
 }
 
 fn check_orders(tolerance: Degrees) {

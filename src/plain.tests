@@ -46,6 +46,14 @@ pub fn worst_below(bound: Int, routine: Routine, edit known: List<Known>) -> Err
 pub fn refined(take routine: Routine, peaks: [Reading], tolerance: Degrees) -> Passed? {
   var known = first_known(peaks), best: Passed? = none
   var error = try worst_below(Int.max_value(), routine, edit known)
+
+  // The routine may pass as it is. The nudges aren't told what that scan finds.
+  var unused = List<Known>()
+  if scanned(routine, edit unused) is some(rounded)
+      and accuracy.rounded_up(rounded.error) <= tolerance {
+    best = rounded
+  }
+
   for _ in 0..16 {
     hoped_for = improve(edit routine, error, edit known)
     if accuracy.rounded_up(hoped_for - hoped_for / 10) > tolerance { break }

@@ -29,6 +29,7 @@ const rows: List<(Degrees, Int, Int)> = [
   (0.123078, 118, 13),
   (0.122335, 133, 13),
   (0.120596, 139, 13),
+  (0.113108, 147, 12),
   (0.100613, 148, 13),
   (0.097551, 151, 13),
   (0.084166, 154, 13),
@@ -38,7 +39,10 @@ const rows: List<(Degrees, Int, Int)> = [
   (0.049043, 179, 14),
   (0.048971, 182, 14),
   (0.046496, 186, 15),
+  (0.042210, 192, 15),
   (0.036872, 200, 15),
+  (0.034874, 205, 16),
+  (0.034873, 208, 16),
   (0.025775, 218, 17),
   (0.025735, 229, 17),
   (0.024186, 231, 18),
@@ -60,12 +64,11 @@ const rows: List<(Degrees, Int, Int)> = [
   (0.001029, 460, 21),
   (0.000658, 478, 22),
   (0.000649, 488, 22),
-  (0.000441, 500, 23),
+  (0.000438, 500, 23),
   (0.000432, 504, 23),
-  (0.000320, 522, 24),
-  (0.000318, 526, 24),
+  (0.000318, 522, 24),
   (0.000304, 532, 24),
-  (0.000258, 544, 25),
+  (0.000248, 544, 25),
   (0.000245, 548, 25),
 ]
 

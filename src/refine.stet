@@ -3,11 +3,11 @@
 //
 // The tolerance only decides when this gives up, and never which candidate comes next. That's why a
 // layout that passes one tolerance also passes every looser one.
-import ./accuracy { Degrees, ErrorTicks }
+import ./accuracy { Degrees, ErrorTicks, is_within }
 import ./cost { exact_cycles }
 import ./nudge
 import ./routine { Routine }
-import ./scan
+import ./scan { Peak }
 import ./sensor { Reading, max_ticks, tick_bits }
 import ./starts { Start, is_priced_as }
 import ./trouble { Trouble }
@@ -38,6 +38,24 @@ fn least_error(start: Start) -> ErrorTicks {
   max(max(fitted, shared), start.error / hopeless_ratio)
 }
 
+// Returns the start's own routine, if it's within the tolerance. Nudges only see the troublesome
+// readings, so they can make a routine worse on the others, or make it overflow there.
+fn unnudged(start: Start, tolerance: Degrees) -> Passed? {
+  claim result == if_within(tolerance, start.routine())
+
+  routine = start.routine()
+
+  // The scan is much quicker than the audit, and one reading is enough to rule a routine out.
+  suspect = if scan.peaks(routine) is some(peaks) { highest(peaks).reading } else { 0 }
+  if not is_tolerable(try accuracy.error_at(routine, suspect), tolerance) { return none }
+
+  worst = try accuracy.audit(routine, suspect)
+  if worst.error > tolerance { return none }
+  error = accuracy.error_at(routine, worst.reading) else panic("the audit found no overflow")
+  proof accuracy.first_worst_is_unique(routine, worst.reading, sensor.reading_count - 1)
+  Passed { routine, error, reading: worst.reading }
+}
+
 // The error is the worst on the troublesome readings.
 data Candidate { routine: Routine, trouble: Trouble, error: ErrorTicks }
 
@@ -61,9 +79,13 @@ fn Candidate.scan(edit self) -> Reading? {
 
   peaks = try scan.peaks(@routine)
   for peak in peaks { @trouble.learn(peak.reading, peak.reference) }
-  worst = peaks.max_by(peak => peak.error) else panic("a scan finds a peak in each stretch")
+  worst = highest(peaks)
   @error = worst.error
   worst.reading
+}
+
+fn highest(peaks: [Peak]) -> Peak {
+  peaks.max_by(peak => peak.error) else panic("a scan finds a peak in each stretch")
 }
 
 pub type Refinement {
@@ -72,7 +94,7 @@ pub type Refinement {
   candidate: Candidate,
   scans: Size = 0,
   pub readonly is_finished: Bool = false,
-  pub readonly best: Passed? = none,  // the most accurate candidate that has passed a scan
+  pub readonly best: Passed?,  // the most accurate routine that has passed, nudged or not
 }
   // However it's paused and resumed, it ends with the start's outcome.
   claim outcome(@start, @tolerance)
@@ -88,7 +110,7 @@ pub fn Refinement.new(start: Start, tolerance: Degrees) -> Refinement {
   claim result.start == start and result.tolerance == tolerance
 
   candidate = Candidate.of(start)
-  Refinement { start, tolerance, candidate }
+  Refinement { start, tolerance, candidate, best: unnudged(start, tolerance) }
 }
 
 // Runs one round.
@@ -132,8 +154,17 @@ fn is_tolerable(error: ErrorTicks, tolerance: Degrees) -> Bool {
 // nudges and the scans as they are, and relies only on their not being told the tolerance.
 
 pub spec fn outcome(start: Start, tolerance: Degrees) -> Passed? {
-  first = first_candidate(start) else return none
-  best_after(first, none, max_scans, tolerance)
+  opaque
+
+  rounded = if_within(tolerance, start.routine())
+  first = first_candidate(start) else return rounded
+  best_after(first, rounded, max_scans, tolerance)
+}
+
+spec fn if_within(tolerance: Degrees, routine: Routine) -> Passed? {
+  if not is_within(tolerance, routine) { return none }
+  reading = accuracy.first_worst(routine, sensor.reading_count - 1)
+  Passed { routine, error: accuracy.exact_error(routine, reading), reading }
 }
 
 spec fn best_after(
@@ -183,7 +214,9 @@ spec fn are_alike(a: Routine, b: Routine) -> Bool {
 pub proof fn cost_is_kept(start: Start, tolerance: Degrees) {
   claim if outcome(start, tolerance) is some(passed) { is_priced_as(passed.routine, start) }
 
-  if first_candidate(start) is some(first) { rounds_keep_cost(first, none, max_scans, tolerance) }
+  if first_candidate(start) is some(first) {
+    rounds_keep_cost(first, if_within(tolerance, start.routine()), max_scans, tolerance)
+  }
 }
 
 proof fn rounds_keep_cost(candidate: Candidate, best: Passed?, rounds: Int, tolerance: Degrees) {
@@ -191,6 +224,10 @@ proof fn rounds_keep_cost(candidate: Candidate, best: Passed?, rounds: Int, tole
   claim if best_after(candidate, best, rounds, tolerance) is some(passed) {
     are_alike(passed.routine, candidate.routine)
   }
+}
+
+pub proof fn rounding_is_enough(start: Start, tolerance: Degrees) {
+  claim if is_within(tolerance, start.routine()) { outcome(start, tolerance) is not none }
 }
 
 pub proof fn looser_still_passes(start: Start, tight: Degrees, loose: Degrees) {

@@ -39,4 +39,4 @@ while "$PROGRAM" $tolerance >printed.c; do
   steps=$((steps + 1))
 done
 
-test $steps -eq 59
+test $steps -eq 62

@@ -35,6 +35,6 @@ while answer $tolerance 1 >expected && grep -qx 'exit 0' expected; do
 done
 
 # src/prices.tests lists the steps.
-test $steps -eq 59
+test $steps -eq 62
 printf 'pyrofit: no routine was found within 0.000244 °C\nexit 1\n' >expected
 check $tolerance
