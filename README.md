@@ -128,4 +128,4 @@ If a bug broke one of these, the program would stop and print no routine.
   src/scan.tests), and that a sweep of 41 tolerances prints the routines that are on record
   (test/sweep.sh).
 - That the formula follows Planck's law, that Remez finds the best fit, that an error equal to the
-  tolerance passes, and that a bad command line is refused.
+  tolerance passes, that a bad command line is refused, and that lost output is reported.
