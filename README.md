@@ -95,7 +95,8 @@ These hold for every run that ends without a panic. That runs do end that way is
 - They take the list of starts, the rule for dropping a hopeless one, the nudging and the scan as
   they are. So they don't say that any start passes, or that one that's dropped or fails its scan
   was really out of tolerance.
-- The search is a heuristic, so a cheaper routine than the one printed may exist.
+- The search is a heuristic, so a cheaper routine than the one printed may exist. NOTES.md lists some
+  that do. Likewise, a refusal only means that none was found.
 
 ## What's checked on every build
 The proofs rest on these, and the build stops if one doesn't hold.
