@@ -1,8 +1,41 @@
 # Notes
 
 ## Open questions
-- How hard should the search look? The brief asks for the cheapest routine that it finds, and these
-  cheaper ones are known to pass. Finding them would change the routines that are printed.
+None.
+
+## Rules that must always hold
+These hold for segmented routines too, on the first and last reading of each segment as on any other.
+
+1. The worst error that I'm told is the true worst over every reading, against the reference curve.
+2. A routine that I'm given is within my tolerance on every reading.
+3. No value in that routine overflows its width, and it never reads outside a table, on any reading.
+4. The printed routine does exactly the arithmetic that was checked, with the same shifts and
+   rounding.
+5. I get the cheapest routine that was found to pass: the fewest cycles, then the fewest table bytes,
+   then the lowest degree.
+6. Allowing more bytes, or loosening my tolerance, never gets me a costlier routine, or a refusal
+   where I had a routine.
+7. The tables that I'm given never take more bytes than I allowed, and the printed bytes and cycles
+   are the routine's own.
+8. If nothing passes, I'm told so, and I'm given no routine.
+
+## Other rules
+- A tolerance has at most six decimal places, and can't be negative. An error that equals it passes.
+- The reference curve is the sensor's formula as computed in 64-bit floats.
+- A 16-bit result counts sixteenths of a degree, and a 32-bit one counts 2^-20 °C, with or without
+  segments. Converting them for display isn't part of the cost.
+- Degrees run from 0 to 30. Without segments, 32-bit rounding loses more than the better fit gains
+  past about 25, so nothing is found below about 0.00025 °C.
+- At degree 0, a table's entry is the value nearest to halfway between its segment's lowest and
+  highest temperatures.
+- Tables are printed from the highest coefficient down, eight entries to a line, with a blank line
+  after each. The counts of segments and bytes have no commas, so they can be passed back as they are.
+- If an unsegmented routine wins, the output is the same as with no `--table-bytes`.
+- If several readings share the worst error, the lowest of them is named.
+- The same command always gives the same output, on any number of cores.
+- Fitting may happen when the program is built, but each run chooses its winner and checks it on
+  every reading.
+- Users are told that a cheaper routine may exist. The owner has chosen to leave these kinds unfound:
   - A layout's nudging ends at the first overflow that a scan finds. Going back a round and learning
     that reading would give 192 cycles for 205 at 0.036 °C, 208 for 218 at 0.031, and 166 for 173 at
     0.07.
@@ -10,27 +43,3 @@
     another way. At 0.1 °C, deleting `+ 32768` gives 148 cycles for 151, with the same error.
   - A stage always gets its finest grid, even if a coarser one would save a shift. At 100 °C, a line
     could take 10 cycles for 11.
-- The brief doesn't say what units the routine returns. A 16-bit result counts sixteenths of a
-  degree, and a 32-bit one counts 2^-20 °C. Converting them for display isn't part of the cost.
-- Must the fitting happen in each run? The Remez fits and their costs don't depend on the tolerance,
-  so they're worked out when the program is built. Nudging, choosing the winner and checking it on
-  every reading still happen in each run, and no answer is stored.
-
-## Rules that must always hold
-1. The worst error that I'm told is the true worst over every reading, against the reference curve.
-2. A routine that I'm given is within my tolerance on every reading.
-3. No value in that routine overflows its width, on any reading.
-4. The printed routine does exactly the arithmetic that was checked, with the same shifts and
-   rounding.
-5. I get the cheapest routine that was found to pass, and loosening my tolerance never gets me a
-   costlier one.
-6. If nothing passes, I'm told so, and I'm given no routine.
-
-## Other rules
-- A tolerance has at most six decimal places, and can't be negative. An error that equals it passes.
-- The reference curve is the sensor's formula as computed in 64-bit floats.
-- Degrees run from 0 to 30. Past about 25, 32-bit rounding loses more than the better fit gains, so
-  nothing is found below about 0.00025 °C.
-- Of two routines that cost the same, the one with the lower degree is printed.
-- If several readings share the worst error, the lowest of them is named.
-- The same tolerance always gives the same output, on any number of cores.
