@@ -2,7 +2,8 @@
 // that's reported comes from here.
 //
 // Every x runs on vectors, with every overflow checked, and each result is compared with the sketch
-// of the curve. A reading that could be the worst is then measured exactly.
+// of the curve. A reading that could be the worst is then measured exactly. A segmented routine is
+// simply measured exactly on every reading.
 import masks
 import parallel
 import ./lanes { Row, Step, are_steps_of, lane_after, lane_count, stays_in_range }
@@ -31,14 +32,7 @@ pub fn audit(routine: Routine, suspect: Reading) -> Worst? {
   claim if result is some(worst) { is_true_worst(worst, routine) }
 
   suspected = Measured { reading: suspect, error: try error_at(routine, suspect) }
-  steps = lanes.steps_of(routine) else panic("a coefficient that overflows does so on any reading")
-
-  // A narrow x has so few values that it isn't worth waking the other cores.
-  parts = match routine.input {
-    :narrow => List.filled_by(part_count, part => worst_in_part(routine, steps, part, suspected))
-    :wide => parallel.filled_by(part_count, part => worst_in_part(routine, steps, part, suspected))
-  }
-
+  parts = worst_by_part(routine, suspected)
   var worst = suspected
   for part, found in parts {
     invariant is_measured(worst, routine) and are_outranked(routine, 0, part * part_size, worst)
@@ -56,7 +50,38 @@ fn worse(a: Measured, b: Measured) -> Measured {
   if b.error > a.error or (b.error == a.error and b.reading < a.reading) { b } else { a }
 }
 
-// Returns the worst of `known` and a part's readings, or none if one of them overflows.
+// Each item is the worst of `known` and a part's readings, or none if one of them overflows.
+fn worst_by_part(routine: Routine, known: Measured) -> List<Measured?> {
+  proved require is_measured(known, routine)
+  claim result.size == part_count
+  claim every part, found in result { is_worst_in_part(found, routine, part) }
+
+  if routine.is_segmented() {
+    return parallel.filled_by(part_count, part => worst_one_by_one(routine, part, known))
+  }
+
+  steps = lanes.steps_of(routine) else panic("a coefficient that overflows does so on any reading")
+
+  // A narrow x has so few values that it isn't worth waking the other cores.
+  match routine.input {
+    :narrow => List.filled_by(part_count, part => worst_in_part(routine, steps, part, known))
+    :wide => parallel.filled_by(part_count, part => worst_in_part(routine, steps, part, known))
+  }
+}
+
+fn worst_one_by_one(routine: Routine, part: Int, known: Measured) -> Measured? {
+  require 0 <= part < part_count
+  proved require is_measured(known, routine)
+  claim is_worst_in_part(result, routine, part)
+
+  var worst = known
+  for reading in part * part_size..(part + 1) * part_size {
+    worst = worse(worst, Measured { reading, error: try error_at(routine, reading) })
+  }
+
+  worst
+}
+
 fn worst_in_part(routine: Routine, steps: [Step], part: Int, known: Measured) -> Measured? {
   require 0 <= part < part_count
   proved require are_steps_of(steps, routine.stages), is_measured(known, routine)
@@ -145,7 +170,7 @@ simd fn doubtful<sharing>(
   } by {
     i = (r - first) / sharing
     x = xs[i / lane_count][i % lane_count]
-    prove x == exact_x(routine.input, r)
+    prove x == exact_x(routine.input, r, 0)
     prove r / piece_size == first / piece_size
       and r % piece_size / sharing * sharing == first % piece_size + i * sharing
     prove has_bit(doubts, i) == (ceilings[i] >= bound)
@@ -305,16 +330,16 @@ proof fn ceiling_is_above(
   sharing: Int,
 ) {
   require are_steps_of(steps, routine.stages), is_sharing(routine, sharing)
-  require stays_in_range(steps, exact_x(routine.input, reading))
+  require stays_in_range(steps, exact_x(routine.input, reading, 0))
   claim stays_in_width(routine, reading)
   claim exact_error(routine, reading) <= ceiling(
-    lane_after(steps, exact_x(routine.input, reading)),
+    lane_after(steps, exact_x(routine.input, reading, 0)),
     routine.result_width(),
     curve.piece(reading / piece_size),
     i32(reading % piece_size / sharing * sharing),
     i32(reading % piece_size / sharing * sharing + sharing - 1),
   )
 
-  lanes.lane_is_exact(steps, routine.stages, routine.input, exact_x(routine.input, reading))
+  lanes.lane_is_exact(steps, routine.stages, routine.input, exact_x(routine.input, reading, 0))
   sketch.brackets(curve, reading, sharing)
 }

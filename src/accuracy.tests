@@ -73,4 +73,20 @@ test "a routine that overflows on only the last reading has no error to report" 
   expect audit(routine, 0) is none
 }
 
+test "an overflow on only one end of one segment is seen" {
+  (slope, excess) = (each(i32(1), -1), each(i32(0), 1))
+  var tables = List.filled(2, List.filled(1024, i32(0)))
+  tables[0][700] = 32_767 + excess - if slope > 0 { 511 } else { 512 }
+  tables[1][700] = slope
+  stages = List.filled(2, Stage { width: :narrow, coefficient: 0 })
+  routine = Routine { input: :narrow, stages, segment_bits: 10, tables }
+  worst = audit(routine, 0)
+  expect (worst is none) == (excess > 0) and worst == plain.audit(routine)
+}
+
+test "a table of constants is worst at the end of a segment" {
+  halves = Routine { ..constant(:narrow, 0), segment_bits: 1, tables: [[16_012, 23_212]] }
+  expect audit(halves, each(0, 654_321)) == Worst { error: 300.788365, reading: 524_287 }
+}
+
 expect rounded_up(0) == 0 and rounded_up(one_degree) == 1 and rounded_up(one_degree + 1) == 1.000001

@@ -51,6 +51,7 @@ pub fn Step.of(stage: Stage) -> Step? {
 
 // Item k is stage k, so the last runs first.
 pub fn steps_of(routine: Routine) -> List<Step>? {
+  require not routine.is_segmented()
   claim if result is some(steps) { are_steps_of(steps, routine.stages) }
 
   var steps = List<Step>()

@@ -28,24 +28,63 @@ pub fn Stage.bias(self) -> Int {
   if @rounding is :nearest { (1 << @shift) / 2 } else { 0 }
 }
 
+pub const max_segment_bits = 10
+
+// How many of a reading's top bits pick its segment. With none, the whole range is one segment.
+pub type SegmentBits = Int where 0 <= it <= max_segment_bits
+
 // stages[k] adds the coefficient of x^k, so the last stage runs first. That one has no previous
 // value to multiply, and just loads its coefficient.
-pub data Routine { input: Width, stages: List<Stage> } where stages.size > 0
+//
+// In a segmented routine, stage k adds its segment's entry of tables[k] in place of its own
+// coefficient.
+pub data Routine {
+  input: Width,
+  stages: List<Stage>,
+  segment_bits: SegmentBits = 0,
+  tables: List<List<i32>> = [],
+}
+  where stages.size > 0,
+    tables.size == if segment_bits == 0 { 0 } else { stages.size },
+    every entries in tables { entries.size == 1 << segment_bits }
 
 pub fn Routine.degree(self) -> Int { @stages.size - 1 }
 
 pub fn Routine.result_width(self) -> Width { @stages[0].width }
 
-// A narrow x leaves out the reading's lowest bits.
-pub fn dropped_bits(input: Width) -> Int { max(reading_bits - input.bits, 0) }
+pub fn Routine.is_segmented(self) -> Bool { @segment_bits > 0 }
 
-// What's subtracted from the remaining bits, so that x is 0 in the middle of the range.
-pub fn midpoint(input: Width) -> Int { (reading_count / 2) >> dropped_bits(input) }
+pub fn Routine.segment_count(self) -> Int { 1 << @segment_bits }
 
-pub fn x_at(input: Width, reading: Reading) -> i32 {
-  claim result == exact_x(input, reading) and fits(result, input.bits)
+// The rest of a reading's bits give its place within its segment.
+pub fn place_bits(segment_bits: SegmentBits) -> Int { reading_bits - segment_bits }
 
-  i32((reading >> dropped_bits(input)) - midpoint(input))
+pub fn segment_size(segment_bits: SegmentBits) -> Int { 1 << place_bits(segment_bits) }
+
+// A narrow x leaves out the place's lowest bits, if it has no room for them.
+pub fn dropped_bits(input: Width, segment_bits: SegmentBits = 0) -> Int {
+  max(place_bits(segment_bits) - input.bits, 0)
+}
+
+// What's subtracted from the remaining bits, so that x is 0 in the middle of the segment.
+pub fn midpoint(input: Width, segment_bits: SegmentBits = 0) -> Int {
+  (segment_size(segment_bits) / 2) >> dropped_bits(input, segment_bits)
+}
+
+pub fn x_at(input: Width, reading: Reading, segment_bits: SegmentBits = 0) -> i32 {
+  claim result == exact_x(input, reading, segment_bits) and fits(result, input.bits)
+
+  place = reading & (segment_size(segment_bits) - 1)
+  i32((place >> dropped_bits(input, segment_bits)) - midpoint(input, segment_bits))
+}
+
+// Stage k, with the coefficient that it has for this reading.
+fn Routine.stage_at(self, k: Size, reading: Reading) -> Stage {
+  require k < @stages.size
+  claim result == exact_stages(self, reading)[k]
+
+  if not @is_segmented() { return @stages[k] }
+  Stage { ..@stages[k], coefficient: @tables[k][reading >> place_bits(@segment_bits)] }
 }
 
 // Returns the stage's value, or none if something overflows its width.
@@ -70,12 +109,13 @@ pub fn Routine.run(self, reading: Reading) -> i32? {
     value == exact_result(self, reading) and @result_width().holds(value)
   }
 
-  x = x_at(@input, reading)
+  x = x_at(@input, reading, @segment_bits)
   var value: i32 = 0
-  for at, stage in reverse @stages {
-    invariant value == exact_value(@stages[at..], x)
+  for at in reverse 0..@stages.size {
+    invariant value == exact_value(exact_stages(self, reading)[at..], x)
     invariant at == @stages.size or fits(value, @stages[at].width.bits)
 
+    stage = @stage_at(at, reading)
     proof if at + 1 < @stages.size {
       product_has_room(stage, value, @stages[at + 1].width, x, @input)
     }
@@ -89,17 +129,35 @@ pub fn Routine.run(self, reading: Reading) -> i32? {
 // The rest of this file says what a routine means, in arithmetic that can't overflow.
 
 pub spec fn exact_result(routine: Routine, reading: Int) -> Int {
-  exact_value(routine.stages, exact_x(routine.input, reading))
+  exact_value(exact_stages(routine, reading), exact_x(routine.input, reading, routine.segment_bits))
 }
 
 pub spec fn stays_in_width(routine: Routine, reading: Int) -> Bool {
+  x = exact_x(routine.input, reading, routine.segment_bits)
   every k in 0..routine.stages.size {
-    stage_fits(routine.stages, k, routine.input, exact_x(routine.input, reading))
+    stage_fits(exact_stages(routine, reading), k, routine.input, x)
   }
 }
 
-pub spec fn exact_x(input: Width, reading: Int) -> Int {
-  if input is :narrow { reading / 16 - 32_768 } else { reading - 524_288 }
+// The stages, with the coefficients of the reading's segment.
+pub spec fn exact_stages(routine: Routine, reading: Int) -> [Stage] {
+  if routine.segment_bits == 0 { return routine.stages }
+  segment = reading / exact_segment_size(routine.segment_bits)
+  range_list(0, routine.stages.size)
+    .map(k => Stage { ..routine.stages[k], coefficient: routine.tables[k][segment] })
+}
+
+pub spec fn exact_segment_size(segment_bits: SegmentBits) -> Int { 1 << (20 - segment_bits) }
+
+// A narrow x has 65,536 values, which the readings of a larger segment share equally.
+pub spec fn exact_x(input: Width, reading: Int, segment_bits: SegmentBits) -> Int {
+  size = exact_segment_size(segment_bits)
+  place = reading % size
+  if input is :narrow and size > 65_536 {
+    place / (size / 65_536) - 32_768
+  } else {
+    place - size / 2
+  }
 }
 
 pub spec fn exact_value(stages: [Stage], x: Int) -> Int {

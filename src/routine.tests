@@ -36,3 +36,29 @@ test "an overflow counts even if the sum would be back in range" {
   expect line(1, 0, :down, -30_000, :narrow).run(middle + 40_000) is none
   expect line(1, 0, :down, 40_000, :narrow).run(middle - 30_000) is none
 }
+
+test "a segment's x is centered, and only drops bits where there are over 65,536 readings" {
+  cases: List<(Width, SegmentBits, Int, Int)> = [
+    (:narrow, 1, 32_768, 8),
+    (:narrow, 3, 32_768, 2),
+    (:narrow, 4, 32_768, 1),
+    (:narrow, 5, 16_384, 1),
+    (:narrow, 10, 512, 1),
+    (:wide, 1, 262_144, 1),
+    (:wide, 10, 512, 1),
+  ]
+  (input, bits, half, sharing) = each(cases)
+  size = reading_count >> bits
+  for first in 0..reading_count by size {
+    expect x_at(input, first, bits) == -half and x_at(input, first + size - 1, bits) == half - 1
+    expect x_at(input, first + size / 2 + sharing - 1, bits) == 0
+    expect x_at(input, first + size / 2 + sharing, bits) == 1
+  }
+}
+
+test "each segment has its own coefficients, from its first reading to its last" {
+  halves = Routine { ..line(0, 0, :down, 0, :wide), segment_bits: 1, tables: [[5, 7], [1, -2]] }
+  readings: List<Reading> = [0, middle - 1, middle, reading_count - 1]
+  expect readings.filter_map(reading => halves.run(reading))
+    == [5 - 262_144, 5 + 262_143, 7 + 2 * 262_144, 7 - 2 * 262_143]
+}

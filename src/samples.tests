@@ -1,5 +1,5 @@
 // Routines for generated tests. These have shapes that the search never makes.
-import ./routine { Rounding, Routine, Shift, Stage, Width }
+import ./routine { Rounding, Routine, SegmentBits, Shift, Stage, Width }
 import ./starts { Start }
 
 // Shrinking the coefficient by some bits gives a mix of routines that overflow and ones that don't.
@@ -10,6 +10,19 @@ pub data RoutineSeed { input: Width, last: StageSeed, earlier: List<StageSeed> }
 
 pub fn RoutineSeed.routine(self) -> Routine {
   Routine { input: @input, stages: [@last.stage()] + @earlier.map(seed => seed.stage()) }
+}
+
+// The same shape, with a different coefficient for each segment.
+pub fn RoutineSeed.segmented(self, segment_bits: SegmentBits) -> Routine {
+  if segment_bits == 0 { return @routine() }
+  tables = ([@last] + @earlier).map(seed => {
+    List.filled_by(
+      1 << segment_bits,
+      i => StageSeed { ..seed, bits: seed.bits +% u32(i) }.stage().coefficient,
+    )
+  })
+
+  Routine { ..@routine(), segment_bits, tables }
 }
 
 fn StageSeed.stage(self) -> Stage {

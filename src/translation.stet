@@ -139,9 +139,9 @@ proof fn stages_are_exact(
   require 0 <= k < routine.stages.size
   decreases routine.stages.size - k
   claim c.scope_after(function.lines[..function.lines.size - k], reading, int) is some(scope)
-    and is_after_stage(scope, routine, k, exact_x(routine.input, reading))
+    and is_after_stage(scope, routine, k, exact_x(routine.input, reading, 0))
 
-  x = exact_x(routine.input, reading)
+  x = exact_x(routine.input, reading, 0)
   at = function.lines.size - k - 1
   if k + 1 < routine.stages.size {
     stages_are_exact(function, routine, k + 1, reading, int)
@@ -165,7 +165,7 @@ proof fn x_is_exact(lines: [Line], routine: Routine, reading: Reading, int: Type
   require lines.size == line_count(routine) - routine.stages.size
   require every i, line in lines { line.declaration == declaration_at(routine, i) }
   claim c.scope_after(lines, reading, int) is some(scope)
-    and is_before_stage(scope, routine, routine.stages.size - 1, exact_x(routine.input, reading))
+    and is_before_stage(scope, routine, routine.stages.size - 1, exact_x(routine.input, reading, 0))
 
   if c.scope_after(lines[..0], reading, int) is some(first) {
     x_tree_is_exact(routine.input, reading, first, int)
@@ -174,7 +174,7 @@ proof fn x_is_exact(lines: [Line], routine: Routine, reading: Reading, int: Type
 
 proof fn x_tree_is_exact(input: Width, reading: Reading, scope: Scope, int: Type) {
   require holds(scope, :reading, reading, :wide)
-  claim comes_to(x_tree(input), scope, int, exact_x(input, reading))
+  claim comes_to(x_tree(input), scope, int, exact_x(input, reading, 0))
 }
 
 proof fn stage_is_exact(routine: Routine, k: Int, x: Int, scope: Scope, int: Type) {
