@@ -1,26 +1,34 @@
 // The cost model: a 16-bit processor with a barrel shifter and a 16 by 16 multiplier.
-import ./routine { Routine, Stage, Width, dropped_bits }
+import ./routine { Routine, Stage, Width, dropped_bits, exact_segment_size }
 
 // A load, an addition or a shift takes one cycle for each word. A multiplication takes this many
 // for each pair of words.
 const multiply_cycles = 4
 const reading_words = 2
 
+// For each word of a table's entry, on top of the load or the addition that uses it.
+const lookup_cycles = 2
+
 fn words(width: Width) -> Int { width.bits / 16 }
 
 pub fn cycles(routine: Routine) -> Int {
   claim result == exact_cycles(routine)
 
-  load = words(routine.stages[routine.degree()].width)
-  if routine.degree() == 0 { return load }
+  var total = words(routine.stages[routine.degree()].width)
+  if routine.is_segmented() {
+    total += reading_words + lookup_cycles * coefficient_words(routine)
+  }
+
+  if routine.degree() == 0 { return total }
 
   x_words = words(routine.input)
-  var total = load + x_words
-  if dropped_bits(routine.input) > 0 { total += reading_words }
+  total += x_words
+  if routine.is_segmented() { total += reading_words }
+  if dropped_bits(routine.input, routine.segment_bits) > 0 { total += reading_words }
 
   for k, stage in routine.stages[..routine.degree()] {
     // The total so far is the model's, for the stages below this one.
-    invariant total == load + exact_x_cycles(routine.input) + horner_cycles(routine, k)
+    invariant total == fetch_cycles(routine) + exact_x_cycles(routine) + horner_cycles(routine, k)
 
     previous_words = words(routine.stages[k + 1].width)
     product_words = previous_words + x_words
@@ -32,22 +40,44 @@ pub fn cycles(routine: Routine) -> Int {
   total
 }
 
+pub fn table_bytes(routine: Routine) -> Int {
+  claim result == exact_table_bytes(routine)
+
+  if routine.is_segmented() { 2 * coefficient_words(routine) * routine.segment_count() } else { 0 }
+}
+
+fn coefficient_words(routine: Routine) -> Int { routine.stages.sum(stage => words(stage.width)) }
+
 // The rest of this file is the cost model as README.md gives it.
 
 pub spec fn exact_cycles(routine: Routine) -> Int {
   degree = routine.stages.size - 1
-  load = exact_words(routine.stages[degree].width)
-  if degree == 0 { return load }
-  load + exact_x_cycles(routine.input) + horner_cycles(routine, degree)
+  if degree == 0 { return fetch_cycles(routine) }
+  fetch_cycles(routine) + exact_x_cycles(routine) + horner_cycles(routine, degree)
+}
+
+// Loading the first coefficient, and for tables, picking the segment and reading an entry of each.
+spec fn fetch_cycles(routine: Routine) -> Int {
+  load = exact_words(routine.stages[routine.stages.size - 1].width)
+  if routine.segment_bits == 0 { return load }
+  load + 2 + 2 * routine.stages.sum(stage => exact_words(stage.width))
+}
+
+// Every table has an entry for each segment, of 2 bytes a word.
+pub spec fn exact_table_bytes(routine: Routine) -> Int {
+  entries = routine.tables.first() else return 0
+  entries.size * 2 * routine.stages.sum(stage => exact_words(stage.width))
 }
 
 spec fn exact_words(width: Width) -> Int {
   if width is :narrow { 1 } else { 2 }
 }
 
-// A narrow x takes a shift of two words and a subtraction of one. A wide x takes one of two.
-spec fn exact_x_cycles(input: Width) -> Int {
-  if input is :narrow { 3 } else { 2 }
+spec fn exact_x_cycles(routine: Routine) -> Int {
+  size = exact_segment_size(routine.segment_bits)
+  masking = if routine.segment_bits > 0 { 2 } else { 0 }
+  dropping = if routine.input is :narrow and size > 65_536 { 2 } else { 0 }
+  masking + dropping + exact_words(routine.input)
 }
 
 // What the stages below this one take.

@@ -1,4 +1,4 @@
-import ./routine { Stage }
+import ./routine { SegmentBits, Stage }
 
 test "each operation is charged by its words" {
   load = Stage { width: :narrow, coefficient: 1 }
@@ -16,4 +16,27 @@ test "each operation is charged by its words" {
 
   // A wide x takes 2.
   expect cycles(Routine { input: :wide, stages: [rounded, widening] }) == 4 + (16 + 4 + 4 + 2)
+}
+
+fn cycles_and_bytes(input: Width, segment_bits: SegmentBits, stages: [Stage]) -> (Int, Int) {
+  tables = List.filled(stages.size, List.filled(1 << segment_bits, i32(0)))
+  routine = Routine { input, stages, segment_bits, tables }
+  (cycles(routine), table_bytes(routine))
+}
+
+test "segments are charged for picking one, masking and reading tables" {
+  (narrow, wide) =
+    (Stage { width: :narrow, coefficient: 0 }, Stage { width: :wide, coefficient: 0 })
+  line = [Stage { ..narrow, shift: 17 }, narrow]
+  expect table_bytes(Routine { input: :narrow, stages: copy line[..] }) == 0
+
+  expect cycles_and_bytes(each(Width.all), 1, [narrow]) == (5, 4)
+  expect cycles_and_bytes(:narrow, 10, [wide]) == (8, 4096)
+  expect cycles_and_bytes(:narrow, 6, line) == (17, 256)
+  expect cycles_and_bytes(:narrow, 6, [wide, narrow]) == (2 + 3 + 3 + (4 + 2 + 4), 384)
+
+  // Only segments of over 65,536 readings make a narrow x drop bits.
+  expect cycles_and_bytes(:narrow, 4, line) == (17, 64)
+  expect cycles_and_bytes(:narrow, 3, line) == (19, 32)
+  expect cycles_and_bytes(:wide, 3, line) == (2 + 4 + 3 + (8 + 3 + 1 + 2), 32)
 }
