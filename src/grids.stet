@@ -2,7 +2,7 @@
 //
 // A grid is given by its number of fraction bits. A stage's coefficient and value share one.
 import ./polynomial
-import ./routine { Rounding, Routine, Shift, Stage, Width, dropped_bits }
+import ./routine { Rounding, Routine, SegmentBits, Shift, Stage, Width, dropped_bits, place_bits }
 import ./sensor { reading_bits }
 
 // A stage's peak is only sampled, and nudging moves it a little. If this isn't room enough, the
@@ -75,14 +75,16 @@ pub fn fraction_bits(routine: Routine) -> List<Int> {
   var grids = List<Int>(), grid = routine.result_width().result_fraction_bits()
   for stage in routine.stages {
     grids.push(grid)
-    grid += stage.shift - x_fraction_bits(routine.input)
+    grid += stage.shift - x_fraction_bits(routine.input, routine.segment_bits)
   }
 
   grids
 }
 
 // x stands for a number from -1 to 1.
-pub fn x_fraction_bits(input: Width) -> Int { reading_bits - 1 - dropped_bits(input) }
+pub fn x_fraction_bits(input: Width, segment_bits: SegmentBits) -> Int {
+  place_bits(segment_bits) - 1 - dropped_bits(input, segment_bits)
+}
 
 // Several readings share a narrow x, so it should stand for the middle one and not the lowest.
 fn center_offset(input: Width) -> F64 { F64((1 << dropped_bits(input)) - 1).ldexp(-reading_bits) }
@@ -106,7 +108,7 @@ fn blank_routine(peaks: [F64], layout: Layout) -> Routine? {
     shift = if product_grid is some(available) { try Shift.of(available - grid) } else { 0 }
     rounding: Rounding = if k == 0 { layout.last_rounding } else { :down }
     stages.push(Stage { width, coefficient: 0, shift, rounding })
-    product_grid = grid + x_fraction_bits(layout.input)
+    product_grid = grid + x_fraction_bits(layout.input, 0)
   }
 
   stages.reverse()

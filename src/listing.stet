@@ -1,7 +1,7 @@
 // Prints a routine as a C function, which is right whether an int has 16 bits or more.
 import ./c
 import ./grids
-import ./routine { Routine, Width, dropped_bits, midpoint }
+import ./routine { Routine, SegmentBits, Width, dropped_bits, midpoint, place_bits, segment_size }
 import ./sensor
 import ./translation { computes, declaration_at, is_translation, line_count }
 
@@ -11,11 +11,17 @@ const preamble = """
   _Static_assert((INT32_C(-3) >> 1) == -2 && (INT64_C(-3) >> 1) == -2, ">> must round down");
   """
 
+const entries_per_line = 8
+
 pub fn c_source(routine: Routine) -> Text {
   claim is_listing_of(result, routine)
 
   result_width = routine.result_width()
   var source = "{preamble}\n\n"
+  for k, entries in reverse routine.tables {
+    source.add(table_source(k, routine.stages[k].width, entries))
+  }
+
   source.add("// Takes a reading from 0 to {sensor.reading_count - 1}, and returns degrees Celsius")
   source.add(" times 2^{result_width.result_fraction_bits()}.\n")
   source.add("{c_type(result_width)} temperature(int32_t reading) \{\n")
@@ -35,10 +41,10 @@ pub fn c_source(routine: Routine) -> Text {
     spec next = c.Line {
       declaration: declaration_at(routine, at),
       padding: column - line.code.char_count(),
-      exponent: -line.grid,
+      exponent: -(line.grid else 0),
     }
 
-    text = "  {line.code.pad_end(column)}  // units of 2^{-line.grid}\n"
+    text = "  {line.code.pad_end(column)}  // {line.comment()}\n"
     prove text == c.line_text(next)
     source.add(text)
     spec written = written + [next]
@@ -55,15 +61,34 @@ pub fn c_source(routine: Routine) -> Text {
   source + "  return a0;\n}\n"
 }
 
-data Statement { code: Text, grid: Int }
+fn table_source(k: Size, width: Width, entries: [i32]) -> Text {
+  var rows = ""
+  for i, entry in entries {
+    rows.add(if i % entries_per_line == 0 { "\n  {entry}," } else { " {entry}," })
+  }
+
+  "static const {c_type(width)} c{k}[{entries.size}] = \{{rows}\n};\n\n"
+}
+
+// Only the segment's number has no grid.
+data Statement { code: Text, grid: Int? }
+
+fn Statement.comment(self) -> Text {
+  if @grid is some(grid) { "units of 2^{-grid}" } else { "the segment" }
+}
 
 fn statements(routine: Routine) -> List<Statement> {
   claim result.size == line_count(routine) and are_spelled(result, routine)
 
   var lines = List<Statement>()
+  if routine.is_segmented() {
+    code = "int16_t i = (int16_t)(reading >> {place_bits(routine.segment_bits)});"
+    lines.push(Statement { code, grid: none })
+  }
+
   if routine.degree() > 0 {
-    code = "{c_type(routine.input)} x = {x_expression(routine.input)};"
-    lines.push(Statement { code, grid: grids.x_fraction_bits(routine.input) })
+    code = "{c_type(routine.input)} x = {x_expression(routine.input, routine.segment_bits)};"
+    lines.push(Statement { code, grid: grids.x_fraction_bits(routine.input, routine.segment_bits) })
   }
 
   for k, grid in reverse grids.fraction_bits(routine) {
@@ -76,12 +101,15 @@ fn statements(routine: Routine) -> List<Statement> {
   lines
 }
 
-fn x_expression(input: Width) -> Text {
+fn x_expression(input: Width, segment_bits: SegmentBits) -> Text {
   claim result == c.text(translation.x_tree(input))
 
-  dropped = dropped_bits(input)
-  if dropped == 0 { return "reading - {midpoint(input)}" }
-  "({c_type(input)})((reading >> {dropped}) - {midpoint(input)})"
+  var place = "reading"
+  if segment_bits > 0 { place = "({place} & {segment_size(segment_bits) - 1})" }
+  dropped = dropped_bits(input, segment_bits)
+  if dropped > 0 { place = "({place} >> {dropped})" }
+  centered = "{place} - {midpoint(input, segment_bits)}"
+  if input is :narrow { "({c_type(input)})({centered})" } else { centered }
 }
 
 fn stage_expression(routine: Routine, k: Int) -> Text {
@@ -89,14 +117,18 @@ fn stage_expression(routine: Routine, k: Int) -> Text {
   claim result == c.text(translation.stage_tree(routine, k))
 
   stage = routine.stages[k]
-  if k == routine.degree() { return "{stage.coefficient}" }
+  if k == routine.degree() {
+    return if routine.is_segmented() { "c{k}[i]" } else { "{stage.coefficient}" }
+  }
 
   is_short_product = routine.stages[k + 1].width is :narrow and routine.input is :narrow
   var term = "({if is_short_product { "int32_t" } else { "int64_t" }})a{k + 1} * x"
   if stage.bias() > 0 { term = "{term} + {stage.bias()}" }
   if stage.shift > 0 { term = "({term}) >> {stage.shift}" }
+  narrowed = "({c_type(stage.width)})({term})"
+  if routine.is_segmented() { return "{narrowed} + c{k}[i]" }
   sign = if stage.coefficient < 0 { "-" } else { "+" }
-  "({c_type(stage.width)})({term}) {sign} {stage.coefficient.abs()}"
+  "{narrowed} {sign} {stage.coefficient.abs()}"
 }
 
 fn c_type(width: Width) -> Text {

@@ -32,6 +32,45 @@ test "the printed C computes what was checked, with no overflow" (
   }
 }
 
+test "tables come first, from the highest coefficient down" {
+  stages: List<Stage> = [
+    Stage { width: :wide, coefficient: 0, shift: 3, rounding: :nearest },
+    Stage { width: :narrow, coefficient: 0 },
+  ]
+  routine = Routine { input: :narrow, stages, segment_bits: 1, tables: [[70_000, -1], [-5, 0]] }
+  expect c_source(routine).lines()[4..] == [
+    "static const int16_t c1[2] = \{",
+    "  -5, 0,",
+    "};",
+    "",
+    "static const int32_t c0[2] = \{",
+    "  70000, -1,",
+    "};",
+    "",
+    "// Takes a reading from 0 to 1048575, and returns degrees Celsius times 2^20.",
+    "int32_t temperature(int32_t reading) \{",
+    "  int16_t i = (int16_t)(reading >> 19);                        // the segment",
+    "  int16_t x = (int16_t)(((reading & 524287) >> 3) - 32768);    // units of 2^-15",
+    "  int16_t a1 = c1[i];                                          // units of 2^-8",
+    "  int32_t a0 = (int32_t)(((int32_t)a1 * x + 4) >> 3) + c0[i];  // units of 2^-20",
+    "  return a0;",
+    "}",
+  ]
+}
+
+test "printed tables are read as they were checked, up to each end of a segment" (
+  seed: RoutineSeed,
+  segment_bits: SegmentBits,
+  reading: Reading,
+) {
+  routine = seed.segmented(segment_bits)
+  (source, size) = (c_source(routine), sensor.reading_count >> segment_bits)
+  first = reading.round_down(size)
+  for tried in [Int(reading), first, first + size - 1, first + size / 2 + reading % 64 - 32] {
+    if routine.run(tried) is some(value) { expect run_c(source, tried) == value }
+  }
+}
+
 // The proof takes c.stet's word for what C means. This asks an interpreter that shares none of it,
 // where C's types matter most.
 test "the printed C is right at the ends of each width" {
@@ -81,11 +120,22 @@ test "the interpreter notices an overflow" {
   expect run_c("  int32_t a0 = (int32_t)200 * 200 - 1 >> 1;\n  return a0;", 0) == 19_999
 }
 
+test "the interpreter notices a read outside a table" {
+  source = "static const int16_t c0[2] = \{\n  4, -5,\n};\n  return c0[reading];"
+  expect run_c(source, 1) == -5
+  expect run_c(source, each(-1, 2)) fails Overflow {}
+}
+
 // The rest is an interpreter for that much of C, with C's precedence and types, on a processor
 // whose int has 16 bits. A compiler for this machine can't show what happens there.
 type Overflow {}
 data Value { number: i128, bits: Int }
-type Interpreter { tokens: List<Text> = [], variables: Map<Text, Value> = Map() }
+
+type Interpreter {
+  tokens: List<Text> = [],
+  variables: Map<Text, Value> = Map(),
+  tables: Map<Text, List<Value>>,
+}
 
 fn typed(number: i128, bits: Int) -> Value {
   if number < -(i128(1) << (bits - 1)) or number >= i128(1) << (bits - 1) { fail Overflow {} }
@@ -96,19 +146,36 @@ fn type_bits(name: Str) -> Int? {
   (try (try name.strip_prefix("int")).strip_suffix("_t")).to_int()
 }
 
+fn tables_in(source: Str) -> Map<Text, List<Value>> {
+  var tables = Map<Text, List<Value>>()
+  for definition in source.split_text("static const ").list()[1..] {
+    words = definition.cut('}').0.words().list()
+    bits = type_bits(words[0]) else panic("expected a type")
+    entries = words[4..].map(word => {
+      Value { number: word.trim_suffix(",").to_int() else panic("expected an entry"), bits }
+    })
+
+    name = words[1].cut('[').0
+    expect words[1] == "{name}[{entries.size}]"
+    tables[name] = entries
+  }
+
+  tables
+}
+
 fn run_c(source: Str, reading: Int) -> i128 {
-  var c = Interpreter {}
+  var c = Interpreter { tables: tables_in(source) }
   c.variables["reading"] = typed(reading, 32)
-  for line in source.lines().filter(line => line.starts_with("  ")) {
+  for line in source.lines().filter(line => line.starts_with("  ") and line.has(';')) {
     c.tokens =
       line.cut(';').0.replace("(", " ( ").replace(")", " ) ").words().map(word => Text(word))
     c.tokens.reverse()
-    if c.accept("return") { return c.shift().number }
+    if c.accept("return") { return c.masked().number }
 
     bits = type_bits(c.next()) else panic("expected a type")
     name = c.next()
     expect c.accept("=")
-    value = typed(c.shift().number, bits)
+    value = typed(c.masked().number, bits)
     expect c.tokens.is_empty()
     c.variables[name] = value
   }
@@ -122,6 +189,13 @@ fn Interpreter.accept(edit self, token: Str) -> Bool {
   is_next = @tokens.last() is some(last) and last == token
   if is_next { _ = @next() }
   is_next
+}
+
+fn Interpreter.masked(edit self) -> Value fails Overflow {
+  left = @shift()
+  if not @accept("&") { return left }
+  right = @shift()
+  typed(Int(left.number) & Int(right.number), max(left.bits, right.bits))
 }
 
 fn Interpreter.shift(edit self) -> Value fails Overflow {
@@ -154,6 +228,13 @@ fn Interpreter.operand(edit self) -> Value fails Overflow {
     return typed(n, if n.abs() < 1 << 15 { 16 } else if n.abs() < 1 << 31 { 32 } else { 64 })
   }
 
+  if token.cut('[') is (name, some(rest)) {
+    entries = @tables.get(name) else panic("{name} isn't declared")
+    index = @variables.get(rest.trim_suffix("]")) else panic("the index isn't declared")
+    entry = entries.get(Int(index.number)) else fail Overflow {}
+    return typed(entry.number, entry.bits)
+  }
+
   if token != "(" {
     return @variables.get(token) else panic("{token} isn't declared")
   }
@@ -164,7 +245,7 @@ fn Interpreter.operand(edit self) -> Value fails Overflow {
     return typed(@operand().number, bits)
   }
 
-  inner = @shift()
+  inner = @masked()
   expect @accept(")")
   inner
 }
