@@ -3,7 +3,6 @@
 // A grid is given by its number of fraction bits. A stage's coefficient and value share one.
 import ./polynomial
 import ./routine { Rounding, Routine, SegmentBits, Shift, Stage, Width, dropped_bits, place_bits }
-import ./sensor { reading_bits }
 
 // A stage's peak is only sampled, and nudging moves it a little. If this isn't room enough, the
 // overflow is caught when the routine is checked.
@@ -30,27 +29,51 @@ pub fn layouts(degree: Size) -> List<Layout> {
   all_layouts
 }
 
-// A polynomial in terms of one width of x, which all the layouts with that width share.
-pub type Centered { input: Width, coefficients: List<F64>, peaks: List<F64> }
+// Each segment's polynomial in terms of one width of x, which all the layouts with that width
+// share. The segments share their grids, so a stage's peak is the highest that it has in any of
+// them.
+pub type Centered {
+  input: Width,
+  segment_bits: SegmentBits,
+  polynomials: List<List<F64>>,
+  peaks: List<F64>,
+}
 
-pub fn Centered.new(coefficients: [F64], input: Width) -> Centered {
-  shifted = polynomial.shifted(coefficients, center_offset(input))
-  Centered { input, peaks: polynomial.step_peaks(shifted), coefficients: shifted }
+pub fn Centered.new(fitted: [List<F64>], input: Width, segment_bits: SegmentBits = 0) -> Centered {
+  require fitted.size == 1 << segment_bits
+
+  offset = center_offset(input, segment_bits)
+  polynomials = fitted.map(coefficients => polynomial.shifted(coefficients, offset))
+  var peaks = List.filled(fitted[0].size, 0.0)
+  for coefficients in polynomials {
+    for k, peak in polynomial.step_peaks(coefficients) { peaks[k] = max(peaks[k], peak) }
+  }
+
+  Centered { input, segment_bits, polynomials, peaks }
 }
 
 // Returns none if the polynomial's size doesn't suit the layout.
 pub fn round(coefficients: [F64], layout: Layout) -> Routine? {
-  Centered.new(coefficients, layout.input).round(layout)
+  Centered.new([coefficients], layout.input).round(layout)
 }
 
 pub fn Centered.round(self, layout: Layout) -> Routine? {
   require layout.input == @input
 
-  var wanted = copy @coefficients
-  var routine = try blank_routine(@peaks, layout)
+  var routine = try blank_routine(@peaks, layout, @segment_bits)
   grids = fraction_bits(routine)
-  for k, stage in routine.stages { wanted[k] += average_loss(stage).ldexp(-grids[k]) }
-  for k, count in try snap(wanted, grids) { routine.stages[k].coefficient = count }
+  for segment, coefficients in @polynomials {
+    var wanted = copy coefficients
+    for k, stage in routine.stages { wanted[k] += average_loss(stage).ldexp(-grids[k]) }
+    for k, count in try snap(wanted, grids) {
+      if routine.is_segmented() {
+        routine.tables[k][segment] = count
+      } else {
+        routine.stages[k].coefficient = count
+      }
+    }
+  }
+
   routine
 }
 
@@ -87,7 +110,9 @@ pub fn x_fraction_bits(input: Width, segment_bits: SegmentBits) -> Int {
 }
 
 // Several readings share a narrow x, so it should stand for the middle one and not the lowest.
-fn center_offset(input: Width) -> F64 { F64((1 << dropped_bits(input)) - 1).ldexp(-reading_bits) }
+fn center_offset(input: Width, segment_bits: SegmentBits) -> F64 {
+  F64((1 << dropped_bits(input, segment_bits)) - 1).ldexp(-place_bits(segment_bits))
+}
 
 // How much a stage's shift loses on average, in units of its grid.
 pub fn average_loss(stage: Stage) -> F64 {
@@ -95,7 +120,7 @@ pub fn average_loss(stage: Stage) -> F64 {
 }
 
 // Gives each stage the finest grid that its width has room for. The coefficients are left at 0.
-fn blank_routine(peaks: [F64], layout: Layout) -> Routine? {
+fn blank_routine(peaks: [F64], layout: Layout, segment_bits: SegmentBits) -> Routine? {
   var stages = List<Stage>(), product_grid: Int? = none
   for k, peak in reverse peaks {
     width: Width = if stages.size < layout.narrow_stages { :narrow } else { :wide }
@@ -108,11 +133,13 @@ fn blank_routine(peaks: [F64], layout: Layout) -> Routine? {
     shift = if product_grid is some(available) { try Shift.of(available - grid) } else { 0 }
     rounding: Rounding = if k == 0 { layout.last_rounding } else { :down }
     stages.push(Stage { width, coefficient: 0, shift, rounding })
-    product_grid = grid + x_fraction_bits(layout.input, 0)
+    product_grid = grid + x_fraction_bits(layout.input, segment_bits)
   }
 
   stages.reverse()
-  Routine { input: layout.input, stages }
+  table_count = if segment_bits == 0 { 0 } else { stages.size }
+  tables = List.filled(table_count, List.filled(1 << segment_bits, i32(0)))
+  Routine { input: layout.input, stages, segment_bits, tables }
 }
 
 // A stage has to hold its value, and the two parts of that sum.

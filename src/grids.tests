@@ -1,5 +1,6 @@
 import ./plain
 import ./remez
+import ./sensor
 
 fn worst_error(routine: Routine?) -> F64 {
   made = routine else panic("the layout was refused")

@@ -15,11 +15,21 @@ test "the best line through the exponential" {
 test "the error alternates at its peaks, and no reading is worse" {
   degree = each(1, 2, 7, 16, 28)
   fitted = fit(degree, sensor.celsius)
-  errors = fitted.peaks.map(peak => residual(fitted, peak, sensor.celsius))
+  errors = fitted.peaks.map(peak => residual(fitted, peak, sensor.celsius, reading_count))
   expect errors.size == degree + 2 and fitted.peaks.is_sorted()
   for i in 1..errors.size { expect (errors[i] / errors[i - 1]).is_near(-1.0, 1e-4) }
   for reading in 0..reading_count {
-    expect residual(fitted, reading, sensor.celsius).abs() <= fitted.error * 1.0001
+    expect residual(fitted, reading, sensor.celsius, reading_count).abs() <= fitted.error * 1.0001
+  }
+}
+
+test "on a part of the range, no reading is more than negligibly worse than the fit's error" {
+  (count, degree) = (each(1024, 16_384), each(0..6))
+  first = each(0, reading_count - count)
+  fitted = fit(degree, place => sensor.celsius(first + place), count)
+  for place in 0..count {
+    error = residual(fitted, place, at => sensor.celsius(first + at), count)
+    expect error.abs() <= fitted.error * 1.0001 + negligible_error / 10.0
   }
 }
 

@@ -65,7 +65,7 @@ fn all_starts() -> List<Start> {
 
 // Leaves out the layouts that don't suit the fit, or that overflow from the start.
 fn starts_of(degree: u8, input: Width) -> List<Start> {
-  centered = grids.Centered.new(fits[degree].coefficients, input)
+  centered = grids.Centered.new([fits[degree].coefficients], input)
   var starts = List<Start>(), known = Trouble.new(input, fits[degree].peaks)
   for layout in grids.layouts(degree) {
     if layout.input != input { continue }
