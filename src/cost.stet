@@ -11,6 +11,11 @@ const lookup_cycles = 2
 
 fn words(width: Width) -> Int { width.bits / 16 }
 
+// Of two routines that pass, the one with the lower price wins.
+pub fn price(routine: Routine) -> (Int, Int, Int) {
+  (cycles(routine), table_bytes(routine), routine.degree())
+}
+
 pub fn cycles(routine: Routine) -> Int {
   claim result == exact_cycles(routine)
 

@@ -2,14 +2,17 @@
 // segments, in each degree and layout. They depend on neither the tolerance nor the budget, which
 // is why allowing more of either can only help.
 import parallel
+import ./cost
 import ./grids { Centered }
 import ./remez { Fit }
 import ./routine { Routine, SegmentBits, Width, dropped_bits, max_segment_bits, segment_size }
 import ./sensor
 import ./starts { max_degree }
 
-pub fn routines() -> List<Routine> {
-  parallel.filled_by(max_segment_bits, n => routines_with(n + 1)).join([])
+pub fn cheapest_first() -> List<Routine> {
+  var routines = parallel.filled_by(max_segment_bits, n => routines_with(n + 1)).join([])
+  routines.sort_by(routine => cost.price(routine))
+  routines
 }
 
 // Stops at the first degree whose fits are too good for any result to show a better one.

@@ -33,7 +33,7 @@ test "a narrow x stands for the middle of the readings that share it" {
 
 test "every number of segments is offered, from degree 0 until the fit is as good as exact" {
   var degrees = List.filled(max_segment_bits, Set<Int>())
-  for routine in routines() { _ = degrees[routine.segment_bits - 1].add(routine.degree()) }
+  for routine in cheapest_first() { _ = degrees[routine.segment_bits - 1].add(routine.degree()) }
   for n, offered in degrees {
     top = offered.size - 1
     expect offered.all(degree => degree <= top)
