@@ -1,9 +1,11 @@
-// pyrofit TOLERANCE
+// pyrofit TOLERANCE [--table-bytes N]
 import cli
 import io
 import ./accuracy { Degrees, is_true_worst, is_within }
+import ./budget { TableBytes }
 import ./cost
 import ./listing
+import ./routine { Routine }
 import ./search { Found, choice }
 import ./sensor
 import ./starts { Ranking }
@@ -12,9 +14,10 @@ import ./starts { Ranking }
 // temperatures. Exits with 1 if none is within the tolerance.
 data Options {
   tolerance: Degrees,  // the largest error to allow, in degrees Celsius, to at most 6 places
+  table_bytes: TableBytes = 0,  // the most bytes to spend on tables
 } where tolerance >= 0, "the tolerance can't be negative"
 
-Options is cli.Cli { tolerance as "TOLERANCE" }
+Options is cli.Cli { tolerance as "TOLERANCE", table_bytes as "--table-bytes N" }
 
 fn main() -> u8 { run(starts.ranking) }
 
@@ -22,17 +25,19 @@ fn main() -> u8 { run(starts.ranking) }
 fn run(ranking: Ranking) -> u8 {
   claim never uses Stdout except [answer, cli.read, cli.report]
   claim cli.read<Options> called and answer.calls.size <= 1
-  claim before answer(_, _) { cli.read<Options> returned _ }
+  claim before answer(_, _, _) { cli.read<Options> returned _ }
   claim after cli.read<Options>(_, _, _, _, _) returned options {
-    any answer(_, tolerance) returned code { tolerance == options.tolerance and result == code }
+    any answer(_, tolerance, allowed) returned code {
+      tolerance == options.tolerance and allowed == options.table_bytes and result == code
+    }
   }
 
   options = cli.read<Options>("pyrofit") catch e { return cli.report(e) }
-  answer(ranking, options.tolerance)
+  answer(ranking, options.tolerance, options.table_bytes)
 }
 
 // Prints the routine or the refusal, and returns the exit code.
-fn answer(ranking: Ranking, tolerance: Degrees) -> u8 {
+fn answer(ranking: Ranking, tolerance: Degrees, allowed: TableBytes) -> u8 {
   claim never uses Stdout except [io.write_stdout]
   claim (result == 1) == (choice(ranking, tolerance) is none)
   claim if result == 1 { io.write_stdout never called and io.report called }
@@ -42,7 +47,7 @@ fn answer(ranking: Ranking, tolerance: Degrees) -> u8 {
 
   claim result <= 1 or (result == 3 and io.write_stdout failed io.Error)
 
-  found = search.cheapest(ranking, tolerance)
+  found = budget.cheapest(ranking, tolerance, allowed)
     else return io.report(1, "pyrofit: no routine was found within {tolerance} °C")
 
   io.write_stdout(report(found, tolerance)) catch e {
@@ -63,10 +68,18 @@ fn figures(found: Found, tolerance: Degrees) -> Text {
 
   """
     // Degree:      {found.routine.degree()}
-    // Cost:        {cost.cycles(found.routine).with_noun("cycle")}
+    {table_figures(found.routine)}// Cost:        {cost.cycles(found.routine).with_noun("cycle")}
     // Tolerance:   {tolerance} C
     // Worst error: {found.worst.error} C, at reading {found.worst.reading}
     // All {sensor.reading_count} readings were checked, and no value overflows on any of them.\n\n
+    """
+}
+
+fn table_figures(routine: Routine) -> Text {
+  if not routine.is_segmented() { return "" }
+  """
+    // Segments:    {routine.segment_count()}
+    // Tables:      {cost.table_bytes(routine)} bytes\n
     """
 }
 

@@ -34,3 +34,182 @@ test "a bad tolerance is refused" with scenarios {
     expect outcome.exit_code == 2 and outcome.stdout.is_empty() and not outcome.stderr.is_empty()
   })
 }
+
+test "a budget has to be a whole number from 0 to 65536" with scenarios {
+  bytes = each("", "65537", "-1", "1.5", "1e3", "4k", "0x10", "1_024", "99999999999999999999")
+  with_tool(() => {
+    outcome = run_command("1 --table-bytes {bytes}")
+    expect outcome.exit_code == 2 and outcome.stdout.is_empty() and not outcome.stderr.is_empty()
+  })
+}
+
+test "a refusal is the same with a budget" with scenarios {
+  set_time_limit(120s)
+  with_tool(() => {
+    expect run_command("0 --table-bytes 65536") == CommandResult {
+      exit_code: 1,
+      stderr: "pyrofit: no routine was found within 0.000000 °C\n",
+    }
+  })
+}
+
+fn check_output(arguments: Str, lines: Str) {
+  with_tool(() => {
+    expect run_command(arguments) == CommandResult { exit_code: 0, stdout: "{lines}\n" }
+  })
+}
+
+test "the smallest table has two entries" with scenarios {
+  expected = """
+    // Degree:      0
+    // Segments:    2
+    // Tables:      4 bytes
+    // Cost:        5 cycles
+    // Tolerance:   301.000000 C
+    // Worst error: 300.788365 C, at reading 524287
+    // All 1048576 readings were checked, and no value overflows on any of them.
+
+    #include <stdint.h>
+
+    _Static_assert((INT32_C(-3) >> 1) == -2 && (INT64_C(-3) >> 1) == -2, ">> must round down");
+
+    static const int16_t c0[2] = \{
+      16012, 23212,
+    };
+
+    // Takes a reading from 0 to 1048575, and returns degrees Celsius times 2^4.
+    int16_t temperature(int32_t reading) \{
+      int16_t i = (int16_t)(reading >> 19);  // the segment
+      int16_t a0 = c0[i];                    // units of 2^-4
+      return a0;
+    }
+    """
+  check_output("301 --table-bytes 4", expected)
+}
+
+test "a table has eight entries to a line" with scenarios {
+  expected = """
+    // Degree:      0
+    // Segments:    16
+    // Tables:      32 bytes
+    // Cost:        5 cycles
+    // Tolerance:   100.000000 C
+    // Worst error: 74.687500 C, at reading 0
+    // All 1048576 readings were checked, and no value overflows on any of them.
+
+    #include <stdint.h>
+
+    _Static_assert((INT32_C(-3) >> 1) == -2 && (INT64_C(-3) >> 1) == -2, ">> must round down");
+
+    static const int16_t c0[16] = \{
+      12395, 14383, 15805, 16968, 17974, 18874, 19695, 20457,
+      21171, 21845, 22486, 23100, 23689, 24256, 24805, 25338,
+    };
+
+    // Takes a reading from 0 to 1048575, and returns degrees Celsius times 2^4.
+    int16_t temperature(int32_t reading) \{
+      int16_t i = (int16_t)(reading >> 16);  // the segment
+      int16_t a0 = c0[i];                    // units of 2^-4
+      return a0;
+    }
+    """
+  check_output("100 --table-bytes 32", expected)
+}
+
+test "a budget that's one byte short gets an unsegmented routine" with scenarios {
+  expected = """
+    // Degree:      1
+    // Cost:        11 cycles
+    // Tolerance:   100.000000 C
+    // Worst error: 85.875000 C, at reading 0
+    // All 1048576 readings were checked, and no value overflows on any of them.
+
+    #include <stdint.h>
+
+    _Static_assert((INT32_C(-3) >> 1) == -2 && (INT64_C(-3) >> 1) == -2, ">> must round down");
+
+    // Takes a reading from 0 to 1048575, and returns degrees Celsius times 2^4.
+    int16_t temperature(int32_t reading) \{
+      int16_t x = (int16_t)((reading >> 4) - 32768);            // units of 2^-15
+      int16_t a1 = 28800;                                       // units of 2^-6
+      int16_t a0 = (int16_t)(((int32_t)a1 * x) >> 17) + 19774;  // units of 2^-4
+      return a0;
+    }
+    """
+  check_output("100 --table-bytes 31", expected)
+}
+
+test "of the tables that are as quick, the smallest wins" with scenarios {
+  expected = """
+    // Degree:      0
+    // Segments:    8
+    // Tables:      16 bytes
+    // Cost:        5 cycles
+    // Tolerance:   124.312500 C
+    // Worst error: 124.312500 C, at reading 0
+    // All 1048576 readings were checked, and no value overflows on any of them.
+
+    #include <stdint.h>
+
+    _Static_assert((INT32_C(-3) >> 1) == -2 && (INT64_C(-3) >> 1) == -2, ">> must round down");
+
+    static const int16_t c0[8] = \{
+      13189, 16339, 18402, 20063, 21499, 22786, 23967, 25068,
+    };
+
+    // Takes a reading from 0 to 1048575, and returns degrees Celsius times 2^4.
+    int16_t temperature(int32_t reading) \{
+      int16_t i = (int16_t)(reading >> 17);  // the segment
+      int16_t a0 = c0[i];                    // units of 2^-4
+      return a0;
+    }
+    """
+  check_output("--table-bytes 65536 124.3125", expected)
+}
+
+test "a budget isn't spent if a constant will do" with scenarios {
+  expected = """
+    // Degree:      0
+    // Cost:        1 cycle
+    // Tolerance:   450.000000 C
+    // Worst error: 450.000000 C, at reading 0
+    // All 1048576 readings were checked, and no value overflows on any of them.
+
+    #include <stdint.h>
+
+    _Static_assert((INT32_C(-3) >> 1) == -2 && (INT64_C(-3) >> 1) == -2, ">> must round down");
+
+    // Takes a reading from 0 to 1048575, and returns degrees Celsius times 2^4.
+    int16_t temperature(int32_t reading) \{
+      int16_t a0 = 18400;  // units of 2^-4
+      return a0;
+    }
+    """
+  check_output("450 --table-bytes 65536", expected)
+}
+
+test "a budget of 0 gets an unsegmented routine" with scenarios {
+  expected = """
+    // Degree:      4
+    // Cost:        31 cycles
+    // Tolerance:   8.000000 C
+    // Worst error: 7.880927 C, at reading 0
+    // All 1048576 readings were checked, and no value overflows on any of them.
+
+    #include <stdint.h>
+
+    _Static_assert((INT32_C(-3) >> 1) == -2 && (INT64_C(-3) >> 1) == -2, ">> must round down");
+
+    // Takes a reading from 0 to 1048575, and returns degrees Celsius times 2^20.
+    int32_t temperature(int32_t reading) \{
+      int16_t x = (int16_t)((reading >> 4) - 32768);            // units of 2^-15
+      int16_t a4 = -16260;                                      // units of 2^-7
+      int16_t a3 = (int16_t)(((int32_t)a4 * x) >> 15) + 13683;  // units of 2^-7
+      int16_t a2 = (int16_t)(((int32_t)a3 * x) >> 15) - 2319;   // units of 2^-7
+      int16_t a1 = (int16_t)(((int32_t)a2 * x) >> 17) + 10728;  // units of 2^-5
+      int32_t a0 = (int32_t)((int32_t)a1 * x) + 1358075974;     // units of 2^-20
+      return a0;
+    }
+    """
+  check_output("8 --table-bytes 0", expected)
+}
