@@ -84,7 +84,9 @@ fn worst_one_by_one(routine: Routine, part: Int, known: Measured) -> Measured? {
 
 fn worst_in_part(routine: Routine, steps: [Step], part: Int, known: Measured) -> Measured? {
   require 0 <= part < part_count
-  proved require are_steps_of(steps, routine.stages), is_measured(known, routine)
+  proved require routine.segment_bits == 0,
+    are_steps_of(steps, routine.stages),
+    is_measured(known, routine)
   claim is_worst_in_part(result, routine, part)
 
   match routine.input {
@@ -275,7 +277,7 @@ pub spec fn is_within(limit: Degrees, routine: Routine) -> Bool {
 }
 
 // A narrow result counts 2^-4 °C, a wide one 2^-20 °C, and a tick is 2^-43 °C.
-pub spec fn exact_error(routine: Routine, reading: Int) -> Int {
+pub spec fn exact_error(routine: Routine, reading: Reading) -> Int {
   value = exact_result(routine, reading)
   ticks = if routine.stages[0].width is :narrow { value * (1 << 39) } else { value * (1 << 23) }
   max(ticks - exact_ticks(reading), exact_ticks(reading) - ticks)
@@ -308,7 +310,7 @@ spec fn is_worst_in_part(found: Measured?, routine: Routine, part: Int) -> Bool 
 }
 
 spec fn is_sharing(routine: Routine, sharing: Int) -> Bool {
-  sharing == if routine.input is :narrow { 16 } else { 1 }
+  routine.segment_bits == 0 and sharing == if routine.input is :narrow { 16 } else { 1 }
 }
 
 spec fn are_cleared(routine: Routine, first: Int, sharing: Int, doubts: u64, bound: Int) -> Bool {

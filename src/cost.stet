@@ -13,6 +13,9 @@ fn words(width: Width) -> Int { width.bits / 16 }
 
 // Of two routines that pass, the one with the lower price wins.
 pub fn price(routine: Routine) -> (Int, Int, Int) {
+  claim result.0 == exact_cycles(routine) and result.1 == exact_table_bytes(routine)
+  claim result.2 == routine.stages.size - 1
+
   (cycles(routine), table_bytes(routine), routine.degree())
 }
 
@@ -55,6 +58,16 @@ fn coefficient_words(routine: Routine) -> Int { routine.stages.sum(stage => word
 
 // The rest of this file is the cost model as README.md gives it.
 
+// The fewest cycles, then the fewest table bytes, then the lowest degree.
+pub spec fn is_as_cheap(a: Routine, b: Routine) -> Bool {
+  if exact_cycles(a) != exact_cycles(b) { return exact_cycles(a) < exact_cycles(b) }
+  if exact_table_bytes(a) != exact_table_bytes(b) {
+    return exact_table_bytes(a) < exact_table_bytes(b)
+  }
+
+  a.stages.size <= b.stages.size
+}
+
 pub spec fn exact_cycles(routine: Routine) -> Int {
   degree = routine.stages.size - 1
   if degree == 0 { return fetch_cycles(routine) }
@@ -70,6 +83,8 @@ spec fn fetch_cycles(routine: Routine) -> Int {
 
 // Every table has an entry for each segment, of 2 bytes a word.
 pub spec fn exact_table_bytes(routine: Routine) -> Int {
+  claim if routine.segment_bits == 0 { result == 0 } else { result > 0 }
+
   entries = routine.tables.first() else return 0
   entries.size * 2 * routine.stages.sum(stage => exact_words(stage.width))
 }
@@ -102,11 +117,14 @@ spec fn stage_cycles(stage: Stage, previous: Width, input: Width) -> Int {
 
 // The two routines differ only in their coefficients.
 pub spec fn have_same_shape(a: Routine, b: Routine) -> Bool {
-  a.input == b.input and a.stages.size == b.stages.size and every k in 0..a.stages.size {
-    a.stages[k].width == b.stages[k].width
-      and a.stages[k].shift == b.stages[k].shift
-      and a.stages[k].rounding == b.stages[k].rounding
-  }
+  a.input == b.input
+    and a.segment_bits == b.segment_bits
+    and a.stages.size == b.stages.size
+    and every k in 0..a.stages.size {
+      a.stages[k].width == b.stages[k].width
+        and a.stages[k].shift == b.stages[k].shift
+        and a.stages[k].rounding == b.stages[k].rounding
+    }
 }
 
 pub proof fn coefficients_cost_nothing(a: Routine, b: Routine) {

@@ -54,11 +54,14 @@ pub fn Centered.new(fitted: [List<F64>], input: Width, segment_bits: SegmentBits
 
 // Returns none if the polynomial's size doesn't suit the layout.
 pub fn round(coefficients: [F64], layout: Layout) -> Routine? {
+  claim if result is some(routine) { routine.segment_bits == 0 }
+
   Centered.new([coefficients], layout.input).round(layout)
 }
 
 pub fn Centered.round(self, layout: Layout) -> Routine? {
   require layout.input == @input
+  claim if result is some(routine) { routine.segment_bits == @segment_bits }
 
   var routine = try blank_routine(@peaks, layout, @segment_bits)
   grids = fraction_bits(routine)

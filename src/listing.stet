@@ -18,7 +18,10 @@ pub fn c_source(routine: Routine) -> Text {
 
   result_width = routine.result_width()
   var source = "{preamble}\n\n"
+  spec tables = translation.tables_of(routine)
   for k, entries in reverse routine.tables {
+    invariant source == preamble.bytes + "\n\n" + c.tables_text(tables, k)
+
     source.add(table_source(k, routine.stages[k].width, entries))
   }
 
@@ -30,7 +33,7 @@ pub fn c_source(routine: Routine) -> Text {
   column = lines.map(line => line.code.size).max() else panic("a routine has a stage")
   spec opening = source
   prove opening
-    == heading(routine)
+    == heading(tables, routine)
       + c.type_text(translation.type_of(result_width))
       + " temperature(int32_t reading) \{\n"
   spec var written = List<c.Line>()
@@ -41,7 +44,7 @@ pub fn c_source(routine: Routine) -> Text {
     spec next = c.Line {
       declaration: declaration_at(routine, at),
       padding: column - line.code.char_count(),
-      exponent: -(line.grid else 0),
+      exponent: exponent_of(line),
     }
 
     text = "  {line.code.pad_end(column)}  // {line.comment()}\n"
@@ -51,19 +54,24 @@ pub fn c_source(routine: Routine) -> Text {
   }
 
   spec function = c.Function {
+    tables,
     result_kind: translation.type_of(result_width),
     lines: written,
     answer: :a(0),
   }
 
   proof translation.is_faithful(function, routine)
-  prove source + "  return a0;\n}\n" == heading(routine) + c.function_text(function)
+  prove source + "  return a0;\n}\n" == heading(tables, routine) + c.function_text(function)
   source + "  return a0;\n}\n"
 }
 
 fn table_source(k: Size, width: Width, entries: [i32]) -> Text {
+  claim result == c.table_text(c.Table { kind: translation.type_of(width), entries }, k)
+
   var rows = ""
   for i, entry in entries {
+    invariant rows == c.entries_text(entries[..i])
+
     rows.add(if i % entries_per_line == 0 { "\n  {entry}," } else { " {entry}," })
   }
 
@@ -74,6 +82,8 @@ fn table_source(k: Size, width: Width, entries: [i32]) -> Text {
 data Statement { code: Text, grid: Int? }
 
 fn Statement.comment(self) -> Text {
+  claim result == c.comment_text(exponent_of(self))
+
   if @grid is some(grid) { "units of 2^{-grid}" } else { "the segment" }
 }
 
@@ -102,7 +112,7 @@ fn statements(routine: Routine) -> List<Statement> {
 }
 
 fn x_expression(input: Width, segment_bits: SegmentBits) -> Text {
-  claim result == c.text(translation.x_tree(input))
+  claim result == c.text(translation.x_tree(input, segment_bits))
 
   var place = "reading"
   if segment_bits > 0 { place = "({place} & {segment_size(segment_bits) - 1})" }
@@ -137,22 +147,26 @@ fn c_type(width: Width) -> Text {
   "int{width.bits}_t"
 }
 
-// The text is a C function that does the routine's arithmetic, under a heading that gives its
-// units.
+// The text is a C function that does the routine's arithmetic, under its tables and a comment that
+// gives its units.
 pub spec fn is_listing_of(text: [u8], routine: Routine) -> Bool {
   any function: c.Function {
-    text == heading(routine) + c.function_text(function)
+    text == heading(function.tables, routine) + c.function_text(function)
       and is_translation(function, routine)
       and computes(function, routine)
   }
 }
 
-spec fn heading(routine: Routine) -> [u8] {
+spec fn heading(tables: [c.Table], routine: Routine) -> [u8] {
   preamble.bytes
-    + "\n\n// Takes a reading from 0 to 1048575, and returns degrees Celsius times 2^"
+    + "\n\n"
+    + c.tables_text(tables, 0)
+    + "// Takes a reading from 0 to 1048575, and returns degrees Celsius times 2^"
     + if routine.stages[0].width is :narrow { "4.\n" } else { "20.\n" }
 }
 
 spec fn are_spelled(lines: [Statement], routine: Routine) -> Bool {
   every i, line in lines { line.code == c.declaration_text(declaration_at(routine, i)) }
 }
+
+spec fn exponent_of(line: Statement) -> Int? { -(try line.grid) }

@@ -1,12 +1,13 @@
 // pyrofit TOLERANCE [--table-bytes N]
 import cli
 import io
-import ./accuracy { Degrees, is_true_worst, is_within }
-import ./budget { TableBytes }
+import ./accuracy { Degrees }
+import ./budget { TableBytes, choice }
 import ./cost
 import ./listing
 import ./routine { Routine }
-import ./search { Found, choice }
+import ./search { Found }
+import ./segments
 import ./sensor
 import ./starts { Ranking }
 
@@ -39,10 +40,16 @@ fn run(ranking: Ranking) -> u8 {
 // Prints the routine or the refusal, and returns the exit code.
 fn answer(ranking: Ranking, tolerance: Degrees, allowed: TableBytes) -> u8 {
   claim never uses Stdout except [io.write_stdout]
-  claim (result == 1) == (choice(ranking, tolerance) is none)
+  claim (result == 1) == (choice(ranking, segments.cheapest_first(), tolerance, allowed) is none)
   claim if result == 1 { io.write_stdout never called and io.report called }
   claim if result == 0 {
-    io.printed() is some(text) and is_right_answer(text, ranking, tolerance)
+    io.printed() is some(text)
+      and is_right_answer(
+        text,
+        choice(ranking, segments.cheapest_first(), tolerance, allowed),
+        tolerance,
+        allowed,
+      )
   }
 
   claim result <= 1 or (result == 3 and io.write_stdout failed io.Error)
@@ -76,6 +83,8 @@ fn figures(found: Found, tolerance: Degrees) -> Text {
 }
 
 fn table_figures(routine: Routine) -> Text {
+  claim result == exact_table_figures(routine)
+
   if not routine.is_segmented() { return "" }
   """
     // Segments:    {routine.segment_count()}
@@ -83,13 +92,13 @@ fn table_figures(routine: Routine) -> Text {
     """
 }
 
-// The text gives the search's choice, which is within the tolerance, and its true worst error.
-spec fn is_right_answer(text: [u8], ranking: Ranking, tolerance: Degrees) -> Bool {
+// The text gives the search's choice, which is within the tolerance and the budget, and its true
+// worst error.
+spec fn is_right_answer(text: [u8], chosen: Routine?, tolerance: Degrees, allowed: Int) -> Bool {
   any found: Found {
     is_report_of(text, found, tolerance)
-      and choice(ranking, tolerance)?.routine == found.routine
-      and is_within(tolerance, found.routine)
-      and is_true_worst(found.worst, found.routine)
+      and chosen == found.routine
+      and budget.is_acceptable(found, tolerance, allowed)
   }
 }
 
@@ -107,8 +116,18 @@ spec fn exact_figures(found: Found, tolerance: Degrees) -> [u8] {
     + decimal_with_commas(cycles)
     + if cycles == 1 { " cycle\n" } else { " cycles\n" }
   degree_line
+    + exact_table_figures(found.routine)
     + cost_line
     + "// Tolerance:   {tolerance} C\n"
     + "// Worst error: {found.worst.error} C, at reading {found.worst.reading}\n"
     + "// All 1048576 readings were checked, and no value overflows on any of them.\n\n"
+}
+
+spec fn exact_table_figures(routine: Routine) -> [u8] {
+  entries = routine.tables.first() else return []
+  "// Segments:    ".bytes
+    + signed_decimal(entries.size)
+    + "\n// Tables:      "
+    + signed_decimal(cost.exact_table_bytes(routine))
+    + " bytes\n"
 }

@@ -22,6 +22,7 @@ const max_sweeps = 4
 pub fn improve(edit routine: Routine, error: ErrorTicks, edit trouble: Trouble) -> ErrorTicks {
   claim exact_cycles(routine) == exact_cycles(old routine)
   claim routine.stages.size == (old routine).stages.size
+  claim routine.segment_bits == (old routine).segment_bits
 
   var descent = Descent.new(routine, error)
   for size in move_sizes {

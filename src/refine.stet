@@ -208,7 +208,9 @@ fn scanned(candidate: Candidate) -> (Candidate, Reading)? {
 }
 
 spec fn are_alike(a: Routine, b: Routine) -> Bool {
-  exact_cycles(a) == exact_cycles(b) and a.stages.size == b.stages.size
+  exact_cycles(a) == exact_cycles(b)
+    and a.stages.size == b.stages.size
+    and a.segment_bits == b.segment_bits
 }
 
 pub proof fn cost_is_kept(start: Start, tolerance: Degrees) {

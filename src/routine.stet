@@ -128,11 +128,11 @@ pub fn Routine.run(self, reading: Reading) -> i32? {
 
 // The rest of this file says what a routine means, in arithmetic that can't overflow.
 
-pub spec fn exact_result(routine: Routine, reading: Int) -> Int {
+pub spec fn exact_result(routine: Routine, reading: Reading) -> Int {
   exact_value(exact_stages(routine, reading), exact_x(routine.input, reading, routine.segment_bits))
 }
 
-pub spec fn stays_in_width(routine: Routine, reading: Int) -> Bool {
+pub spec fn stays_in_width(routine: Routine, reading: Reading) -> Bool {
   x = exact_x(routine.input, reading, routine.segment_bits)
   every k in 0..routine.stages.size {
     stage_fits(exact_stages(routine, reading), k, routine.input, x)
@@ -140,14 +140,33 @@ pub spec fn stays_in_width(routine: Routine, reading: Int) -> Bool {
 }
 
 // The stages, with the coefficients of the reading's segment.
-pub spec fn exact_stages(routine: Routine, reading: Int) -> [Stage] {
+pub spec fn exact_stages(routine: Routine, reading: Reading) -> [Stage] {
+  claim result.size == routine.stages.size
+  claim every k, stage in result {
+    stage == Stage { ..routine.stages[k], coefficient: stage.coefficient }
+  }
+
   if routine.segment_bits == 0 { return routine.stages }
-  segment = reading / exact_segment_size(routine.segment_bits)
+  segment = exact_segment(reading, routine.segment_bits)
   range_list(0, routine.stages.size)
     .map(k => Stage { ..routine.stages[k], coefficient: routine.tables[k][segment] })
 }
 
 pub spec fn exact_segment_size(segment_bits: SegmentBits) -> Int { 1 << (20 - segment_bits) }
+
+pub spec fn exact_segment(reading: Reading, segment_bits: SegmentBits) -> Int {
+  claim 0 <= result < 1 << segment_bits by { cases segment_bits }
+
+  reading / exact_segment_size(segment_bits)
+}
+
+// A shift gives a reading's segment, and a mask gives its place there.
+pub proof fn reading_splits(reading: Reading, bits: SegmentBits) {
+  claim (reading >> (20 - bits)) == exact_segment(reading, bits) by { cases bits }
+  claim (reading & (exact_segment_size(bits) - 1)) == reading % exact_segment_size(bits) by {
+    cases bits
+  }
+}
 
 // A narrow x has 65,536 values, which the readings of a larger segment share equally.
 pub spec fn exact_x(input: Width, reading: Int, segment_bits: SegmentBits) -> Int {

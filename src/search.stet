@@ -1,4 +1,4 @@
-// Looks for the cheapest routine that's within a tolerance.
+// Looks for the cheapest unsegmented routine that's within a tolerance.
 import parallel
 import ./accuracy { Degrees, Worst, is_true_worst, is_within }
 import ./agenda { Agenda, first_outcome }
@@ -83,6 +83,16 @@ pub proof fn refuses_if_nothing_passes(ranking: Ranking, tolerance: Degrees) {
     == every start in ranking.cheapest_first { offer(start, tolerance) is none }
 
   first_offer_is_found(ranking.cheapest_first, tolerance)
+}
+
+pub proof fn choice_has_no_tables(ranking: Ranking, tolerance: Degrees) {
+  claim if choice(ranking, tolerance) is some(chosen) { chosen.routine.segment_bits == 0 }
+
+  first_offer_is_found(ranking.cheapest_first, tolerance)
+  if ranking.cheapest_first.first_where(start => offer(start, tolerance) is not none)
+      is some(start) {
+    refine.cost_is_kept(start, tolerance)
+  }
 }
 
 // No start offers a cheaper routine, or one as cheap with a lower degree.

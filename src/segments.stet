@@ -10,13 +10,23 @@ import ./sensor
 import ./starts { max_degree }
 
 pub fn cheapest_first() -> List<Routine> {
-  var routines = parallel.filled_by(max_segment_bits, n => routines_with(n + 1)).join([])
+  claim is_ranked(result)
+
+  var routines = List<Routine>()
+  for found in take parallel.filled_by(max_segment_bits, n => routines_with(n + 1)) {
+    invariant every routine in routines { routine.segment_bits > 0 }
+
+    routines.append(found)
+  }
+
   routines.sort_by(routine => cost.price(routine))
   routines
 }
 
 // Stops at the first degree whose fits are too good for any result to show a better one.
 fn routines_with(segment_bits: SegmentBits) -> List<Routine> {
+  claim every routine in result { routine.segment_bits == segment_bits }
+
   var found = List<Routine>()
   for degree in 0..=max_degree {
     fits = fit_each(segment_bits, degree)
@@ -41,8 +51,17 @@ fn fit_each(segment_bits: SegmentBits, degree: Size) -> List<Fit> {
 
 // Returns the fits in each layout that suits them.
 fn rounded(fits: [Fit], input: Width, segment_bits: SegmentBits) -> List<Routine> {
+  claim every routine in result { routine.segment_bits == segment_bits }
+
   centered = Centered.new(fits.map(fit => fit.coefficients), input, segment_bits)
   grids.layouts(fits[0].coefficients.size - 1)
     .filter(layout => layout.input == input)
     .filter_map(layout => centered.round(layout))
+}
+
+// The routines are all segmented, and in order of price.
+pub spec fn is_ranked(routines: [Routine]) -> Bool {
+  every j, routine in routines {
+    routine.segment_bits > 0 and every i in 0..j { cost.is_as_cheap(routines[i], routine) }
+  }
 }

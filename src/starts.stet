@@ -50,7 +50,9 @@ fn is_listed_truly(degree: u8, layout: Layout, cycles: u16) -> Bool {
 }
 
 pub spec fn is_priced_as(routine: Routine, start: Start) -> Bool {
-  exact_cycles(routine) == start.cycles and routine.stages.size == start.degree + 1
+  exact_cycles(routine) == start.cycles
+    and routine.stages.size == start.degree + 1
+    and routine.segment_bits == 0
 }
 
 fn all_starts() -> List<Start> {

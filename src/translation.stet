@@ -1,8 +1,8 @@
 // The parse tree of a routine's listing, and the proof that C gives it the routine's meaning.
-import ./c { Declaration, Expression, Function, Line, Name, Scope, Type, Value }
+import ./c { Declaration, Expression, Function, Line, Name, Scope, Table, Type, Value }
 import ./routine {
-  Routine, Stage, Width, exact_bias, exact_result, exact_term, exact_value, exact_x, fits,
-  stays_in_width, sum_fits,
+  Routine, SegmentBits, Stage, Width, exact_bias, exact_result, exact_segment, exact_segment_size,
+  exact_stages, exact_term, exact_value, exact_x, fits, stays_in_width, sum_fits,
 }
 import ./sensor { Reading, reading_count }
 
@@ -18,17 +18,25 @@ pub spec fn computes(function: Function, routine: Routine) -> Bool {
   }
 }
 
-// It declares x and then each stage's value, in the routine's widths, and returns the last.
+// It declares the segment, x and then each stage's value, in the routine's widths, and returns the
+// last.
 pub spec fn is_translation(function: Function, routine: Routine) -> Bool {
   function.result_kind == type_of(routine.stages[0].width)
+    and function.tables == tables_of(routine)
     and function.answer == :a(0)
     and function.lines.size == line_count(routine)
     and every i, line in function.lines { line.declaration == declaration_at(routine, i) }
 }
 
+pub spec fn tables_of(routine: Routine) -> [Table] {
+  range_list(0, routine.tables.size)
+    .map(k => Table { kind: type_of(routine.stages[k].width), entries: routine.tables[k] })
+}
+
 // A constant needs no x.
 pub spec fn line_count(routine: Routine) -> Int {
-  if routine.stages.size == 1 { 1 } else { routine.stages.size + 1 }
+  segment_lines = if routine.segment_bits > 0 { 1 } else { 0 }
+  segment_lines + if routine.stages.size == 1 { 1 } else { routine.stages.size + 1 }
 }
 
 pub spec fn declaration_at(routine: Routine, line: Int) -> Declaration {
@@ -39,8 +47,14 @@ pub spec fn declaration_at(routine: Routine, line: Int) -> Declaration {
       name: :a(k),
       value: stage_tree(routine, k),
     }
+  } else if line == 0 and routine.segment_bits > 0 {
+    Declaration { kind: :int16, name: :i, value: segment_tree(routine.segment_bits) }
   } else {
-    Declaration { kind: type_of(routine.input), name: :x, value: x_tree(routine.input) }
+    Declaration {
+      kind: type_of(routine.input),
+      name: :x,
+      value: x_tree(routine.input, routine.segment_bits),
+    }
   }
 }
 
@@ -48,21 +62,40 @@ pub spec fn type_of(width: Width) -> Type {
   if width is :narrow { :int16 } else { :int32 }
 }
 
-pub spec fn x_tree(input: Width) -> Expression {
-  if input is :wide {
-    return :binary(:variable(:reading), :minus, :number(524_288))
+spec fn segment_tree(segment_bits: SegmentBits) -> Expression {
+  :cast(:int16, :group(:binary(:variable(:reading), :shift_right, :number(20 - segment_bits))))
+}
+
+pub spec fn x_tree(input: Width, segment_bits: SegmentBits) -> Expression {
+  (place, size) = (place_tree(segment_bits), exact_segment_size(segment_bits))
+  if input is :wide { return :binary(place, :minus, :number(size / 2)) }
+  if segment_bits >= 4 {
+    return :cast(:int16, :group(:binary(place, :minus, :number(size / 2))))
   }
 
-  shifted = Expression.group(:binary(:variable(:reading), :shift_right, :number(4)))
+  shifted = Expression.group(:binary(place, :shift_right, :number(4 - segment_bits)))
   :cast(:int16, :group(:binary(shifted, :minus, :number(32_768))))
+}
+
+spec fn place_tree(segment_bits: SegmentBits) -> Expression {
+  if segment_bits == 0 { return :variable(:reading) }
+  :group(:binary(:variable(:reading), :bit_and, :number(exact_segment_size(segment_bits) - 1)))
 }
 
 pub spec fn stage_tree(routine: Routine, k: Int) -> Expression {
   require 0 <= k < routine.stages.size
 
   stage = routine.stages[k]
-  if k + 1 == routine.stages.size { return load_tree(stage) }
-  sum_tree(stage, term_tree(stage, :a(k + 1), routine.stages[k + 1].width, routine.input))
+  if k + 1 == routine.stages.size {
+    return if routine.segment_bits > 0 { :entry(k, :i) } else { load_tree(stage) }
+  }
+
+  term = term_tree(stage, :a(k + 1), routine.stages[k + 1].width, routine.input)
+  if routine.segment_bits > 0 {
+    table_sum_tree(stage.width, term, k)
+  } else {
+    sum_tree(stage, term)
+  }
 }
 
 spec fn load_tree(stage: Stage) -> Expression {
@@ -93,6 +126,10 @@ spec fn sum_tree(stage: Stage, term: Expression) -> Expression {
   }
 }
 
+spec fn table_sum_tree(width: Width, term: Expression, k: Size) -> Expression {
+  :binary(:cast(type_of(width), :group(term)), :plus, :entry(k, :i))
+}
+
 pub proof fn is_faithful(function: Function, routine: Routine) {
   require is_translation(function, routine)
   claim computes(function, routine)
@@ -120,11 +157,21 @@ spec fn comes_to(expression: Expression, scope: Scope, int: Type, number: Int) -
   c.is_well_formed(expression) and c.evaluate(expression, scope, int)?.number == number
 }
 
-// Stage k has just been declared, and none below it has.
-spec fn is_after_stage(scope: Scope, routine: Routine, k: Int, x: Int) -> Bool {
-  0 <= k < routine.stages.size
-    and holds(scope, :a(k), exact_value(routine.stages[k..], x), routine.stages[k].width)
-    and (k == 0 or holds(scope, :x, x, routine.input))
+// The tables and the segment have been declared, if the routine has them.
+spec fn has_segment(scope: Scope, routine: Routine, reading: Reading) -> Bool {
+  scope.tables == tables_of(routine)
+    and (routine.segment_bits == 0
+      or holds(scope, :i, exact_segment(reading, routine.segment_bits), :narrow))
+}
+
+// The stages from k up have been declared, with all that they need, and none below them has.
+spec fn is_declared_from(scope: Scope, routine: Routine, k: Int, reading: Reading) -> Bool {
+  (stages, x) =
+    (exact_stages(routine, reading), exact_x(routine.input, reading, routine.segment_bits))
+  0 <= k <= stages.size
+    and has_segment(scope, routine, reading)
+    and (stages.size == 1 or holds(scope, :x, x, routine.input))
+    and (k == stages.size or holds(scope, :a(k), exact_value(stages[k..], x), stages[k].width))
     and every lower in 0..k { not scope.variables.has(:a(lower)) }
 }
 
@@ -138,10 +185,10 @@ proof fn stages_are_exact(
   require is_translation(function, routine), stays_in_width(routine, reading)
   require 0 <= k < routine.stages.size
   decreases routine.stages.size - k
-  claim c.scope_after(function.lines[..function.lines.size - k], reading, int) is some(scope)
-    and is_after_stage(scope, routine, k, exact_x(routine.input, reading, 0))
+  claim c.scope_after(function.tables, function.lines[..function.lines.size - k], reading, int)
+      is some(scope)
+    and is_declared_from(scope, routine, k, reading)
 
-  x = exact_x(routine.input, reading, 0)
   at = function.lines.size - k - 1
   if k + 1 < routine.stages.size {
     stages_are_exact(function, routine, k + 1, reading, int)
@@ -149,48 +196,115 @@ proof fn stages_are_exact(
     x_is_exact(function.lines[..at], routine, reading, int)
   }
 
-  if c.scope_after(function.lines[..at], reading, int) is some(before) {
-    stage_is_exact(routine, k, x, before, int)
+  if c.scope_after(function.tables, function.lines[..at], reading, int) is some(before) {
+    stage_is_exact(routine, k, reading, before, int)
   }
-}
-
-// The stages above k have been declared, and no others.
-spec fn is_before_stage(scope: Scope, routine: Routine, k: Int, x: Int) -> Bool {
-  if k + 1 < routine.stages.size { return is_after_stage(scope, routine, k + 1, x) }
-  (k == 0 or holds(scope, :x, x, routine.input))
-    and every lower in 0..routine.stages.size { not scope.variables.has(:a(lower)) }
 }
 
 proof fn x_is_exact(lines: [Line], routine: Routine, reading: Reading, int: Type) {
   require lines.size == line_count(routine) - routine.stages.size
   require every i, line in lines { line.declaration == declaration_at(routine, i) }
-  claim c.scope_after(lines, reading, int) is some(scope)
-    and is_before_stage(scope, routine, routine.stages.size - 1, exact_x(routine.input, reading, 0))
+  claim c.scope_after(tables_of(routine), lines, reading, int) is some(scope)
+    and is_declared_from(scope, routine, routine.stages.size, reading)
 
-  if c.scope_after(lines[..0], reading, int) is some(first) {
-    x_tree_is_exact(routine.input, reading, first, int)
+  segment_lines = lines[..min(routine.segment_bits, 1)]
+  segment_is_exact(segment_lines, routine, reading, int)
+  if c.scope_after(tables_of(routine), segment_lines, reading, int) is some(before) {
+    x_tree_is_exact(routine.input, routine.segment_bits, reading, before, int)
   }
 }
 
-proof fn x_tree_is_exact(input: Width, reading: Reading, scope: Scope, int: Type) {
+proof fn segment_is_exact(lines: [Line], routine: Routine, reading: Reading, int: Type) {
+  require lines.size == min(routine.segment_bits, 1)
+  require every i, line in lines { line.declaration == declaration_at(routine, i) }
+  claim c.scope_after(tables_of(routine), lines, reading, int) is some(scope)
+    and has_segment(scope, routine, reading)
+    and holds(scope, :reading, reading, :wide)
+    and not scope.variables.has(:x)
+    and every k in 0..routine.stages.size { not scope.variables.has(:a(k)) }
+
+  if routine.segment_bits > 0
+      and c.scope_after(tables_of(routine), lines[..0], reading, int) is some(first) {
+    segment_tree_is_exact(routine.segment_bits, reading, first, int)
+  }
+}
+
+proof fn segment_tree_is_exact(bits: SegmentBits, reading: Reading, scope: Scope, int: Type) {
   require holds(scope, :reading, reading, :wide)
-  claim comes_to(x_tree(input), scope, int, exact_x(input, reading, 0))
+  claim comes_to(segment_tree(bits), scope, int, exact_segment(reading, bits))
+  claim fits(exact_segment(reading, bits), 16)
+
+  routine.reading_splits(reading, bits)
 }
 
-proof fn stage_is_exact(routine: Routine, k: Int, x: Int, scope: Scope, int: Type) {
-  require 0 <= k < routine.stages.size, is_before_stage(scope, routine, k, x)
-  require sum_fits(routine.stages[k], exact_value(routine.stages[k + 1..], x), x)
-  claim c.declare(declaration_at(routine, line_count(routine) - 1 - k), scope, int) is some(next)
-    and is_after_stage(next, routine, k, x)
+proof fn x_tree_is_exact(
+  input: Width,
+  bits: SegmentBits,
+  reading: Reading,
+  scope: Scope,
+  int: Type,
+) {
+  require holds(scope, :reading, reading, :wide)
+  claim comes_to(x_tree(input, bits), scope, int, exact_x(input, reading, bits)) by { cases bits }
+  claim fits(exact_x(input, reading, bits), input.bits) by { cases bits }
 
-  stage = routine.stages[k]
-  previous = exact_value(routine.stages[k + 1..], x)
-  prove exact_value(routine.stages[k..], x) == exact_term(stage, previous, x) + stage.coefficient
-  if k + 1 < routine.stages.size {
-    width = routine.stages[k + 1].width
+  routine.reading_splits(reading, bits)
+}
+
+proof fn stage_is_exact(routine: Routine, k: Int, reading: Reading, scope: Scope, int: Type) {
+  require 0 <= k < routine.stages.size, is_declared_from(scope, routine, k + 1, reading)
+  require stays_in_width(routine, reading)
+  claim c.declare(declaration_at(routine, line_count(routine) - 1 - k), scope, int) is some(next)
+    and is_declared_from(next, routine, k, reading)
+
+  (stages, x) =
+    (exact_stages(routine, reading), exact_x(routine.input, reading, routine.segment_bits))
+  (stage, previous) = (stages[k], exact_value(stages[k + 1..], x))
+  prove sum_fits(stage, previous, x)
+  prove exact_value(stages[k..], x) == exact_term(stage, previous, x) + stage.coefficient
+  if routine.segment_bits > 0 { entry_is_exact(routine, k, reading, scope, int) }
+  if k + 1 < stages.size {
+    width = stages[k + 1].width
+    term = term_tree(stage, :a(k + 1), width, routine.input)
     term_is_exact(stage, :a(k + 1), previous, width, x, routine.input, scope, int)
-    sum_is_exact(stage, term_tree(stage, :a(k + 1), width, routine.input), previous, x, scope, int)
+    if routine.segment_bits > 0 {
+      table_sum_is_exact(stage, term, k, previous, x, scope, int)
+    } else {
+      sum_is_exact(stage, term, previous, x, scope, int)
+    }
   }
+
+  prove comes_to(stage_tree(routine, k), scope, int, exact_value(stages[k..], x))
+}
+
+spec fn finds_entry(scope: Scope, k: Size, stage: Stage, int: Type) -> Bool {
+  c.evaluate(:entry(k, :i), scope, int)
+    == Value { number: stage.coefficient, kind: type_of(stage.width) }
+}
+
+proof fn entry_is_exact(routine: Routine, k: Int, reading: Reading, scope: Scope, int: Type) {
+  require 0 <= k < routine.tables.size, has_segment(scope, routine, reading)
+  require fits(exact_stages(routine, reading)[k].coefficient, routine.stages[k].width.bits)
+  claim finds_entry(scope, k, exact_stages(routine, reading)[k], int)
+}
+
+proof fn table_sum_is_exact(
+  stage: Stage,
+  term: Expression,
+  k: Size,
+  previous: Int,
+  x: Int,
+  scope: Scope,
+  int: Type,
+) {
+  require comes_to(term, scope, int, exact_term(stage, previous, x)), sum_fits(stage, previous, x)
+  require finds_entry(scope, k, stage, int)
+  claim comes_to(
+    table_sum_tree(stage.width, term, k),
+    scope,
+    int,
+    exact_term(stage, previous, x) + stage.coefficient,
+  )
 }
 
 proof fn term_is_exact(
