@@ -40,3 +40,15 @@ while "$PROGRAM" $tolerance >printed.c; do
 done
 
 test $steps -eq 62
+
+# Segmented routines, as TOLERANCE:BYTES. The sanitizer also stops at a read outside a table.
+for request in 301:4 0.00005:200 0.1:64 0.01:100 20:32 0.000001:672 100:32 0.01:512 1:256 \
+  0.01:1024 0.1:1024 0.0001:4096 0.000002:65536 2:2048 0.000001:65536; do
+  tolerance=${request%:*}
+  "$PROGRAM" $tolerance --table-bytes ${request#*:} >printed.c
+  grep '^// Segments:' printed.c >>counts
+  check
+done
+
+# Those have every number of segments among them.
+test "$(sort -u counts | wc -l)" -eq 10
