@@ -26,6 +26,8 @@ These hold for segmented routines too, on the first and last reading of each seg
   segments. Converting them for display isn't part of the cost.
 - Degrees run from 0 to 30. Without segments, 32-bit rounding loses more than the better fit gains
   past about 25, so nothing is found below about 0.00025 °C.
+- Segmented routines are rounded and not nudged. Their degree rises no further once every segment's
+  fit is within 0.00000001 °C.
 - At degree 0, a table's entry is the value nearest to halfway between its segment's lowest and
   highest temperatures.
 - Tables are printed from the highest coefficient down, eight entries to a line, with a blank line

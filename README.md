@@ -31,13 +31,30 @@ int32_t temperature(int32_t reading) {
 
 If nothing passes, it says so on standard error and exits with 1, as `tmp/pyrofit 0.0001` does. It
 exits with 2 for a bad command line, and 3 if its output was lost. On four cores with AVX-512, most
-searches take a few milliseconds, and the slowest about a tenth of a second and 3 MB. With only AVX2
-they take about twice as long.
+searches without tables take a few milliseconds, and the slowest about a tenth of a second and 3 MB.
+With only AVX2 they take about twice as long.
 
 | Tolerance, °C | 10 | 1 | 0.1 | 0.01 | 0.001 | 0.00025 |
 |-|-|-|-|-|-|-|
 | Degree | 4 | 8 | 13 | 17 | 22 | 25 |
 | Cycles | 31 | 59 | 151 | 368 | 478 | 544 |
+
+## Spending memory to save cycles
+    tmp/pyrofit 0.1 --table-bytes 1024
+
+`--table-bytes N` allows up to N bytes of tables, from 0, the default, to 65536. The search then also
+tries splitting the readings into 2, 4, 8 and so on up to 1,024 equal segments. They share one Horner
+routine, and each coefficient has a table with a 2-byte or 4-byte entry for each segment. The winner
+has the fewest cycles, then the fewest table bytes, then the lowest degree. If it's segmented, the
+figures gain `Segments:` and `Tables:` lines, and the tables are printed above the routine. These
+searches take about a tenth of a second on four cores, and the slowest known about half a second.
+
+| Tolerance, °C | 0.1 | 0.1 | 0.1 | 0.01 | 0.01 | 0.001 | 0.0001 | 0.000001 |
+|-|-|-|-|-|-|-|-|-|
+| Table bytes | 64 | 256 | 1024 | 384 | 1024 | 2048 | 3072 | 14336 |
+| Segments | 4 | 32 | 256 | 32 | 128 | 256 | 256 | 1024 |
+| Degree | 6 | 3 | 1 | 4 | 2 | 2 | 3 | 3 |
+| Cycles | 67 | 35 | 17 | 47 | 29 | 29 | 46 | 52 |
 
 ## The sensor and the processor
 The sensor follows Planck's law at 2.3 µm, and its 20-bit reading spans 700 to 1,600 °C. The curve
@@ -46,6 +63,11 @@ is about six times as steep at the cold end as at the hot one.
 The processor has 16-bit words, and each value is one or two of them. A load, an addition or a shift
 takes a cycle for each word, and a multiplication takes 4 for each pair of words. A product has as
 many words as its two factors together.
+
+With segments, picking one takes 2 cycles, and masking out the place within it takes 2. As without
+them, dropping low bits takes 2 more, and centering x takes 1 a word. A 16-bit x only drops bits where
+a segment has over 65,536 readings, and degree 0 has no x. Reading a table's entry takes 2 cycles a
+word, on top of the load or addition that uses it.
 
 ## How it searches
 The first two steps depend only on the sensor, so they run when the program is built
@@ -66,8 +88,14 @@ That makes a fresh build take some tens of seconds. The other steps happen on ev
    (src/accuracy.stet), and that's what is reported. Each result is compared with the sketch, and
    with the curve's formula if it could be the worst.
 
+If tables are allowed, the run then fits every segment and rounds those fits in the same layouts,
+without nudging (src/segments.stet). The ones that are within the budget and take fewer cycles than
+the winner so far are tried cheapest first (src/budget.stet). Each is run on the coldest readings,
+where nearly all that fail do so, and then on every reading, against the curve's formula.
+
 ## What's proved
-These hold for every run that ends without a panic. That runs do end that way is only tested.
+These hold for every run that ends without a panic, with or without segments. That runs do end that
+way is only tested.
 
 - **The worst error is the true one.** It's the worst over every reading, against the curve's formula
   as computed in 64-bit floats, rounded up to a millionth of a degree. The reading that's named is
@@ -76,16 +104,20 @@ These hold for every run that ends without a panic. That runs do end that way is
   product, shifted term or sum overflows its width on some reading.
 - **The printed C does the arithmetic that was checked.** On every reading, it returns the measured
   routine's result, and no operation, cast or assignment overflows, whether an `int` has 16, 32 or 64
-  bits. This needs no C compiler.
-- **The figures above it are that routine's own:** its degree, its worst error, your tolerance, and
-  its cycles by the cost model.
+  bits. It never reads outside a table. This needs no C compiler.
+- **The figures above it are that routine's own:** its degree, its worst error, your tolerance, its
+  segments and table bytes, and its cycles by the cost model.
+- **The routine is within your tolerance, and its tables are within your budget.**
 - **You get the cheapest routine that the search finds.** No start that it refines gives a cheaper
-  one, or one as cheap with a lower degree. The order in which rounds end makes no difference.
+  one, or one as cheap with a lower degree. The order in which rounds end makes no difference. No
+  segmented routine that it lists, and that's within your tolerance and budget, has fewer cycles, or
+  as many with fewer bytes, or as many of both with a lower degree.
 - **Nudging never loses a routine.** If a start that isn't dropped as hopeless is within your
   tolerance just as it was rounded, you get a routine that's at least as cheap.
-- **A looser tolerance never gets a costlier routine,** or a refusal where the tighter one had none.
-- **A tolerance is refused exactly when no start gives a routine.** The program then exits with 1,
-  and prints no routine.
+- **A looser tolerance or a larger budget never gets a costlier routine,** or a refusal where there
+  was a routine.
+- **A tolerance is refused exactly when no start gives a routine, and no listed segmented routine is
+  within it and the budget.** The program then exits with 1, and prints no routine.
 
 ### Where the proofs stop
 - They take C's meaning from src/c.stet, a short model of the part of C11 that a listing uses. They
@@ -95,6 +127,8 @@ These hold for every run that ends without a panic. That runs do end that way is
 - They take the list of starts, the rule for dropping a hopeless one, the nudging and the scan as
   they are. So they don't say that any start passes, or that one that's dropped or fails its scan
   was really out of tolerance.
+- They take the list of segmented routines as it is, apart from its order. So they don't say that
+  those are good fits, or that any passes.
 - The search is a heuristic, so a cheaper routine than the one printed may exist. NOTES.md lists some
   that do. Likewise, a refusal only means that none was found.
 
@@ -107,14 +141,17 @@ The proofs rest on these, and the build stops if one doesn't hold.
 ## What's checked on every run
 If a bug broke one of these, the program would stop and print no routine.
 
-- The winner gets through the final measurement, with no overflow and within the tolerance.
+- The unsegmented winner gets through the final measurement, with no overflow and within the
+  tolerance.
 - The threads have finished refining the winner and every hopeful start that's ranked before it.
 
 ## What's only tested
-- That the search finds routines. Its cost changes at 62 tolerances, and both sides of each are
-  tested, to the millionth of a degree (src/prices.tests). With the proof about looser tolerances,
-  that fixes the cost at every tolerance.
-- That it passes over no layout that would win. Every layout of every degree, hopeless or not, is
+- That the search finds routines. With no tables, its cost changes at 62 tolerances, and both sides
+  of each are tested, to the millionth of a degree (src/prices.tests). With the proof about looser
+  tolerances, that fixes the cost at every tolerance.
+- That segments save cycles, at seven tolerances and budgets (src/budget.tests), and that each entry
+  at degree 0 is the nearest to halfway between its segment's ends (src/segments.tests).
+- That it passes over no unsegmented layout that would win. Every one, hopeless or not, is
   measured as it was rounded, and then refined, at the loosest tolerance where it would beat the
   search. It has to fail both. The only ones left out are those that can't be rounded, or that
   overflow before any nudging.
@@ -123,8 +160,8 @@ If a bug broke one of these, the program would stop and print no routine.
   (test/steps.sh).
 - That src/c.stet is right about C. An interpreter that shares none of it runs the text of generated
   routines, as on a processor with a 16-bit `int`. Where there's a C compiler, test/compiled.sh also
-  compiles each step's routine, traps overflows, and compares every reading with a curve that's
-  worked out separately.
+  compiles each step's routine and one for every number of segments, traps overflows and reads
+  outside a table, and compares every reading with a curve that's worked out separately.
 - That the fast nudging and scanning make the same choices as plain versions (src/plain.tests,
   src/scan.tests), and that a sweep of 41 tolerances prints the routines that are on record
   (test/sweep.sh).
