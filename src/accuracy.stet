@@ -173,8 +173,6 @@ simd fn doubtful<sharing>(
     i = (r - first) / sharing
     x = xs[i / lane_count][i % lane_count]
     prove x == exact_x(routine.input, r, 0)
-    prove r / piece_size == first / piece_size
-      and r % piece_size / sharing * sharing == first % piece_size + i * sharing
     prove has_bit(doubts, i) == (ceilings[i] >= bound)
     ceiling_is_above(routine, steps, sketch.curve, r, sharing)
   }

@@ -35,9 +35,7 @@ fn first_to_beat(
   claim if result is some(found) { is_acceptable(found, tolerance, allowed) }
   claim result?.routine == first_winner(rival, ranked, tolerance, allowed)
 
-  for at, routine in ranked {
-    invariant every earlier in ranked[..at] { not beats(earlier, rival, tolerance, allowed) }
-
+  for routine in ranked {
     if cost.table_bytes(routine) > allowed { continue }
     if rival is some(other) and cost.cycles(other) <= cost.cycles(routine) { continue }
     if worst_if_within(tolerance, routine) is some(worst) { return Found { routine, worst } }
@@ -144,12 +142,14 @@ pub proof fn more_is_never_costlier(
   }
 
   before = choice(ranking, ranked, tight, fewer) else return
-  choice_is_on_offer(ranking, ranked, tight, fewer)
+
+  // A segmented winner is still on offer.
   if search.choice(ranking, tight)?.routine != before {
     choice_is_cheapest(ranking, ranked, loose, more, before)
     return
   }
 
+  // An unsegmented one may not be, but then another is, and that's at least as cheap.
   search.looser_is_never_costlier(ranking, tight, loose)
   search.choice_has_no_tables(ranking, tight)
   search.choice_has_no_tables(ranking, loose)

@@ -162,10 +162,8 @@ pub spec fn exact_segment(reading: Reading, segment_bits: SegmentBits) -> Int {
 
 // A shift gives a reading's segment, and a mask gives its place there.
 pub proof fn reading_splits(reading: Reading, bits: SegmentBits) {
-  claim (reading >> (20 - bits)) == exact_segment(reading, bits) by { cases bits }
-  claim (reading & (exact_segment_size(bits) - 1)) == reading % exact_segment_size(bits) by {
-    cases bits
-  }
+  claim (reading >> (20 - bits)) == exact_segment(reading, bits)
+  claim (reading & (exact_segment_size(bits) - 1)) == reading % exact_segment_size(bits)
 }
 
 // A narrow x has 65,536 values, which the readings of a larger segment share equally.

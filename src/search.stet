@@ -118,6 +118,7 @@ pub proof fn choice_is_as_cheap_as_rounding(ranking: Ranking, tolerance: Degrees
     choice(ranking, tolerance) is some(chosen) and is_as_cheap(chosen.routine, start.routine())
   }
 
+  // Such a start has an outcome, at its own cost, and the choice is as cheap as any outcome.
   refine.rounding_is_enough(start, tolerance)
   refine.cost_is_kept(start, tolerance)
   choice_is_cheapest(ranking, tolerance)

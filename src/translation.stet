@@ -233,8 +233,6 @@ proof fn segment_tree_is_exact(bits: SegmentBits, reading: Reading, scope: Scope
   require holds(scope, :reading, reading, :wide)
   claim comes_to(segment_tree(bits), scope, int, exact_segment(reading, bits))
   claim fits(exact_segment(reading, bits), 16)
-
-  routine.reading_splits(reading, bits)
 }
 
 proof fn x_tree_is_exact(
@@ -245,8 +243,8 @@ proof fn x_tree_is_exact(
   int: Type,
 ) {
   require holds(scope, :reading, reading, :wide)
-  claim comes_to(x_tree(input, bits), scope, int, exact_x(input, reading, bits)) by { cases bits }
-  claim fits(exact_x(input, reading, bits), input.bits) by { cases bits }
+  claim comes_to(x_tree(input, bits), scope, int, exact_x(input, reading, bits))
+  claim fits(exact_x(input, reading, bits), input.bits)
 
   routine.reading_splits(reading, bits)
 }
@@ -261,7 +259,6 @@ proof fn stage_is_exact(routine: Routine, k: Int, reading: Reading, scope: Scope
     (exact_stages(routine, reading), exact_x(routine.input, reading, routine.segment_bits))
   (stage, previous) = (stages[k], exact_value(stages[k + 1..], x))
   prove sum_fits(stage, previous, x)
-  prove exact_value(stages[k..], x) == exact_term(stage, previous, x) + stage.coefficient
   if routine.segment_bits > 0 { entry_is_exact(routine, k, reading, scope, int) }
   if k + 1 < stages.size {
     width = stages[k + 1].width
