@@ -5,6 +5,7 @@ None.
 
 ## Rules that must always hold
 These hold for segmented routines too, on the first and last reading of each segment as on any other.
+With a trim, they're about the trimmed routine, and the reference curve plus the exact trim.
 
 1. The worst error that I'm told is the true worst over every reading, against the reference curve.
 2. A routine that I'm given is within my tolerance on every reading.
@@ -18,10 +19,20 @@ These hold for segmented routines too, on the first and last reading of each seg
 7. The tables that I'm given never take more bytes than I allowed, and the printed bytes and cycles
    are the routine's own.
 8. If nothing passes, I'm told so, and I'm given no routine.
+9. My trim is part of the constant term, and is never a step of its own for the processor to run.
+10. With no trim, or a trim of zero, I get exactly the answer that I did before there were trims, as
+    fast.
 
 ## Other rules
 - A tolerance has at most six decimal places, and can't be negative. An error that equals it passes.
-- The reference curve is the sensor's formula as computed in 64-bit floats.
+- The reference curve is the sensor's formula as computed in 64-bit floats. The trim is added to that
+  with no rounding.
+- A trim is written as a tolerance is, so `+2.5`, `25e-1` and `2.5000000` all mean 2.5.
+- The constant term only moves by whole units, so a trim can change a routine's error by up to half
+  of one. Every candidate is judged with the trim folded in. So a trim can bring a costlier routine
+  or a refusal, and sometimes a cheaper routine.
+- Fitting and nudging ignore the trim. Of a layout's candidates that pass with it, the one that's
+  most accurate without it is chosen, so that the other coefficients stay as they were if they can.
 - A 16-bit result counts sixteenths of a degree, and a 32-bit one counts 2^-20 °C, with or without
   segments. Converting them for display isn't part of the cost.
 - Degrees run from 0 to 30. Without segments, 32-bit rounding loses more than the better fit gains
