@@ -1,3 +1,4 @@
+import ./calibration
 import ./grids { Layout }
 import ./plain
 import ./routine { Stage, dropped_bits }
@@ -25,8 +26,32 @@ test "it finds what the plain audit does, whichever reading is suspected" {
   for suspect in [expected.reading, Reading(654_321)] { expect audit(routine, suspect) == expected }
 }
 
-fn check_block(routine: Routine, reading: Reading) {
-  error = error_at(routine, reading)
+test "it finds what the plain audit does, against a trimmed curve" {
+  cases: List<(Size, Width, Size, Trim)> = [
+    (2, :wide, 0, 99.999999),
+    (9, :narrow, 10, -0.03125),
+    (12, :wide, 3, -12.345678),
+  ]
+  (degree, input, narrow_stages, trim) = each(cases)
+  layout = Layout { input, narrow_stages, last_rounding: :nearest }
+  rounded = grids.round(starts.fits[degree].coefficients, layout) else panic("refused")
+  routine = calibration.trimmed(rounded, trim) else panic("there's room for a trim")
+  expected = plain.audit(routine, trim) else panic("the routine overflows")
+  expect audit(routine, 654_321, trim) == expected
+}
+
+// The curve's ends are whole degrees, so a trim that was rounded to ticks would show here.
+test "a trim is added to the curve with no rounding" {
+  halfway = constant(:narrow, 1150 * 16)
+  trim = Trim(Degrees.units(each(1, 2, 3, 10_000, 99_999_999)))
+  expect audit(halfway, 0, trim) == Worst { error: 450 + trim, reading: reading_count - 1 }
+  expect audit(halfway, reading_count - 1, -trim) == Worst { error: 450 + trim, reading: 0 }
+  expect is_within_at(450 + trim, halfway, -trim, 0)
+  expect not is_within_at(449.999999 + trim, halfway, -trim, 0)
+}
+
+fn check_block(routine: Routine, trim: Trim, reading: Reading) {
+  error = fine_error_at(routine, reading, trim).map(fine => whole_ticks(fine))
   steps = lanes.steps_of(routine) else {
     expect error is none
     return
@@ -35,8 +60,8 @@ fn check_block(routine: Routine, reading: Reading) {
   sharing = 1 << dropped_bits(routine.input)
   first = reading.round_down(block_size * sharing)
   doubts = match routine.input {
-    :narrow => doubtful<16>(routine, steps, first, error else (1 << 55))
-    :wide => doubtful<1>(routine, steps, first, error else (1 << 55))
+    :narrow => doubtful<16>(routine, trim, steps, first, error else (1 << 55))
+    :wide => doubtful<1>(routine, trim, steps, first, error else (1 << 55))
   }
 
   expect ((doubts >> ((reading - first) / sharing)) & 1) == 1
@@ -46,10 +71,13 @@ test "a reading that overflows, or reaches the bound by one tick, is doubted" (
   seed: RoutineSeed,
   near: NearStart,
   reading: Reading,
+  drawn: Trim,
 ) {
-  check_block(near.routine(), reading)
-  check_block(seed.routine(), reading)
-  check_block(seed.routine(), reading_count / 2 + reading % 64 - 32)
+  for trim in [Trim(0), drawn] {
+    check_block(near.routine(), trim, reading)
+    check_block(seed.routine(), trim, reading)
+    check_block(seed.routine(), trim, reading_count / 2 + reading % 64 - 32)
+  }
 }
 
 test "of two readings that are as bad, the earlier is named" {

@@ -45,8 +45,8 @@ fn first_to_beat(
 }
 
 fn worst_if_within(tolerance: Degrees, routine: Routine) -> Worst? {
-  claim (result is not none) == is_within(tolerance, routine)
-  claim if result is some(worst) { is_true_worst(worst, routine) }
+  claim (result is not none) == is_within(tolerance, routine, 0)
+  claim if result is some(worst) { is_true_worst(worst, routine, 0) }
 
   for reading in 0..troublesome_count {
     if accuracy.rounded_up(try accuracy.error_at(routine, reading)) > tolerance { return none }
@@ -59,11 +59,11 @@ fn worst_if_within(tolerance: Degrees, routine: Routine) -> Worst? {
 // The rest of this file says what the whole search comes to, and proves the rules about that.
 
 pub spec fn is_acceptable(found: Found, tolerance: Degrees, allowed: Int) -> Bool {
-  passes(found.routine, tolerance, allowed) and is_true_worst(found.worst, found.routine)
+  passes(found.routine, tolerance, allowed) and is_true_worst(found.worst, found.routine, 0)
 }
 
 spec fn passes(routine: Routine, tolerance: Degrees, allowed: Int) -> Bool {
-  exact_table_bytes(routine) <= allowed and is_within(tolerance, routine)
+  exact_table_bytes(routine) <= allowed and is_within(tolerance, routine, 0)
 }
 
 pub spec fn choice(

@@ -1,9 +1,7 @@
 // Folds a calibration offset into a routine's constant term.
-import ./accuracy { Degrees }
+import ./accuracy { Trim }
 import ./cost { have_same_shape }
 import ./routine { Routine, Width, fits }
-
-pub type Trim = Degrees where -100 <= it <= 100
 
 // Returns none if the constant term would overflow 32 bits. A narrow one that overflows its own
 // width is left for the audit to refuse, like any other coefficient.

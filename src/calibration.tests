@@ -6,7 +6,7 @@ expect in_units(2.5, :narrow) == 40 and in_units(2.5, :wide) == 2_621_440
 expect in_units(-100, :narrow) == -1600 and in_units(100, :wide) == 104_857_600
 
 test "a trim goes to the nearest unit, and a half goes away from zero" {
-  cases: List<(Degrees, Width, Int)> = [
+  cases: List<(Trim, Width, Int)> = [
     (0, :narrow, 0),
     (0.031249, :narrow, 0),
     (0.03125, :narrow, 1),

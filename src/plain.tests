@@ -1,20 +1,23 @@
 // The search as it was before tuning: one candidate at a time, on one reading at a time. The fast
 // code has to make exactly the same choices.
-import ./accuracy { Degrees, ErrorTicks, Worst }
+import ./accuracy { Degrees, ErrorTicks, Trim, Worst }
 import ./grids
 import ./polynomial
 import ./refine { Passed }
 import ./routine { Routine }
 import ./sensor { Reading, reading_count, tick_bits }
 
-pub fn audit(routine: Routine) -> Worst? {
-  var largest: ErrorTicks = 0, worst_reading: Reading = 0
+// A degree is a million times 2^43 of the units that this works in.
+pub fn audit(routine: Routine, trim: Trim = 0) -> Worst? {
+  unit = i128(1_000_000) << (if routine.result_width() is :narrow { 39 } else { 23 })
+  var largest = i128(0), worst_reading: Reading = 0
   for reading in 0..reading_count {
-    error = try accuracy.error_at(routine, reading)
+    right = i128(sensor.ticks_at(reading)) * 1_000_000 + i128(trim.units) * (1 << 43)
+    error = (i128(try routine.run(reading)) * unit - right).abs()
     if error > largest { (largest, worst_reading) = (error, reading) }
   }
 
-  Worst { error: accuracy.rounded_up(largest), reading: worst_reading }
+  Worst { error: Degrees.units(Int((largest + (1 << 43) - 1) >> 43)), reading: worst_reading }
 }
 
 // A reading, and its reference in ticks.

@@ -162,9 +162,9 @@ pub spec fn outcome(start: Start, tolerance: Degrees) -> Passed? {
 }
 
 spec fn if_within(tolerance: Degrees, routine: Routine) -> Passed? {
-  if not is_within(tolerance, routine) { return none }
+  if not is_within(tolerance, routine, 0) { return none }
   reading = accuracy.first_worst(routine, sensor.reading_count - 1)
-  Passed { routine, error: accuracy.exact_error(routine, reading), reading }
+  Passed { routine, error: accuracy.exact_error(routine, 0, reading) / 1_000_000, reading }
 }
 
 spec fn best_after(
@@ -229,7 +229,7 @@ proof fn rounds_keep_cost(candidate: Candidate, best: Passed?, rounds: Int, tole
 }
 
 pub proof fn rounding_is_enough(start: Start, tolerance: Degrees) {
-  claim if is_within(tolerance, start.routine()) { outcome(start, tolerance) is not none }
+  claim if is_within(tolerance, start.routine(), 0) { outcome(start, tolerance) is not none }
 }
 
 pub proof fn looser_still_passes(start: Start, tight: Degrees, loose: Degrees) {

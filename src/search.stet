@@ -14,8 +14,8 @@ pub data Found { routine: Routine, worst: Worst }
 
 pub fn cheapest(ranking: Ranking, tolerance: Degrees) -> Found? {
   claim if result is some(found) {
-    is_within(tolerance, found.routine)
-      and is_true_worst(found.worst, found.routine)
+    is_within(tolerance, found.routine, 0)
+      and is_true_worst(found.worst, found.routine, 0)
       and found.worst.error <= tolerance
   }
 
@@ -114,7 +114,7 @@ pub proof fn choice_is_cheapest(ranking: Ranking, tolerance: Degrees) {
 // Whatever nudging does, the answer is as cheap as any hopeful start that passes without it.
 pub proof fn choice_is_as_cheap_as_rounding(ranking: Ranking, tolerance: Degrees, start: Start) {
   require ranking.cheapest_first.has(start), refine.is_hopeful(start, tolerance)
-  claim if is_within(tolerance, start.routine()) {
+  claim if is_within(tolerance, start.routine(), 0) {
     choice(ranking, tolerance) is some(chosen) and is_as_cheap(chosen.routine, start.routine())
   }
 
