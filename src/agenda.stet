@@ -1,15 +1,21 @@
 // Shares out the rounds of a search, and keeps track of which start has won.
-import ./accuracy { Degrees }
+import ./accuracy { Degrees, Trim }
 import ./refine { Passed, Refinement, outcome }
 import ./starts { Start }
 
 // One start's next round. Its rank is its place in order of cost.
-pub type Job { rank: Size, start: Start, tolerance: Degrees, refinement: Refinement? = none }
+pub type Job {
+  rank: Size,
+  start: Start,
+  tolerance: Degrees,
+  trim: Trim,
+  refinement: Refinement? = none,
+}
 
 pub fn Job.advanced(take self) -> Job {
-  var refinement = take @refinement else Refinement.new(@start, @tolerance)
+  var refinement = take @refinement else Refinement.new(@start, @tolerance, @trim)
   refinement.advance()
-  Job { rank: @rank, start: @start, tolerance: @tolerance, refinement }
+  Job { rank: @rank, start: @start, tolerance: @tolerance, trim: @trim, refinement }
 }
 
 // Rounds may end in any order. Every rank below `end` is refined to its finish, so the winner is
@@ -17,6 +23,7 @@ pub fn Job.advanced(take self) -> Job {
 pub type Agenda {
   pub readonly starts: List<Start>,
   pub readonly tolerance: Degrees,
+  pub readonly trim: Trim,
   pub readonly begun: Size = 0,
   pub readonly end: Size,  // No rank from here on can win.
   pub readonly winner: Passed? = none,
@@ -28,30 +35,32 @@ pub type Agenda {
   claim if @winner is none {
     @end == @starts.size
   } else {
-    @end > 0 and outcome(@starts[@end - 1], @tolerance) is not none
+    @end > 0 and outcome(@starts[@end - 1], @tolerance, @trim) is not none
   }
   // A finished rank has either failed, or is the winner.
   claim every rank in 0..@end {
     if @is_finished[rank] {
-      outcome(@starts[rank], @tolerance) == if rank == @end - 1 { @winner } else { none }
+      outcome(@starts[rank], @tolerance, @trim) == if rank == @end - 1 { @winner } else { none }
     }
   }
 
-pub fn Agenda.new(starts: [Start], tolerance: Degrees) -> Agenda {
-  Agenda { starts, tolerance, end: starts.size, is_finished: List.filled(starts.size, false) }
+pub fn Agenda.new(starts: [Start], tolerance: Degrees, trim: Trim) -> Agenda {
+  Agenda { starts, tolerance, trim, end: starts.size, is_finished: List.filled(starts.size, false) }
 }
 
 pub fn Agenda.next(edit self) -> Job? {
   if @paused.find_min_by(job => job.rank) is some(at) { return @paused.swap_remove(at) }
   if @begun >= @end { return none }
   @begun += 1
-  Job { rank: @begun - 1, start: @starts[@begun - 1], tolerance: @tolerance }
+  Job { rank: @begun - 1, start: @starts[@begun - 1], tolerance: @tolerance, trim: @trim }
 }
 
 pub fn Agenda.record(edit self, take job: Job) {
   if job.rank >= @end { return }
   refinement = job.refinement else panic("a job that has run has a refinement")
-  if refinement.start != @starts[job.rank] or refinement.tolerance != @tolerance {
+  if refinement.start != @starts[job.rank]
+      or refinement.tolerance != @tolerance
+      or refinement.trim != @trim {
     panic("a job comes back to the agenda that gave it out")
   }
 
@@ -65,13 +74,13 @@ pub fn Agenda.record(edit self, take job: Job) {
 }
 
 pub fn Agenda.is_settled(self) -> Bool {
-  claim if result { @winner == first_outcome(@starts, @tolerance) }
+  claim if result { @winner == first_outcome(@starts, @tolerance, @trim) }
 
   @is_finished[..@end].all(is_finished => is_finished)
 }
 
 // What taking the starts in turn would find.
-pub spec fn first_outcome(starts: [Start], tolerance: Degrees) -> Passed? {
+pub spec fn first_outcome(starts: [Start], tolerance: Degrees, trim: Trim) -> Passed? {
   start = starts.first() else return none
-  outcome(start, tolerance) else first_outcome(starts[1..], tolerance)
+  outcome(start, tolerance, trim) else first_outcome(starts[1..], tolerance, trim)
 }

@@ -36,9 +36,9 @@ fn work_through(take agenda: Agenda, at_once: Int, order: Order, edit rounds: Ro
   }
 }
 
-fn first_in_turn(starts: [Start], tolerance: Degrees, edit rounds: Rounds) -> Passed? {
+fn first_in_turn(starts: [Start], tolerance: Degrees, edit rounds: Rounds, trim: Trim) -> Passed? {
   for rank, start in starts {
-    var job = Job { rank, start, tolerance }, round = 0
+    var job = Job { rank, start, tolerance, trim }, round = 0
     while job.refinement?.is_finished != true {
       job = rounds.result_of(job, round)
       round += 1
@@ -62,15 +62,20 @@ test "rounds may end in any order, where the winner only just passes" {
   check_orders(prices.all[each(7, 11, 14, 16, 23, 32, 46, 61)].tightest)
 }
 
-fn check_orders(tolerance: Degrees) {
+test "rounds may end in any order, where a trim fails some of the starts" {
+  set_time_limit(120s)
+  check_orders(prices.all[each(1, 11, 14)].tightest, 0.03125)
+}
+
+fn check_orders(tolerance: Degrees, trim: Trim = 0) {
   hopeful = starts.ranking.cheapest_first.filter(start => refine.is_hopeful(start, tolerance))
   var rounds = Rounds {}
-  expected = first_in_turn(hopeful, tolerance, edit rounds)
+  expected = first_in_turn(hopeful, tolerance, edit rounds, trim)
   var orders: List<Order> = [:oldest, :newest, :cheapest, :costliest]
   for seed in 0..6 { orders.push(:shuffled(u64(tolerance.units + seed))) }
   for order in orders {
     for at_once in [2, 3, 8] {
-      agenda = work_through(Agenda.new(hopeful, tolerance), at_once, order, edit rounds)
+      agenda = work_through(Agenda.new(hopeful, tolerance, trim), at_once, order, edit rounds)
       expect agenda.is_settled() and agenda.winner == expected
     }
   }

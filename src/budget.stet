@@ -16,8 +16,8 @@ pub fn cheapest(ranking: Ranking, tolerance: Degrees, allowed: TableBytes) -> Fo
   claim if result is some(found) { is_acceptable(found, tolerance, allowed) }
   claim result?.routine == choice(ranking, segments.cheapest_first(), tolerance, allowed)
 
-  unsegmented = search.cheapest(ranking, tolerance)
-  proof search.choice_has_no_tables(ranking, tolerance)
+  unsegmented = search.cheapest(ranking, tolerance, 0)
+  proof search.choice_has_no_tables(ranking, tolerance, 0)
 
   // Fitting the segments takes longer than most unsegmented searches.
   if allowed == 0 { return unsegmented }
@@ -72,7 +72,7 @@ pub spec fn choice(
   tolerance: Degrees,
   allowed: Int,
 ) -> Routine? {
-  unsegmented = search.choice(ranking, tolerance)?.routine
+  unsegmented = search.choice(ranking, tolerance, 0)?.routine
   first_winner(unsegmented, ranked, tolerance, allowed) else unsegmented
 }
 
@@ -102,7 +102,7 @@ pub proof fn choice_is_cheapest(
   require is_ranked(ranked), is_on_offer(other, ranking, ranked, tolerance, allowed)
   claim choice(ranking, ranked, tolerance, allowed) is some(chosen) and is_as_cheap(chosen, other)
 
-  search.choice_has_no_tables(ranking, tolerance)
+  search.choice_has_no_tables(ranking, tolerance, 0)
 }
 
 pub proof fn choice_is_on_offer(
@@ -123,7 +123,7 @@ spec fn is_on_offer(
   tolerance: Degrees,
   allowed: Int,
 ) -> Bool {
-  search.choice(ranking, tolerance)?.routine == routine
+  search.choice(ranking, tolerance, 0)?.routine == routine
     or (ranked.has(routine) and passes(routine, tolerance, allowed))
 }
 
@@ -144,16 +144,16 @@ pub proof fn more_is_never_costlier(
   before = choice(ranking, ranked, tight, fewer) else return
 
   // A segmented winner is still on offer.
-  if search.choice(ranking, tight)?.routine != before {
+  if search.choice(ranking, tight, 0)?.routine != before {
     choice_is_cheapest(ranking, ranked, loose, more, before)
     return
   }
 
   // An unsegmented one may not be, but then another is, and that's at least as cheap.
-  search.looser_is_never_costlier(ranking, tight, loose)
-  search.choice_has_no_tables(ranking, tight)
-  search.choice_has_no_tables(ranking, loose)
-  if search.choice(ranking, loose) is some(looser) {
+  search.looser_is_never_costlier(ranking, tight, loose, 0)
+  search.choice_has_no_tables(ranking, tight, 0)
+  search.choice_has_no_tables(ranking, loose, 0)
+  if search.choice(ranking, loose, 0) is some(looser) {
     choice_is_cheapest(ranking, ranked, loose, more, looser.routine)
   }
 }

@@ -1,5 +1,5 @@
 // Folds a calibration offset into a routine's constant term.
-import ./accuracy { Trim }
+import ./accuracy { Degrees, Trim, is_within }
 import ./cost { have_same_shape }
 import ./routine { Routine, Width, fits }
 
@@ -44,6 +44,10 @@ pub spec fn is_trimmed(after: Routine, before: Routine, trim: Trim) -> Bool {
         after.tables[k][i] == entry + if k == 0 { added } else { 0 }
       }
     }
+}
+
+pub spec fn is_within_once_trimmed(tolerance: Degrees, routine: Routine, trim: Trim) -> Bool {
+  trimmed(routine, trim) is some(after) and is_within(tolerance, after, trim)
 }
 
 spec fn has_room(routine: Routine, trim: Trim) -> Bool {

@@ -3,7 +3,11 @@
 //
 // The tolerance only decides when this gives up, and never which candidate comes next. That's why a
 // layout that passes one tolerance also passes every looser one.
-import ./accuracy { Degrees, ErrorTicks, is_within }
+//
+// The trim only decides which candidates pass. They're nudged, scanned and compared without it, so
+// that it changes the other coefficients no more than it has to.
+import ./accuracy { Degrees, ErrorTicks, Trim, Worst, is_true_worst }
+import ./calibration { is_within_once_trimmed, trimmed }
 import ./cost { exact_cycles }
 import ./nudge
 import ./routine { Routine }
@@ -25,6 +29,7 @@ const max_scans = 16
 // The first 16 readings share a narrow x, so its result is at least this far from one of them.
 const least_narrow_error = (sensor.ticks_at(15) - sensor.ticks_at(0)) / 2
 
+// The routine passes once it's trimmed. All three fields are from before that.
 pub data Passed { routine: Routine, error: ErrorTicks, reading: Reading }
 
 pub fn is_hopeful(start: Start, tolerance: Degrees) -> Bool {
@@ -40,20 +45,33 @@ fn least_error(start: Start) -> ErrorTicks {
 
 // Returns the start's own routine, if it's within the tolerance. Nudges only see the troublesome
 // readings, so they can make a routine worse on the others, or make it overflow there.
-fn unnudged(start: Start, tolerance: Degrees) -> Passed? {
-  claim result == if_within(tolerance, start.routine())
+fn unnudged(start: Start, tolerance: Degrees, trim: Trim) -> Passed? {
+  claim result == if_within(tolerance, start.routine(), trim)
 
   routine = start.routine()
 
   // The scan is much quicker than the audit, and one reading is enough to rule a routine out.
   suspect = if scan.peaks(routine) is some(peaks) { highest(peaks).reading } else { 0 }
-  if not is_tolerable(try accuracy.error_at(routine, suspect), tolerance) { return none }
+  var worst = try trimmed_worst(routine, suspect, tolerance, trim)
+  if trim != 0 {
+    worst =
+      accuracy.audit(routine, suspect) else panic("no start is close to overflowing its result")
+  }
 
-  worst = try accuracy.audit(routine, suspect)
-  if worst.error > tolerance { return none }
   error = accuracy.error_at(routine, worst.reading) else panic("the audit found no overflow")
   proof accuracy.first_worst_is_unique(routine, worst.reading, sensor.reading_count - 1)
   Passed { routine, error, reading: worst.reading }
+}
+
+// Returns the routine's worst error once it's trimmed, if that's within the tolerance.
+fn trimmed_worst(routine: Routine, suspect: Reading, tolerance: Degrees, trim: Trim) -> Worst? {
+  claim (result is not none) == is_within_once_trimmed(tolerance, routine, trim)
+  claim if trim == 0 and result is some(worst) { is_true_worst(worst, routine, 0) }
+
+  after = try trimmed(routine, trim)
+  if not accuracy.is_within_at(tolerance, after, trim, suspect) { return none }
+  worst = try accuracy.audit(after, suspect, trim)
+  if worst.error <= tolerance { worst } else { none }
 }
 
 // The error is the worst on the troublesome readings.
@@ -84,6 +102,15 @@ fn Candidate.scan(edit self) -> Reading? {
   worst.reading
 }
 
+// Judges a candidate that's just been scanned. A trim seldom comes to a whole number of the
+// result's units, so it can raise or lower the error that the scan found.
+fn Candidate.passes(self, suspect: Reading, tolerance: Degrees, trim: Trim) -> Bool {
+  claim result == is_passing(self, tolerance, trim)
+
+  if trim == 0 { return is_tolerable(@error, tolerance) }
+  trimmed_worst(@routine, suspect, tolerance, trim) is not none
+}
+
 fn highest(peaks: [Peak]) -> Peak {
   peaks.max_by(peak => peak.error) else panic("a scan finds a peak in each stretch")
 }
@@ -91,31 +118,32 @@ fn highest(peaks: [Peak]) -> Peak {
 pub type Refinement {
   pub readonly start: Start,
   pub readonly tolerance: Degrees,
+  pub readonly trim: Trim,
   candidate: Candidate,
   scans: Size = 0,
   pub readonly is_finished: Bool = false,
   pub readonly best: Passed?,  // the most accurate routine that has passed, nudged or not
 }
   // However it's paused and resumed, it ends with the start's outcome.
-  claim outcome(@start, @tolerance)
+  claim outcome(@start, @tolerance, @trim)
     == if @is_finished {
       @best
     } else {
-      best_after(@candidate, @best, max_scans - @scans, @tolerance)
+      best_after(@candidate, @best, max_scans - @scans, @tolerance, @trim)
     }
   claim @is_finished or @scans < max_scans
-  claim @best is none or outcome(@start, @tolerance) is not none
+  claim @best is none or outcome(@start, @tolerance, @trim) is not none
 
-pub fn Refinement.new(start: Start, tolerance: Degrees) -> Refinement {
-  claim result.start == start and result.tolerance == tolerance
+pub fn Refinement.new(start: Start, tolerance: Degrees, trim: Trim) -> Refinement {
+  claim result.start == start and result.tolerance == tolerance and result.trim == trim
 
   candidate = Candidate.of(start)
-  Refinement { start, tolerance, candidate, best: unnudged(start, tolerance) }
+  Refinement { start, tolerance, trim, candidate, best: unnudged(start, tolerance, trim) }
 }
 
 // Runs one round.
 pub fn Refinement.advance(edit self) {
-  claim @start == old @start and @tolerance == old @tolerance
+  claim @start == old @start and @tolerance == old @tolerance and @trim == old @trim
 
   if @is_finished { return }
   @candidate.nudge()
@@ -134,7 +162,7 @@ pub fn Refinement.advance(edit self) {
 
   prove identical(scanned(before), some((@candidate, reading)))
   error = @candidate.error
-  if is_tolerable(error, @tolerance) and error < (@best?.error else Int.max_value()) {
+  if error < (@best?.error else Int.max_value()) and @candidate.passes(reading, @tolerance, @trim) {
     @best = Passed { routine: @candidate.routine, error, reading }
   }
 
@@ -153,18 +181,23 @@ fn is_tolerable(error: ErrorTicks, tolerance: Degrees) -> Bool {
 // The rest of this file says what refining a start comes to, if it's run to its end. It takes the
 // nudges and the scans as they are, and relies only on their not being told the tolerance.
 
-pub spec fn outcome(start: Start, tolerance: Degrees) -> Passed? {
+pub spec fn outcome(start: Start, tolerance: Degrees, trim: Trim) -> Passed? {
   opaque
 
-  rounded = if_within(tolerance, start.routine())
+  rounded = if_within(tolerance, start.routine(), trim)
   first = first_candidate(start) else return rounded
-  best_after(first, rounded, max_scans, tolerance)
+  best_after(first, rounded, max_scans, tolerance, trim)
 }
 
-spec fn if_within(tolerance: Degrees, routine: Routine) -> Passed? {
-  if not is_within(tolerance, routine, 0) { return none }
+spec fn if_within(tolerance: Degrees, routine: Routine, trim: Trim) -> Passed? {
+  if not is_within_once_trimmed(tolerance, routine, trim) { return none }
   reading = accuracy.first_worst(routine, sensor.reading_count - 1)
   Passed { routine, error: accuracy.exact_error(routine, 0, reading) / 1_000_000, reading }
+}
+
+spec fn is_passing(candidate: Candidate, tolerance: Degrees, trim: Trim) -> Bool {
+  if trim == 0 { return is_tolerable(candidate.error, tolerance) }
+  is_within_once_trimmed(tolerance, candidate.routine, trim)
 }
 
 spec fn best_after(
@@ -172,6 +205,7 @@ spec fn best_after(
   best: Passed?,
   rounds: Int,
   tolerance: Degrees,
+  trim: Trim,
 ) -> Passed? {
   decreases rounds
   claim best is none or result is not none
@@ -181,14 +215,14 @@ spec fn best_after(
   if not is_worth_scanning(hope.error, tolerance) { return best }
   (next, reading) = scanned(hope) else return best
   is_better =
-    is_tolerable(next.error, tolerance) and (best is not some(known) or next.error < known.error)
+    is_passing(next, tolerance, trim) and (best is not some(known) or next.error < known.error)
   kept = if is_better {
     some(Passed { routine: next.routine, error: next.error, reading })
   } else {
     best
   }
 
-  if next.error == hope.error { kept } else { best_after(next, kept, rounds - 1, tolerance) }
+  if next.error == hope.error { kept } else { best_after(next, kept, rounds - 1, tolerance, trim) }
 }
 
 // These three only put the steps in a form that a claim can call. To a proof, each is also none if
@@ -213,35 +247,51 @@ spec fn are_alike(a: Routine, b: Routine) -> Bool {
     and a.segment_bits == b.segment_bits
 }
 
-pub proof fn cost_is_kept(start: Start, tolerance: Degrees) {
-  claim if outcome(start, tolerance) is some(passed) { is_priced_as(passed.routine, start) }
+pub proof fn cost_is_kept(start: Start, tolerance: Degrees, trim: Trim) {
+  claim if outcome(start, tolerance, trim) is some(passed) { is_priced_as(passed.routine, start) }
 
   if first_candidate(start) is some(first) {
-    rounds_keep_cost(first, if_within(tolerance, start.routine()), max_scans, tolerance)
+    rounds_keep_cost(first, if_within(tolerance, start.routine(), trim), max_scans, tolerance, trim)
   }
 }
 
-proof fn rounds_keep_cost(candidate: Candidate, best: Passed?, rounds: Int, tolerance: Degrees) {
+proof fn rounds_keep_cost(
+  candidate: Candidate,
+  best: Passed?,
+  rounds: Int,
+  tolerance: Degrees,
+  trim: Trim,
+) {
   require if best is some(known) { are_alike(known.routine, candidate.routine) }
-  claim if best_after(candidate, best, rounds, tolerance) is some(passed) {
+  claim if best_after(candidate, best, rounds, tolerance, trim) is some(passed) {
     are_alike(passed.routine, candidate.routine)
   }
 }
 
-pub proof fn rounding_is_enough(start: Start, tolerance: Degrees) {
-  claim if is_within(tolerance, start.routine(), 0) { outcome(start, tolerance) is not none }
+pub proof fn rounding_is_enough(start: Start, tolerance: Degrees, trim: Trim) {
+  claim if is_within_once_trimmed(tolerance, start.routine(), trim) {
+    outcome(start, tolerance, trim) is not none
+  }
 }
 
-pub proof fn looser_still_passes(start: Start, tight: Degrees, loose: Degrees) {
+pub proof fn looser_still_passes(start: Start, tight: Degrees, loose: Degrees, trim: Trim) {
   require tight <= loose
   claim if is_hopeful(start, tight) { is_hopeful(start, loose) }
-  claim outcome(start, tight) is none or outcome(start, loose) is not none
+  claim outcome(start, tight, trim) is none or outcome(start, loose, trim) is not none
 
-  if first_candidate(start) is some(first) { looser_goes_as_far(first, max_scans, tight, loose) }
+  if first_candidate(start) is some(first) {
+    looser_goes_as_far(first, max_scans, tight, loose, trim)
+  }
 }
 
-proof fn looser_goes_as_far(candidate: Candidate, rounds: Int, tight: Degrees, loose: Degrees) {
+proof fn looser_goes_as_far(
+  candidate: Candidate,
+  rounds: Int,
+  tight: Degrees,
+  loose: Degrees,
+  trim: Trim,
+) {
   require tight <= loose
-  claim best_after(candidate, none, rounds, tight) is none
-    or best_after(candidate, none, rounds, loose) is not none
+  claim best_after(candidate, none, rounds, tight, trim) is none
+    or best_after(candidate, none, rounds, loose, trim) is not none
 }

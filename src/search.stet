@@ -1,7 +1,8 @@
 // Looks for the cheapest unsegmented routine that's within a tolerance.
 import parallel
-import ./accuracy { Degrees, Worst, is_true_worst, is_within }
+import ./accuracy { Degrees, Trim, Worst, is_true_worst, is_within }
 import ./agenda { Agenda, first_outcome }
+import ./calibration { is_within_once_trimmed, trimmed }
 import ./cost { exact_cycles }
 import ./refine { Passed, outcome }
 import ./routine { Routine }
@@ -10,31 +11,36 @@ import ./starts { Ranking, Start }
 // Any that run beyond the one that passes are wasted, so more would seldom help.
 const max_running = 8
 
+// The routine has the trim folded in.
 pub data Found { routine: Routine, worst: Worst }
 
-pub fn cheapest(ranking: Ranking, tolerance: Degrees) -> Found? {
+pub fn cheapest(ranking: Ranking, tolerance: Degrees, trim: Trim) -> Found? {
   claim if result is some(found) {
-    is_within(tolerance, found.routine, 0)
-      and is_true_worst(found.worst, found.routine, 0)
+    is_within(tolerance, found.routine, trim)
+      and is_true_worst(found.worst, found.routine, trim)
       and found.worst.error <= tolerance
   }
 
-  // The answer depends on the tolerance alone, and not on the order in which rounds end.
-  claim result?.routine == choice(ranking, tolerance)?.routine
+  // The answer depends on the tolerance and the trim alone, and not on the order in which rounds
+  // end.
+  claim is_made_from(result, choice(ranking, tolerance, trim)?.routine, trim)
 
-  Passed { routine, reading, .. } = try first_to_pass(ranking, tolerance)
-  worst = accuracy.audit(routine, reading) else panic("the search chose a routine that overflows")
+  passed = try first_to_pass(ranking, tolerance, trim)
+  routine =
+    trimmed(passed.routine, trim) else panic("the search chose a routine with no room for the trim")
+  worst = accuracy.audit(routine, passed.reading, trim)
+    else panic("the search chose a routine that overflows")
   if worst.error > tolerance { panic("the search chose a routine that's out of tolerance") }
   Found { routine, worst }
 }
 
 // Refines the starts in order of cost, several at once. Degrees are mixed, since a higher one wins
 // if its spare accuracy lets it use narrower arithmetic.
-fn first_to_pass(ranking: Ranking, tolerance: Degrees) -> Passed? {
-  claim result == choice(ranking, tolerance)
+fn first_to_pass(ranking: Ranking, tolerance: Degrees, trim: Trim) -> Passed? {
+  claim result == choice(ranking, tolerance, trim)
 
   hopeful = ranking.cheapest_first.filter(start => refine.is_hopeful(start, tolerance))
-  var agenda = Agenda.new(hopeful, tolerance)
+  var agenda = Agenda.new(hopeful, tolerance, trim)
 
   // The cheapest start often passes in its first round. If it does, there's no other to run, and
   // starting the threads would take longer than the search.
@@ -53,90 +59,114 @@ fn first_to_pass(ranking: Ranking, tolerance: Degrees) -> Passed? {
   }
 
   // A proof can't see into `work_through`, so what it's trusted to do is checked.
-  if agenda.starts != hopeful or agenda.tolerance != tolerance or not agenda.is_settled() {
+  if agenda.starts != hopeful
+      or agenda.tolerance != tolerance
+      or agenda.trim != trim
+      or not agenda.is_settled() {
     panic("the search stopped before it had finished")
   }
 
-  proof hopeless_are_skipped(ranking.cheapest_first, tolerance)
+  proof hopeless_are_skipped(ranking.cheapest_first, tolerance, trim)
   agenda.winner
 }
 
 // The rest of this file says what the search comes to, and proves the rules about that.
 
-pub spec fn choice(ranking: Ranking, tolerance: Degrees) -> Passed? {
-  first_offer(ranking.cheapest_first, tolerance)
+// What's found is the chosen routine with the trim folded in, or nothing if none was chosen.
+pub spec fn is_made_from(found: Found?, chosen: Routine?, trim: Trim) -> Bool {
+  before = chosen else return found is none
+  found is some(after) and calibration.is_trimmed(after.routine, before, trim)
+}
+
+pub spec fn choice(ranking: Ranking, tolerance: Degrees, trim: Trim) -> Passed? {
+  first_offer(ranking.cheapest_first, tolerance, trim)
 }
 
 // What the search gets from one start.
-spec fn offer(start: Start, tolerance: Degrees) -> Passed? {
-  if refine.is_hopeful(start, tolerance) { outcome(start, tolerance) } else { none }
+spec fn offer(start: Start, tolerance: Degrees, trim: Trim) -> Passed? {
+  if refine.is_hopeful(start, tolerance) { outcome(start, tolerance, trim) } else { none }
 }
 
-spec fn first_offer(ranked: [Start], tolerance: Degrees) -> Passed? {
+spec fn first_offer(ranked: [Start], tolerance: Degrees, trim: Trim) -> Passed? {
   start = ranked.first() else return none
-  offer(start, tolerance) else first_offer(ranked[1..], tolerance)
+  offer(start, tolerance, trim) else first_offer(ranked[1..], tolerance, trim)
 }
 
 // A tolerance is refused exactly when no start offers a routine.
-pub proof fn refuses_if_nothing_passes(ranking: Ranking, tolerance: Degrees) {
-  claim (choice(ranking, tolerance) is none)
-    == every start in ranking.cheapest_first { offer(start, tolerance) is none }
+pub proof fn refuses_if_nothing_passes(ranking: Ranking, tolerance: Degrees, trim: Trim) {
+  claim (choice(ranking, tolerance, trim) is none)
+    == every start in ranking.cheapest_first { offer(start, tolerance, trim) is none }
 
-  first_offer_is_found(ranking.cheapest_first, tolerance)
+  first_offer_is_found(ranking.cheapest_first, tolerance, trim)
 }
 
-pub proof fn choice_has_no_tables(ranking: Ranking, tolerance: Degrees) {
-  claim if choice(ranking, tolerance) is some(chosen) { chosen.routine.segment_bits == 0 }
+pub proof fn choice_has_no_tables(ranking: Ranking, tolerance: Degrees, trim: Trim) {
+  claim if choice(ranking, tolerance, trim) is some(chosen) { chosen.routine.segment_bits == 0 }
 
-  first_offer_is_found(ranking.cheapest_first, tolerance)
-  if ranking.cheapest_first.first_where(start => offer(start, tolerance) is not none)
+  first_offer_is_found(ranking.cheapest_first, tolerance, trim)
+  if ranking.cheapest_first.first_where(start => offer(start, tolerance, trim) is not none)
       is some(start) {
-    refine.cost_is_kept(start, tolerance)
+    refine.cost_is_kept(start, tolerance, trim)
   }
 }
 
 // No start offers a cheaper routine, or one as cheap with a lower degree.
-pub proof fn choice_is_cheapest(ranking: Ranking, tolerance: Degrees) {
+pub proof fn choice_is_cheapest(ranking: Ranking, tolerance: Degrees, trim: Trim) {
   claim every start in ranking.cheapest_first {
-    if offer(start, tolerance) is some(other) {
-      choice(ranking, tolerance) is some(chosen) and is_as_cheap(chosen.routine, other.routine)
+    if offer(start, tolerance, trim) is some(other) {
+      choice(ranking, tolerance, trim) is some(chosen)
+        and is_as_cheap(chosen.routine, other.routine)
     }
   }
 
-  first_offer_is_found(ranking.cheapest_first, tolerance)
+  first_offer_is_found(ranking.cheapest_first, tolerance, trim)
   prove every start in ranking.cheapest_first {
-    if outcome(start, tolerance) is some(passed) { starts.is_priced_as(passed.routine, start) }
+    if outcome(start, tolerance, trim) is some(passed) {
+      starts.is_priced_as(passed.routine, start)
+    }
   } by {
-    refine.cost_is_kept(start, tolerance)
+    refine.cost_is_kept(start, tolerance, trim)
   }
 }
 
 // Whatever nudging does, the answer is as cheap as any hopeful start that passes without it.
-pub proof fn choice_is_as_cheap_as_rounding(ranking: Ranking, tolerance: Degrees, start: Start) {
+pub proof fn choice_is_as_cheap_as_rounding(
+  ranking: Ranking,
+  tolerance: Degrees,
+  start: Start,
+  trim: Trim,
+) {
   require ranking.cheapest_first.has(start), refine.is_hopeful(start, tolerance)
-  claim if is_within(tolerance, start.routine(), 0) {
-    choice(ranking, tolerance) is some(chosen) and is_as_cheap(chosen.routine, start.routine())
+  claim if is_within_once_trimmed(tolerance, start.routine(), trim) {
+    choice(ranking, tolerance, trim) is some(chosen)
+      and is_as_cheap(chosen.routine, start.routine())
   }
 
   // Such a start has an outcome, at its own cost, and the choice is as cheap as any outcome.
-  refine.rounding_is_enough(start, tolerance)
-  refine.cost_is_kept(start, tolerance)
-  choice_is_cheapest(ranking, tolerance)
+  refine.rounding_is_enough(start, tolerance, trim)
+  refine.cost_is_kept(start, tolerance, trim)
+  choice_is_cheapest(ranking, tolerance, trim)
 }
 
 // Loosening the tolerance never brings a refusal, or a costlier routine.
-pub proof fn looser_is_never_costlier(ranking: Ranking, tight: Degrees, loose: Degrees) {
+pub proof fn looser_is_never_costlier(
+  ranking: Ranking,
+  tight: Degrees,
+  loose: Degrees,
+  trim: Trim,
+) {
   require tight <= loose
-  claim if choice(ranking, tight) is some(before) {
-    choice(ranking, loose) is some(after) and is_as_cheap(after.routine, before.routine)
+  claim if choice(ranking, tight, trim) is some(before) {
+    choice(ranking, loose, trim) is some(after) and is_as_cheap(after.routine, before.routine)
   }
 
-  first_offer_is_found(ranking.cheapest_first, tight)
-  if ranking.cheapest_first.first_where(start => offer(start, tight) is not none) is some(start) {
-    refine.looser_still_passes(start, tight, loose)
-    refine.cost_is_kept(start, tight)
-    refine.cost_is_kept(start, loose)
-    choice_is_cheapest(ranking, loose)
+  first_offer_is_found(ranking.cheapest_first, tight, trim)
+  if ranking.cheapest_first.first_where(start => offer(start, tight, trim) is not none)
+      is some(start) {
+    refine.looser_still_passes(start, tight, loose, trim)
+    refine.cost_is_kept(start, tight, trim)
+    refine.cost_is_kept(start, loose, trim)
+    choice_is_cheapest(ranking, loose, trim)
   }
 }
 
@@ -145,15 +175,15 @@ spec fn is_as_cheap(a: Routine, b: Routine) -> Bool {
     or (exact_cycles(a) == exact_cycles(b) and a.stages.size <= b.stages.size)
 }
 
-proof fn hopeless_are_skipped(ranked: [Start], tolerance: Degrees) {
-  claim first_offer(ranked, tolerance)
-    == first_outcome(ranked.filter(start => refine.is_hopeful(start, tolerance)), tolerance)
+proof fn hopeless_are_skipped(ranked: [Start], tolerance: Degrees, trim: Trim) {
+  claim first_offer(ranked, tolerance, trim)
+    == first_outcome(ranked.filter(start => refine.is_hopeful(start, tolerance)), tolerance, trim)
 }
 
-proof fn first_offer_is_found(ranked: [Start], tolerance: Degrees) {
-  claim if ranked.find_where(start => offer(start, tolerance) is not none) is some(rank) {
-    first_offer(ranked, tolerance) == offer(ranked[rank], tolerance)
+proof fn first_offer_is_found(ranked: [Start], tolerance: Degrees, trim: Trim) {
+  claim if ranked.find_where(start => offer(start, tolerance, trim) is not none) is some(rank) {
+    first_offer(ranked, tolerance, trim) == offer(ranked[rank], tolerance, trim)
   } else {
-    first_offer(ranked, tolerance) is none
+    first_offer(ranked, tolerance, trim) is none
   }
 }

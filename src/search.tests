@@ -19,8 +19,8 @@ fn rounded_routines(fit: Fit, cheaper_than: Int?) -> List<Routine> {
   routines
 }
 
-fn find(tolerance: Degrees) -> Found {
-  cheapest(starts.ranking, tolerance) else panic("nothing is within {tolerance}")
+fn find(tolerance: Degrees, trim: Trim = 0) -> Found {
+  cheapest(starts.ranking, tolerance, trim) else panic("nothing is within {tolerance}")
 }
 
 test "a loose tolerance needs only a constant" {
@@ -33,7 +33,7 @@ test "an error that equals the tolerance passes" {
   expect find(found.worst.error - 0.000001) != found
 }
 
-test "nothing is within a tolerance of zero" { expect cheapest(starts.ranking, 0) is none }
+test "nothing is within a tolerance of zero" { expect cheapest(starts.ranking, 0, 0) is none }
 
 test "each step in cost is where it's listed, to the millionth of a degree" {
   set_time_limit(120s)
@@ -45,7 +45,7 @@ test "each step in cost is where it's listed, to the millionth of a degree" {
   if prices.all.get(at + 1) is some(next) {
     expect next.cycles > price.cycles and has_price(find(price.just_missed()).routine, next)
   } else {
-    expect cheapest(starts.ranking, price.just_missed()) is none
+    expect cheapest(starts.ranking, price.just_missed(), 0) is none
   }
 }
 
@@ -134,7 +134,7 @@ test "where widths are mixed, the winner is the one that plain nudges and scans 
     }
   }
 
-  winner = first_to_pass(starts.ranking, price.tightest) else panic("nothing passes")
+  winner = first_to_pass(starts.ranking, price.tightest, 0) else panic("nothing passes")
   expect winner == expected
   expect Width.all.all(width => winner.routine.stages.any(stage => stage.width == width))
 }
@@ -148,7 +148,7 @@ fn plain_start(degree: Size, layout: grids.Layout) -> Start? {
 }
 
 fn refined(start: Start, tolerance: Degrees) -> Passed? {
-  var refinement = Refinement.new(start, tolerance)
+  var refinement = Refinement.new(start, tolerance, 0)
   while not refinement.is_finished { refinement.advance() }
   refinement.best
 }
@@ -158,7 +158,9 @@ test "rounds that run at the same time may end in any order" {
   order = each(0..3)
   tolerance: Degrees = 0.73
   hopeful = starts.ranking.cheapest_first.filter(start => refine.is_hopeful(start, tolerance))
-  var agenda = Agenda.new(hopeful, tolerance), running = List<Job>(), rng = random.new(u64(order))
+  var agenda = Agenda.new(hopeful, tolerance, 0)
+  var running = List<Job>()
+  var rng = random.new(u64(order))
   loop {
     while running.size < max_running and agenda.next() is some(job) { running.push(job) }
     if running.is_empty() { break }
@@ -166,7 +168,7 @@ test "rounds that run at the same time may end in any order" {
     agenda.record(job.advanced())
   }
 
-  expect agenda.winner is not none and agenda.winner == first_to_pass(starts.ranking, tolerance)
+  expect agenda.winner is not none and agenda.winner == first_to_pass(starts.ranking, tolerance, 0)
 }
 
 test "a higher degree wins if it can use narrower arithmetic" {
@@ -192,4 +194,31 @@ test "accuracy is already getting worse by the highest degree" {
 test "a near miss gets another try" {
   found = find(4)
   expect find(found.worst.error) == found
+}
+
+test "a trim changes only the constant term, where there's accuracy to spare" {
+  set_time_limit(120s)
+  (tolerance, trim) = (each(Degrees(100), 8, 1, 0.01), each(Trim(-100), 0.03125, 12.345678))
+  found = find(tolerance, trim)
+  expect found.routine == trimmed(find(tolerance).routine, trim)
+  expect found.worst == plain.audit(found.routine, trim)
+}
+
+// The cheapest line counts sixteenths of a degree, and is 85.875 °C high at reading 0.
+test "a routine that the trim's rounding puts out of tolerance gives way to the next" {
+  expect cost.cycles(find(85.875, 0.0625).routine) == 11
+  found = find(85.875, 0.062499)
+  expect cost.cycles(found.routine) == 12 and found.worst == plain.audit(found.routine, 0.062499)
+  expect cost.cycles(find(85.875001, 0.062499).routine) == 11
+}
+
+test "a routine that the trim's rounding brings within tolerance is taken" {
+  found = find(85.865, 0.01)
+  expect cost.cycles(found.routine) == 11 and found.worst == Worst { error: 85.865, reading: 0 }
+  expect cost.cycles(find(85.865).routine) == 12
+}
+
+test "a constant gives way to a line if it can't take the trim exactly" {
+  expect find(450, 0.0625).routine.degree() == 0 and find(450, 0.01).routine.degree() == 1
+  expect find(450.01, 0.01).worst == Worst { error: 450.01, reading: sensor.reading_count - 1 }
 }
