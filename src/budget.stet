@@ -1,8 +1,9 @@
 // Spends a budget of table bytes: looks for a segmented routine that beats the unsegmented search.
-import ./accuracy { Degrees, Worst, is_true_worst, is_within }
+import ./accuracy { Degrees, Trim, Worst, is_true_worst, is_within }
+import ./calibration { is_within_once_trimmed, trimmed }
 import ./cost { exact_cycles, exact_table_bytes, is_as_cheap }
 import ./routine { Routine }
-import ./search { Found }
+import ./search { Found, is_made_from }
 import ./segments { is_ranked }
 import ./starts { Ranking }
 
@@ -12,68 +13,78 @@ pub type TableBytes = Int where 0 <= it <= 65_536
 // on one of this many readings, and only a few need an audit.
 const troublesome_count = 32_768
 
-pub fn cheapest(ranking: Ranking, tolerance: Degrees, allowed: TableBytes) -> Found? {
-  claim if result is some(found) { is_acceptable(found, tolerance, allowed) }
-  claim result?.routine == choice(ranking, segments.cheapest_first(), tolerance, allowed)
+pub fn cheapest(ranking: Ranking, tolerance: Degrees, allowed: TableBytes, trim: Trim) -> Found? {
+  claim if result is some(found) { is_acceptable(found, tolerance, allowed, trim) }
+  claim is_made_from(
+    result,
+    choice(ranking, segments.cheapest_first(), tolerance, allowed, trim),
+    trim,
+  )
 
-  unsegmented = search.cheapest(ranking, tolerance, 0)
-  proof search.choice_has_no_tables(ranking, tolerance, 0)
+  unsegmented = search.cheapest(ranking, tolerance, trim)
+  proof search.choice_has_no_tables(ranking, tolerance, trim)
 
   // Fitting the segments takes longer than most unsegmented searches.
   if allowed == 0 { return unsegmented }
-  first_to_beat(unsegmented?.routine, segments.cheapest_first(), tolerance, allowed)
+  first_to_beat(unsegmented?.routine, segments.cheapest_first(), tolerance, allowed, trim)
     else unsegmented
 }
 
 // The rival has no tables, so it wins a tie in cycles.
 fn first_to_beat(
   rival: Routine?,
-  ranked: [Routine],
+  take ranked: List<Routine>,
   tolerance: Degrees,
   allowed: TableBytes,
+  trim: Trim,
 ) -> Found? {
-  claim if result is some(found) { is_acceptable(found, tolerance, allowed) }
-  claim result?.routine == first_winner(rival, ranked, tolerance, allowed)
+  claim if result is some(found) { is_acceptable(found, tolerance, allowed, trim) }
+  claim is_made_from(result, first_winner(rival, old ranked, tolerance, allowed, trim), trim)
 
-  for routine in ranked {
-    if cost.table_bytes(routine) > allowed { continue }
-    if rival is some(other) and cost.cycles(other) <= cost.cycles(routine) { continue }
-    if worst_if_within(tolerance, routine) is some(worst) { return Found { routine, worst } }
+  for candidate in take ranked {
+    if cost.table_bytes(candidate) > allowed { continue }
+    if rival is some(other) and cost.cycles(other) <= cost.cycles(candidate) { continue }
+    routine = trimmed(candidate, trim) else continue
+    if worst_if_within(tolerance, routine, trim) is some(worst) { return Found { routine, worst } }
   }
 
   none
 }
 
-fn worst_if_within(tolerance: Degrees, routine: Routine) -> Worst? {
-  claim (result is not none) == is_within(tolerance, routine, 0)
-  claim if result is some(worst) { is_true_worst(worst, routine, 0) }
+fn worst_if_within(tolerance: Degrees, routine: Routine, trim: Trim) -> Worst? {
+  claim (result is not none) == is_within(tolerance, routine, trim)
+  claim if result is some(worst) { is_true_worst(worst, routine, trim) }
 
   for reading in 0..troublesome_count {
-    if accuracy.rounded_up(try accuracy.error_at(routine, reading)) > tolerance { return none }
+    if not accuracy.is_within_at(tolerance, routine, trim, reading) { return none }
   }
 
-  worst = try accuracy.audit(routine, 0)
+  worst = try accuracy.audit(routine, 0, trim)
   if worst.error <= tolerance { worst } else { none }
 }
 
 // The rest of this file says what the whole search comes to, and proves the rules about that.
 
-pub spec fn is_acceptable(found: Found, tolerance: Degrees, allowed: Int) -> Bool {
-  passes(found.routine, tolerance, allowed) and is_true_worst(found.worst, found.routine, 0)
+pub spec fn is_acceptable(found: Found, tolerance: Degrees, allowed: Int, trim: Trim) -> Bool {
+  exact_table_bytes(found.routine) <= allowed
+    and is_within(tolerance, found.routine, trim)
+    and is_true_worst(found.worst, found.routine, trim)
 }
 
-spec fn passes(routine: Routine, tolerance: Degrees, allowed: Int) -> Bool {
-  exact_table_bytes(routine) <= allowed and is_within(tolerance, routine, 0)
+spec fn passes(routine: Routine, tolerance: Degrees, allowed: Int, trim: Trim) -> Bool {
+  exact_table_bytes(routine) <= allowed and is_within_once_trimmed(tolerance, routine, trim)
 }
 
+// The routine that wins, before it's trimmed.
 pub spec fn choice(
   ranking: Ranking,
   ranked: [Routine],
   tolerance: Degrees,
   allowed: Int,
+  trim: Trim,
 ) -> Routine? {
-  unsegmented = search.choice(ranking, tolerance, 0)?.routine
-  first_winner(unsegmented, ranked, tolerance, allowed) else unsegmented
+  unsegmented = search.choice(ranking, tolerance, trim)?.routine
+  first_winner(unsegmented, ranked, tolerance, allowed, trim) else unsegmented
 }
 
 spec fn first_winner(
@@ -81,12 +92,19 @@ spec fn first_winner(
   ranked: [Routine],
   tolerance: Degrees,
   allowed: Int,
+  trim: Trim,
 ) -> Routine? {
-  ranked[try ranked.find_where(routine => beats(routine, rival, tolerance, allowed))]
+  ranked[try ranked.find_where(routine => beats(routine, rival, tolerance, allowed, trim))]
 }
 
-spec fn beats(routine: Routine, rival: Routine?, tolerance: Degrees, allowed: Int) -> Bool {
-  passes(routine, tolerance, allowed)
+spec fn beats(
+  routine: Routine,
+  rival: Routine?,
+  tolerance: Degrees,
+  allowed: Int,
+  trim: Trim,
+) -> Bool {
+  passes(routine, tolerance, allowed, trim)
     and (rival is not some(other) or exact_cycles(routine) < exact_cycles(other))
 }
 
@@ -98,11 +116,13 @@ pub proof fn choice_is_cheapest(
   tolerance: Degrees,
   allowed: Int,
   other: Routine,
+  trim: Trim,
 ) {
-  require is_ranked(ranked), is_on_offer(other, ranking, ranked, tolerance, allowed)
-  claim choice(ranking, ranked, tolerance, allowed) is some(chosen) and is_as_cheap(chosen, other)
+  require is_ranked(ranked), is_on_offer(other, ranking, ranked, tolerance, allowed, trim)
+  claim choice(ranking, ranked, tolerance, allowed, trim) is some(chosen)
+    and is_as_cheap(chosen, other)
 
-  search.choice_has_no_tables(ranking, tolerance, 0)
+  search.choice_has_no_tables(ranking, tolerance, trim)
 }
 
 pub proof fn choice_is_on_offer(
@@ -110,9 +130,10 @@ pub proof fn choice_is_on_offer(
   ranked: [Routine],
   tolerance: Degrees,
   allowed: Int,
+  trim: Trim,
 ) {
-  claim if choice(ranking, ranked, tolerance, allowed) is some(chosen) {
-    is_on_offer(chosen, ranking, ranked, tolerance, allowed)
+  claim if choice(ranking, ranked, tolerance, allowed, trim) is some(chosen) {
+    is_on_offer(chosen, ranking, ranked, tolerance, allowed, trim)
   }
 }
 
@@ -122,9 +143,10 @@ spec fn is_on_offer(
   ranked: [Routine],
   tolerance: Degrees,
   allowed: Int,
+  trim: Trim,
 ) -> Bool {
-  search.choice(ranking, tolerance, 0)?.routine == routine
-    or (ranked.has(routine) and passes(routine, tolerance, allowed))
+  search.choice(ranking, tolerance, trim)?.routine == routine
+    or (ranked.has(routine) and passes(routine, tolerance, allowed, trim))
 }
 
 // Loosening the tolerance or allowing more bytes never brings a refusal, or a costlier routine.
@@ -135,25 +157,26 @@ pub proof fn more_is_never_costlier(
   loose: Degrees,
   fewer: TableBytes,
   more: TableBytes,
+  trim: Trim,
 ) {
   require is_ranked(ranked), tight <= loose, fewer <= more
-  claim if choice(ranking, ranked, tight, fewer) is some(before) {
-    choice(ranking, ranked, loose, more) is some(after) and is_as_cheap(after, before)
+  claim if choice(ranking, ranked, tight, fewer, trim) is some(before) {
+    choice(ranking, ranked, loose, more, trim) is some(after) and is_as_cheap(after, before)
   }
 
-  before = choice(ranking, ranked, tight, fewer) else return
+  before = choice(ranking, ranked, tight, fewer, trim) else return
 
   // A segmented winner is still on offer.
-  if search.choice(ranking, tight, 0)?.routine != before {
-    choice_is_cheapest(ranking, ranked, loose, more, before)
+  if search.choice(ranking, tight, trim)?.routine != before {
+    choice_is_cheapest(ranking, ranked, loose, more, before, trim)
     return
   }
 
   // An unsegmented one may not be, but then another is, and that's at least as cheap.
-  search.looser_is_never_costlier(ranking, tight, loose, 0)
-  search.choice_has_no_tables(ranking, tight, 0)
-  search.choice_has_no_tables(ranking, loose, 0)
-  if search.choice(ranking, loose, 0) is some(looser) {
-    choice_is_cheapest(ranking, ranked, loose, more, looser.routine)
+  search.looser_is_never_costlier(ranking, tight, loose, trim)
+  search.choice_has_no_tables(ranking, tight, trim)
+  search.choice_has_no_tables(ranking, loose, trim)
+  if search.choice(ranking, loose, trim) is some(looser) {
+    choice_is_cheapest(ranking, ranked, loose, more, looser.routine, trim)
   }
 }

@@ -1,8 +1,8 @@
 import ./plain
 import ./routine { Stage }
 
-fn find(tolerance: Degrees, allowed: TableBytes) -> Found {
-  cheapest(starts.ranking, tolerance, allowed) else panic("nothing is within {tolerance}")
+fn find(tolerance: Degrees, allowed: TableBytes, trim: Trim = 0) -> Found {
+  cheapest(starts.ranking, tolerance, allowed, trim) else panic("nothing is within {tolerance}")
 }
 
 test "it does as well as the ticket's plain fits" {
@@ -41,6 +41,26 @@ test "a routine that gets past the troublesome readings can still fail on the la
   excess = each(i32(0), 1)
   tables: List<List<i32>> = [[1000 << 20, i32.max_value() - 262_143 + excess], [0, 1]]
   routine = Routine { input: :wide, stages, segment_bits: 1, tables }
-  expect (worst_if_within(1000, routine) is none) == (excess > 0)
-  expect worst_if_within(400, routine) is none
+  expect (worst_if_within(1000, routine, 0) is none) == (excess > 0)
+  expect worst_if_within(400, routine, 0) is none
+}
+
+test "a trim goes into every entry of the constant term's table, and no other" {
+  set_time_limit(120s)
+
+  // The first winner has a 32-bit result, and the second a 16-bit one.
+  (allowed, units) = each((64, i32(12_945_382)), (256, 198))
+  (before, after) = (find(0.1, allowed), find(0.1, allowed, -12.345678))
+  var expected = copy before.routine
+  for edit entry in expected.tables[0] { entry -= units }
+  expect after.routine == expected and after.worst == plain.audit(expected, -12.345678)
+}
+
+// The winner in 8 segments counts sixteenths of a degree, and is 124.3125 °C high at reading 0.
+test "a table that the trim's rounding puts out of tolerance gives way to the next" {
+  set_time_limit(120s)
+  expect cost.price(find(124.3125, 64, 0.0625).routine) == (5, 16, 0)
+  found = find(124.3125, 64, 0.062499)
+  expect cost.price(found.routine) == (5, 32, 0)
+  expect found.worst == plain.audit(found.routine, 0.062499)
 }

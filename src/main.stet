@@ -40,13 +40,13 @@ fn run(ranking: Ranking) -> u8 {
 // Prints the routine or the refusal, and returns the exit code.
 fn answer(ranking: Ranking, tolerance: Degrees, allowed: TableBytes) -> u8 {
   claim never uses Stdout except [io.write_stdout]
-  claim (result == 1) == (choice(ranking, segments.cheapest_first(), tolerance, allowed) is none)
+  claim (result == 1) == (choice(ranking, segments.cheapest_first(), tolerance, allowed, 0) is none)
   claim if result == 1 { io.write_stdout never called and io.report called }
   claim if result == 0 {
     io.printed() is some(text)
       and is_right_answer(
         text,
-        choice(ranking, segments.cheapest_first(), tolerance, allowed),
+        choice(ranking, segments.cheapest_first(), tolerance, allowed, 0),
         tolerance,
         allowed,
       )
@@ -54,7 +54,7 @@ fn answer(ranking: Ranking, tolerance: Degrees, allowed: TableBytes) -> u8 {
 
   claim result <= 1 or (result == 3 and io.write_stdout failed io.Error)
 
-  found = budget.cheapest(ranking, tolerance, allowed)
+  found = budget.cheapest(ranking, tolerance, allowed, 0)
     else return io.report(1, "pyrofit: no routine was found within {tolerance} °C")
 
   io.write_stdout(report(found, tolerance)) catch e {
@@ -98,7 +98,7 @@ spec fn is_right_answer(text: [u8], chosen: Routine?, tolerance: Degrees, allowe
   any found: Found {
     is_report_of(text, found, tolerance)
       and chosen == found.routine
-      and budget.is_acceptable(found, tolerance, allowed)
+      and budget.is_acceptable(found, tolerance, allowed, 0)
   }
 }
 
