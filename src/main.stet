@@ -1,8 +1,9 @@
-// pyrofit TOLERANCE [--table-bytes N]
+// pyrofit TOLERANCE [--table-bytes N] [--trim D]
 import cli
 import io
-import ./accuracy { Degrees }
+import ./accuracy { Degrees, Trim }
 import ./budget { TableBytes, choice }
+import ./calibration
 import ./cost
 import ./listing
 import ./routine { Routine }
@@ -16,9 +17,12 @@ import ./starts { Ranking }
 data Options {
   tolerance: Degrees,  // the largest error to allow, in degrees Celsius, to at most 6 places
   table_bytes: TableBytes = 0,  // the most bytes to spend on tables
+  trim: Trim = 0,  // degrees Celsius to add to every temperature, to at most 6 places
 } where tolerance >= 0, "the tolerance can't be negative"
 
-Options is cli.Cli { tolerance as "TOLERANCE", table_bytes as "--table-bytes N" }
+Options is cli.Cli {
+  tolerance as "TOLERANCE", table_bytes as "--table-bytes N", trim as "--trim D"
+}
 
 fn main() -> u8 { run(starts.ranking) }
 
@@ -26,57 +30,62 @@ fn main() -> u8 { run(starts.ranking) }
 fn run(ranking: Ranking) -> u8 {
   claim never uses Stdout except [answer, cli.read, cli.report]
   claim cli.read<Options> called and answer.calls.size <= 1
-  claim before answer(_, _, _) { cli.read<Options> returned _ }
+  claim before answer(_, _, _, _) { cli.read<Options> returned _ }
   claim after cli.read<Options>(_, _, _, _, _) returned options {
-    any answer(_, tolerance, allowed) returned code {
-      tolerance == options.tolerance and allowed == options.table_bytes and result == code
+    any answer(_, tolerance, allowed, trim) returned code {
+      tolerance == options.tolerance
+        and allowed == options.table_bytes
+        and trim == options.trim
+        and result == code
     }
   }
 
   options = cli.read<Options>("pyrofit") catch e { return cli.report(e) }
-  answer(ranking, options.tolerance, options.table_bytes)
+  answer(ranking, options.tolerance, options.table_bytes, options.trim)
 }
 
 // Prints the routine or the refusal, and returns the exit code.
-fn answer(ranking: Ranking, tolerance: Degrees, allowed: TableBytes) -> u8 {
+fn answer(ranking: Ranking, tolerance: Degrees, allowed: TableBytes, trim: Trim) -> u8 {
   claim never uses Stdout except [io.write_stdout]
-  claim (result == 1) == (choice(ranking, segments.cheapest_first(), tolerance, allowed, 0) is none)
+  claim (result == 1)
+    == (choice(ranking, segments.cheapest_first(), tolerance, allowed, trim) is none)
   claim if result == 1 { io.write_stdout never called and io.report called }
   claim if result == 0 {
     io.printed() is some(text)
       and is_right_answer(
         text,
-        choice(ranking, segments.cheapest_first(), tolerance, allowed, 0),
+        choice(ranking, segments.cheapest_first(), tolerance, allowed, trim),
         tolerance,
         allowed,
+        trim,
       )
   }
 
   claim result <= 1 or (result == 3 and io.write_stdout failed io.Error)
 
-  found = budget.cheapest(ranking, tolerance, allowed, 0)
+  found = budget.cheapest(ranking, tolerance, allowed, trim)
     else return io.report(1, "pyrofit: no routine was found within {tolerance} °C")
 
-  io.write_stdout(report(found, tolerance)) catch e {
+  io.write_stdout(report(found, tolerance, trim)) catch e {
     return io.report(3, "pyrofit: output was lost: {e}")
   }
 
   0
 }
 
-fn report(found: Found, tolerance: Degrees) -> Text {
-  claim is_report_of(result, found, tolerance)
+fn report(found: Found, tolerance: Degrees, trim: Trim) -> Text {
+  claim is_report_of(result, found, tolerance, trim)
 
-  figures(found, tolerance) + listing.c_source(found.routine)
+  figures(found, tolerance, trim) + listing.c_source(found.routine)
 }
 
-fn figures(found: Found, tolerance: Degrees) -> Text {
-  claim result == exact_figures(found, tolerance)
+fn figures(found: Found, tolerance: Degrees, trim: Trim) -> Text {
+  claim result == exact_figures(found, tolerance, trim)
 
   """
     // Degree:      {found.routine.degree()}
     {table_figures(found.routine)}// Cost:        {cost.cycles(found.routine).with_noun("cycle")}
-    // Tolerance:   {tolerance} C
+    {trim_figure(trim)}// Tolerance:   {tolerance} C
     // Worst error: {found.worst.error} C, at reading {found.worst.reading}
     // All {sensor.reading_count} readings were checked, and no value overflows on any of them.\n\n
     """
@@ -92,32 +101,45 @@ fn table_figures(routine: Routine) -> Text {
     """
 }
 
-// The text gives the search's choice, which is within the tolerance and the budget, and its true
-// worst error.
-spec fn is_right_answer(text: [u8], chosen: Routine?, tolerance: Degrees, allowed: Int) -> Bool {
+fn trim_figure(trim: Trim) -> Text {
+  if trim == 0 { "" } else { "// Trim:        {trim} C\n" }
+}
+
+// The text gives the search's choice with the trim folded in, which is within the tolerance and the
+// budget, and its true worst error.
+spec fn is_right_answer(
+  text: [u8],
+  chosen: Routine?,
+  tolerance: Degrees,
+  allowed: Int,
+  trim: Trim,
+) -> Bool {
   any found: Found {
-    is_report_of(text, found, tolerance)
-      and chosen == found.routine
-      and budget.is_acceptable(found, tolerance, allowed, 0)
+    is_report_of(text, found, tolerance, trim)
+      and chosen is some(before)
+      and calibration.is_trimmed(found.routine, before, trim)
+      and budget.is_acceptable(found, tolerance, allowed, trim)
   }
 }
 
-spec fn is_report_of(text: [u8], found: Found, tolerance: Degrees) -> Bool {
+spec fn is_report_of(text: [u8], found: Found, tolerance: Degrees, trim: Trim) -> Bool {
   any source: Text {
-    text == exact_figures(found, tolerance) + source
+    text == exact_figures(found, tolerance, trim) + source
       and listing.is_listing_of(source, found.routine)
   }
 }
 
-spec fn exact_figures(found: Found, tolerance: Degrees) -> [u8] {
+spec fn exact_figures(found: Found, tolerance: Degrees, trim: Trim) -> [u8] {
   cycles = cost.exact_cycles(found.routine)
   degree_line = "// Degree:      ".bytes + signed_decimal(found.routine.stages.size - 1) + "\n"
   cost_line = "// Cost:        ".bytes
     + decimal_with_commas(cycles)
     + if cycles == 1 { " cycle\n" } else { " cycles\n" }
+  trim_line: Text = if trim == 0 { "" } else { "// Trim:        {trim} C\n" }
   degree_line
     + exact_table_figures(found.routine)
     + cost_line
+    + trim_line
     + "// Tolerance:   {tolerance} C\n"
     + "// Worst error: {found.worst.error} C, at reading {found.worst.reading}\n"
     + "// All 1048576 readings were checked, and no value overflows on any of them.\n\n"

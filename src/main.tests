@@ -188,7 +188,7 @@ test "a budget isn't spent if a constant will do" with scenarios {
   check_output("450 --table-bytes 65536", expected)
 }
 
-test "a budget of 0 gets an unsegmented routine" with scenarios {
+test "a budget of 0 gets an unsegmented routine, and a trim of 0 changes nothing" with scenarios {
   expected = """
     // Degree:      4
     // Cost:        31 cycles
@@ -211,5 +211,197 @@ test "a budget of 0 gets an unsegmented routine" with scenarios {
       return a0;
     }
     """
-  check_output("8 --table-bytes 0", expected)
+  check_output(each("8 --table-bytes 0", "8 --trim 0.000", "8 --trim -0"), expected)
+}
+
+test "a trim goes into a 32-bit constant term" with scenarios {
+  expected = """
+    // Degree:      4
+    // Cost:        31 cycles
+    // Trim:        2.500000 C
+    // Tolerance:   8.000000 C
+    // Worst error: 7.880927 C, at reading 0
+    // All 1048576 readings were checked, and no value overflows on any of them.
+
+    #include <stdint.h>
+
+    _Static_assert((INT32_C(-3) >> 1) == -2 && (INT64_C(-3) >> 1) == -2, ">> must round down");
+
+    // Takes a reading from 0 to 1048575, and returns degrees Celsius times 2^20.
+    int32_t temperature(int32_t reading) \{
+      int16_t x = (int16_t)((reading >> 4) - 32768);            // units of 2^-15
+      int16_t a4 = -16260;                                      // units of 2^-7
+      int16_t a3 = (int16_t)(((int32_t)a4 * x) >> 15) + 13683;  // units of 2^-7
+      int16_t a2 = (int16_t)(((int32_t)a3 * x) >> 15) - 2319;   // units of 2^-7
+      int16_t a1 = (int16_t)(((int32_t)a2 * x) >> 17) + 10728;  // units of 2^-5
+      int32_t a0 = (int32_t)((int32_t)a1 * x) + 1360697414;     // units of 2^-20
+      return a0;
+    }
+    """
+  check_output("8 --trim 2.5", expected)
+}
+
+test "a negative trim goes into a 16-bit constant term" with scenarios {
+  expected = """
+    // Degree:      1
+    // Cost:        11 cycles
+    // Trim:        -1.250000 C
+    // Tolerance:   100.000000 C
+    // Worst error: 85.875000 C, at reading 0
+    // All 1048576 readings were checked, and no value overflows on any of them.
+
+    #include <stdint.h>
+
+    _Static_assert((INT32_C(-3) >> 1) == -2 && (INT64_C(-3) >> 1) == -2, ">> must round down");
+
+    // Takes a reading from 0 to 1048575, and returns degrees Celsius times 2^4.
+    int16_t temperature(int32_t reading) \{
+      int16_t x = (int16_t)((reading >> 4) - 32768);            // units of 2^-15
+      int16_t a1 = 28800;                                       // units of 2^-6
+      int16_t a0 = (int16_t)(((int32_t)a1 * x) >> 17) + 19754;  // units of 2^-4
+      return a0;
+    }
+    """
+  check_output("100 --trim -1.25", expected)
+}
+
+test "a trim goes into every entry of a table of constants" with scenarios {
+  expected = """
+    // Degree:      0
+    // Segments:    16
+    // Tables:      32 bytes
+    // Cost:        5 cycles
+    // Trim:        12.000000 C
+    // Tolerance:   100.000000 C
+    // Worst error: 74.687500 C, at reading 0
+    // All 1048576 readings were checked, and no value overflows on any of them.
+
+    #include <stdint.h>
+
+    _Static_assert((INT32_C(-3) >> 1) == -2 && (INT64_C(-3) >> 1) == -2, ">> must round down");
+
+    static const int16_t c0[16] = \{
+      12587, 14575, 15997, 17160, 18166, 19066, 19887, 20649,
+      21363, 22037, 22678, 23292, 23881, 24448, 24997, 25530,
+    };
+
+    // Takes a reading from 0 to 1048575, and returns degrees Celsius times 2^4.
+    int16_t temperature(int32_t reading) \{
+      int16_t i = (int16_t)(reading >> 16);  // the segment
+      int16_t a0 = c0[i];                    // units of 2^-4
+      return a0;
+    }
+    """
+  check_output("100 --table-bytes 32 --trim 12", expected)
+}
+
+test "a trim leaves the other tables as they are" with scenarios {
+  set_time_limit(120s)
+  expected = """
+    // Degree:      6
+    // Segments:    4
+    // Tables:      64 bytes
+    // Cost:        67 cycles
+    // Trim:        -7.750000 C
+    // Tolerance:   0.100000 C
+    // Worst error: 0.098333 C, at reading 10187
+    // All 1048576 readings were checked, and no value overflows on any of them.
+
+    #include <stdint.h>
+
+    _Static_assert((INT32_C(-3) >> 1) == -2 && (INT64_C(-3) >> 1) == -2, ">> must round down");
+
+    static const int16_t c6[4] = \{
+      -32137, -69, -4, -1,
+    };
+
+    static const int16_t c5[4] = \{
+      10126, 72, 8, 2,
+    };
+
+    static const int16_t c4[4] = \{
+      -3493, -289, -51, -15,
+    };
+
+    static const int16_t c3[4] = \{
+      6746, 720, 204, 87,
+    };
+
+    static const int16_t c2[4] = \{
+      -10351, -2133, -963, -562,
+    };
+
+    static const int16_t c1[4] = \{
+      22244, 13103, 10249, 8780,
+    };
+
+    static const int32_t c0[4] = \{
+      986578663, 1256805887, 1445017987, 1599816527,
+    };
+
+    // Takes a reading from 0 to 1048575, and returns degrees Celsius times 2^20.
+    int32_t temperature(int32_t reading) \{
+      int16_t i = (int16_t)(reading >> 18);                      // the segment
+      int16_t x = (int16_t)(((reading & 262143) >> 2) - 32768);  // units of 2^-15
+      int16_t a6 = c6[i];                                        // units of 2^-12
+      int16_t a5 = (int16_t)(((int32_t)a6 * x) >> 17) + c5[i];   // units of 2^-10
+      int16_t a4 = (int16_t)(((int32_t)a5 * x) >> 15) + c4[i];   // units of 2^-10
+      int16_t a3 = (int16_t)(((int32_t)a4 * x) >> 16) + c3[i];   // units of 2^-9
+      int16_t a2 = (int16_t)(((int32_t)a3 * x) >> 16) + c2[i];   // units of 2^-8
+      int16_t a1 = (int16_t)(((int32_t)a2 * x) >> 16) + c1[i];   // units of 2^-7
+      int32_t a0 = (int32_t)(((int32_t)a1 * x) >> 2) + c0[i];    // units of 2^-20
+      return a0;
+    }
+    """
+  check_output("--trim -7.75 0.1 --table-bytes 64", expected)
+}
+
+test "a constant takes the lowest trim" with scenarios {
+  expected = """
+    // Degree:      0
+    // Cost:        1 cycle
+    // Trim:        -100.000000 C
+    // Tolerance:   500.000000 C
+    // Worst error: 450.000000 C, at reading 0
+    // All 1048576 readings were checked, and no value overflows on any of them.
+
+    #include <stdint.h>
+
+    _Static_assert((INT32_C(-3) >> 1) == -2 && (INT64_C(-3) >> 1) == -2, ">> must round down");
+
+    // Takes a reading from 0 to 1048575, and returns degrees Celsius times 2^4.
+    int16_t temperature(int32_t reading) \{
+      int16_t a0 = 16800;  // units of 2^-4
+      return a0;
+    }
+    """
+  check_output("500 --trim -100", expected)
+}
+
+test "a trim is shown to six places, with a sign only if it's negative" with scenarios {
+  (given, shown) = each(("-0.000001", "-0.000001"), ("+.5", "0.500000"), ("100", "100.000000"))
+  with_tool(() => {
+    expect run_command("500 --trim {given}").stdout.lines()[2] == "// Trim:        {shown} C"
+  })
+}
+
+test "a refusal is the same with a trim" with scenarios {
+  with_tool(() => {
+    expect run_command("0.0001 --trim 3") == CommandResult {
+      exit_code: 1,
+      stderr: "pyrofit: no routine was found within 0.000100 °C\n",
+    }
+  })
+}
+
+test "a trim has to be from -100 to 100, to at most six places" with scenarios {
+  trim = each("", "100.000001", "-100.000001", "0.0000001", "hot", "nan", "99999999999999999999")
+  with_tool(() => {
+    outcome = run_command("1 --trim {trim}")
+    expect outcome.exit_code == 2 and outcome.stdout.is_empty() and not outcome.stderr.is_empty()
+  })
+}
+
+test "the help describes the trim" with scenarios {
+  with_tool(() => { expect run_command("--help").stdout.contains("--trim D") })
 }
