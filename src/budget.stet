@@ -5,12 +5,13 @@ import ./cost { exact_cycles, exact_table_bytes, is_as_cheap }
 import ./routine { Routine }
 import ./search { Found, is_made_from }
 import ./segments { is_ranked }
+import ./sensor { Reading }
 import ./starts { Ranking }
 
 pub type TableBytes = Int where 0 <= it <= 65_536
 
-// The curve is steepest and bends most at its cold end. So nearly every routine that fails does so
-// on one of this many readings, and only a few need an audit.
+// The curve is steepest and bends most at its cold end. So with no trim, nearly every routine that
+// fails does so on one of this many readings.
 const troublesome_count = 32_768
 
 pub fn cheapest(ranking: Ranking, tolerance: Degrees, allowed: TableBytes, trim: Trim) -> Found? {
@@ -41,26 +42,43 @@ fn first_to_beat(
   claim if result is some(found) { is_acceptable(found, tolerance, allowed, trim) }
   claim is_made_from(result, first_winner(rival, old ranked, tolerance, allowed, trim), trim)
 
+  var learned = List<Reading>()
   for candidate in take ranked {
     if cost.table_bytes(candidate) > allowed { continue }
     if rival is some(other) and cost.cycles(other) <= cost.cycles(candidate) { continue }
     routine = trimmed(candidate, trim) else continue
-    if worst_if_within(tolerance, routine, trim) is some(worst) { return Found { routine, worst } }
+    if worst_if_within(tolerance, routine, trim, edit learned) is some(worst) {
+      return Found { routine, worst }
+    }
   }
 
   none
 }
 
-fn worst_if_within(tolerance: Degrees, routine: Routine, trim: Trim) -> Worst? {
+// A trim's rounding can fail hundreds of routines that pass at the cold end, mostly on the same few
+// readings. So the worst reading of each failed audit is learned, and tried first on later
+// routines.
+fn worst_if_within(
+  tolerance: Degrees,
+  routine: Routine,
+  trim: Trim,
+  edit learned: List<Reading>,
+) -> Worst? {
   claim (result is not none) == is_within(tolerance, routine, trim)
   claim if result is some(worst) { is_true_worst(worst, routine, trim) }
+
+  for reading in learned {
+    if not accuracy.is_within_at(tolerance, routine, trim, reading) { return none }
+  }
 
   for reading in 0..troublesome_count {
     if not accuracy.is_within_at(tolerance, routine, trim, reading) { return none }
   }
 
   worst = try accuracy.audit(routine, 0, trim)
-  if worst.error <= tolerance { worst } else { none }
+  if worst.error <= tolerance { return worst }
+  learned.push(worst.reading)
+  none
 }
 
 // The rest of this file says what the whole search comes to, and proves the rules about that.
