@@ -8,14 +8,15 @@ if ! command -v cc >/dev/null; then
   exit 0
 fi
 
-# Checks printed.c against $tolerance, and leaves its error and reading in $worst.
+# Checks printed.c against $tolerance and $trim, and leaves its error and reading in $worst.
+trim=0
 check() {
   bits=$(sed -n 's/.* times 2^\([0-9]*\)\.$/\1/p' printed.c)
   worst=$(sed -n 's/.*Worst error: \([0-9.]*\) C, at reading \([0-9]*\)$/\1 \2/p' printed.c)
 
   cp printed.c routine.c
   cc -std=c11 -O1 -Wall -Werror -I. "$here/measure.c" -lm -o measure
-  ./measure "$bits" $tolerance $worst
+  ./measure "$bits" $tolerance $worst $trim
 
   # Again, stopping at any cast, assignment or operation that overflows.
   sed -E -e 's/\(int(16|32)_t\)\(/(int\1_t)fits(\1, /' \
@@ -23,7 +24,7 @@ check() {
   grep -q 'a0 = fits(' routine.c
   cc -std=c11 -O1 -fsanitize=undefined -fsanitize-undefined-trap-on-error -I. "$here/measure.c" \
     -lm -o measure
-  ./measure "$bits" $tolerance $worst
+  ./measure "$bits" $tolerance $worst $trim
 }
 
 for tolerance in 500 100 8 1 0.2 0.1 0.035 0.01 0.0003; do
@@ -52,3 +53,11 @@ done
 
 # Those have every number of segments among them.
 test "$(sort -u counts | wc -l)" -eq 10
+
+# Trimmed routines, as TOLERANCE:BYTES:TRIM. None of these trims is a whole number of units.
+for request in 450:0:0.01 85.875:0:-0.03125 0.2:0:99.999999 0.001:0:-12.345678 0.1:1024:0.03125 \
+  0.000002:65536:-99.999989 0.000001:65536:0.002493; do
+  tolerance=${request%%:*} trim=${request##*:} rest=${request#*:}
+  "$PROGRAM" $tolerance --table-bytes ${rest%:*} --trim $trim >printed.c
+  check
+done

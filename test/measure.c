@@ -1,5 +1,6 @@
 // Runs a printed routine on every reading, and compares it with a reference curve that's worked out
-// here in long double. Usage: measure FRACTION_BITS TOLERANCE REPORTED_ERROR REPORTED_READING
+// here in long double.
+// Usage: measure FRACTION_BITS TOLERANCE REPORTED_ERROR REPORTED_READING TRIM
 #include <math.h>
 #include <stdint.h>
 #include <stdio.h>
@@ -24,15 +25,16 @@ static long double signal_at(long double celsius) {
 }
 
 int main(int argc, char **argv) {
-  if (argc != 5) return 2;
+  if (argc != 6) return 2;
   long double unit = ldexpl(1, -atoi(argv[1]));
   long double tolerance = strtold(argv[2], NULL), reported = strtold(argv[3], NULL);
   int32_t reported_reading = atoi(argv[4]);
+  long double trim = strtold(argv[5], NULL);
 
   long double low = signal_at(700), high = signal_at(1600), worst = 0, at_reported = 0;
   for (int32_t reading = 0; reading < 1 << 20; reading++) {
     long double signal = low + (high - low) * reading / ((1 << 20) - 1);
-    long double celsius = planck / logl(1 + 1 / signal) - 273.15L;
+    long double celsius = planck / logl(1 + 1 / signal) - 273.15L + trim;
     long double error = fabsl(temperature(reading) * unit - celsius);
     if (error > worst) worst = error;
     if (reading == reported_reading) at_reported = error;
