@@ -24,6 +24,9 @@ pub fn cheapest(ranking: Ranking, tolerance: Degrees, allowed: TableBytes, trim:
 
   unsegmented = search.cheapest(ranking, tolerance, trim)
   proof search.choice_has_no_tables(ranking, tolerance, trim)
+  proof if unsegmented is some(after) and search.choice(ranking, tolerance, trim) is some(before) {
+    calibration.trim_costs_nothing(after.routine, before.routine, trim)
+  }
 
   // Fitting the segments takes longer than most unsegmented searches.
   if allowed == 0 { return unsegmented }

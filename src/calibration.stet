@@ -1,7 +1,8 @@
 // Folds a calibration offset into a routine's constant term.
-import ./accuracy { Degrees, Trim, is_within }
-import ./cost { have_same_shape }
-import ./routine { Routine, Width, fits }
+import ./accuracy { Degrees, Trim, exact_error, is_within }
+import ./cost { exact_cycles, exact_table_bytes, have_same_shape }
+import ./routine { Routine, Width, exact_result, exact_stages, fits }
+import ./sensor { Reading }
 
 // Returns none if the constant term would overflow 32 bits. A narrow one that overflows its own
 // width is left for the audit to refuse, like any other coefficient.
@@ -10,14 +11,26 @@ pub fn trimmed(take routine: Routine, trim: Trim) -> Routine? {
   claim if result is some(after) { is_trimmed(after, old routine, trim) }
   claim (result is not none) == has_room(old routine, trim)
 
-  added = in_units(trim, routine.result_width())
+  added = i32(in_units(trim, routine.result_width()))
   if routine.is_segmented() {
-    for edit entry in routine.tables[0] { entry = try i32.of(entry + added) }
+    routine.tables[0] = try raised(routine.tables[0], added)
   } else {
-    routine.stages[0].coefficient = try i32.of(routine.stages[0].coefficient + added)
+    routine.stages[0].coefficient = try routine.stages[0].coefficient.checked_add(added)
   }
 
   routine
+}
+
+fn raised(entries: [i32], added: i32) -> List<i32>? {
+  claim never panics
+  claim (result is not none) == every entry in entries { fits(entry + added, 32) }
+  claim if result is some(sums) {
+    sums.size == entries.size and every i, entry in entries { sums[i] == entry + added }
+  }
+
+  var sums = List<i32>()
+  for entry in entries { sums.push(try entry.checked_add(added)) }
+  sums
 }
 
 // The nearest whole number of a result's units, with a half going away from zero.
@@ -61,4 +74,42 @@ spec fn exact_units(trim: Trim, width: Width) -> Int {
   millionths = max(trim.units, -trim.units) * if width is :narrow { 16 } else { 1_048_576 }
   count = millionths / 1_000_000 + if millionths % 1_000_000 >= 500_000 { 1 } else { 0 }
   if trim < 0 { -count } else { count }
+}
+
+pub proof fn trim_costs_nothing(after: Routine, before: Routine, trim: Trim) {
+  require is_trimmed(after, before, trim)
+  claim exact_cycles(after) == exact_cycles(before)
+  claim exact_table_bytes(after) == exact_table_bytes(before)
+
+  cost.coefficients_cost_nothing(after, before)
+}
+
+pub proof fn trim_moves_every_result(
+  after: Routine,
+  before: Routine,
+  trim: Trim,
+  reading: Reading,
+) {
+  require is_trimmed(after, before, trim)
+  claim exact_result(after, reading)
+    == exact_result(before, reading) + exact_units(trim, before.stages[0].width)
+
+  // Only the last stage to run has changed.
+  prove exact_stages(after, reading)[1..] == exact_stages(before, reading)[1..]
+}
+
+// A routine that passes once it's trimmed can't have been far outside its width before.
+pub proof fn untrimmed_error_fits(
+  tolerance: Degrees,
+  before: Routine,
+  trim: Trim,
+  reading: Reading,
+) {
+  require is_within_once_trimmed(tolerance, before, trim)
+  claim 0 <= exact_error(before, 0, reading) / 1_000_000 < 1 << 56
+
+  after = trimmed(before, trim) else return
+  trim_moves_every_result(after, before, trim, reading)
+  prove routine.stays_in_width(after, reading)
+  prove fits(exact_result(after, reading), before.stages[0].width.bits)
 }

@@ -192,6 +192,7 @@ pub spec fn outcome(start: Start, tolerance: Degrees, trim: Trim) -> Passed? {
 spec fn if_within(tolerance: Degrees, routine: Routine, trim: Trim) -> Passed? {
   if not is_within_once_trimmed(tolerance, routine, trim) { return none }
   reading = accuracy.first_worst(routine, sensor.reading_count - 1)
+  proof calibration.untrimmed_error_fits(tolerance, routine, trim, reading)
   Passed { routine, error: accuracy.exact_error(routine, 0, reading) / 1_000_000, reading }
 }
 
