@@ -196,7 +196,11 @@ pub proof fn more_is_never_costlier(
   // An unsegmented one may not be, but then another is, and that's at least as cheap.
   search.looser_is_never_costlier(ranking, tight, loose, trim)
   search.choice_has_no_tables(ranking, tight, trim)
+
+  // The new one has no tables either, so it's as cheap in bytes too.
   search.choice_has_no_tables(ranking, loose, trim)
+
+  // And the choice is at least as cheap as that.
   if search.choice(ranking, loose, trim) is some(looser) {
     choice_is_cheapest(ranking, ranked, loose, more, looser.routine, trim)
   }

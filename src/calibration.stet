@@ -110,6 +110,4 @@ pub proof fn untrimmed_error_fits(
 
   after = trimmed(before, trim) else return
   trim_moves_every_result(after, before, trim, reading)
-  prove routine.stays_in_width(after, reading)
-  prove fits(exact_result(after, reading), before.stages[0].width.bits)
 }

@@ -113,6 +113,8 @@ pub fn Routine.run(self, reading: Reading) -> i32? {
   var value: i32 = 0
   for at in reverse 0..@stages.size {
     invariant value == exact_value(exact_stages(self, reading)[at..], x)
+
+    // The value fits its stage's width, which is what gives the next product room.
     invariant at == @stages.size or fits(value, @stages[at].width.bits)
 
     stage = @stage_at(at, reading)
