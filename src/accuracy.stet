@@ -289,7 +289,12 @@ fn excess_at(routine: Routine, reading: Reading) -> Int? {
 
 pub fn ticks_per_unit(width: Width) -> Int { 1 << (tick_bits - width.result_fraction_bits()) }
 
-pub fn rounded_up(error: ErrorTicks) -> Degrees { in_degrees(i128(error) * fine_per_tick) }
+pub fn rounded_up(error: ErrorTicks) -> Degrees {
+  claim is_at_most(error * 1_000_000, result.units)
+    and not is_at_most(error * 1_000_000, result.units - 1)
+
+  in_degrees(i128(error) * fine_per_tick)
+}
 
 // Rounding up means that an error is never understated. And since a tolerance has the same number
 // of places, it doesn't change whether the error is within one.
