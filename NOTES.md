@@ -1,7 +1,10 @@
 # Notes
 
 ## Open questions
-None.
+- Should a trim ever change which routine wins? Its ticket says that the other coefficients stay as
+  they are, but rounding a trim can take a routine across the tolerance. Rules 2, 5 and 6 are kept
+  there, so `85.875 --trim 0.062499` takes 12 cycles where no trim takes 11, and `85.865 --trim 0.01`
+  takes 11 where no trim takes 12.
 
 ## Rules that must always hold
 These hold for segmented routines too, on the first and last reading of each segment as on any other.

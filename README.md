@@ -56,6 +56,22 @@ searches take about a tenth of a second on four cores, and the slowest known abo
 | Degree | 6 | 3 | 1 | 4 | 2 | 2 | 3 | 3 |
 | Cycles | 67 | 35 | 17 | 47 | 29 | 29 | 46 | 52 |
 
+## Trimming by a calibration offset
+    tmp/pyrofit 8 --trim 2.5
+
+`--trim D` adds D °C to the reference curve, so an instrument that reads 2.5 °C low takes
+`--trim 2.5`. D runs from -100 to 100, has at most six decimal places, and is 0 by default. It works
+with or without `--table-bytes`. Unless it's zero, the figures gain a `Trim:` line.
+
+The trim is folded into the constant term, or into every entry of that term's table, so it takes no
+cycles. It's added as the nearest whole number of the result's units, with a half going away from
+zero: 2.5 adds 40 to a 16-bit term, and 2,621,440 to a 32-bit one.
+
+Errors are measured against the curve plus the exact trim, so that rounding can move a 16-bit
+result's error by up to 1/32 °C. If that takes a routine across your tolerance, either way, you can
+get a different routine than with no trim, or a refusal. A multiple of 0.0625 needs no rounding. The
+slowest known search with a trim takes about 1.2 seconds on four cores.
+
 ## The sensor and the processor
 The sensor follows Planck's law at 2.3 µm, and its 20-bit reading spans 700 to 1,600 °C. The curve
 is about six times as steep at the cold end as at the hot one.
@@ -90,12 +106,17 @@ That makes a fresh build take some tens of seconds. The other steps happen on ev
 
 If tables are allowed, the run then fits every segment and rounds those fits in the same layouts,
 without nudging (src/segments.stet). The ones that are within the budget and take fewer cycles than
-the winner so far are tried cheapest first (src/budget.stet). Each is run on the coldest readings,
-where nearly all that fail do so, and then on every reading, against the curve's formula.
+the winner so far are tried cheapest first (src/budget.stet). Each is run on the readings that
+failed earlier ones, then on the coldest, where most that fail do so, and then on every reading,
+against the curve's formula.
+
+Fitting and nudging ignore a trim. It's folded into each candidate just before that's judged
+(src/calibration.stet).
 
 ## What's proved
 These hold for every run that ends without a panic, with or without segments. That runs do end that
-way is only tested.
+way is only tested. With a trim, they're about the trimmed routines, and the curve's formula plus the
+exact trim.
 
 - **The worst error is the true one.** It's the worst over every reading, against the curve's formula
   as computed in 64-bit floats, rounded up to a millionth of a degree. The reading that's named is
@@ -105,8 +126,11 @@ way is only tested.
 - **The printed C does the arithmetic that was checked.** On every reading, it returns the measured
   routine's result, and no operation, cast or assignment overflows, whether an `int` has 16, 32 or 64
   bits. It never reads outside a table. This needs no C compiler.
-- **The figures above it are that routine's own:** its degree, its worst error, your tolerance, its
-  segments and table bytes, and its cycles by the cost model.
+- **The figures above it are that routine's own:** its degree, its worst error, your tolerance and
+  trim, its segments and table bytes, and its cycles by the cost model.
+- **Your trim is part of the constant term, and never a step of its own.** The printed routine is the
+  search's choice with the rounded trim added to that term, or to every entry of its table, and
+  nothing else changed. That costs no cycles or bytes, and moves every result by the same amount.
 - **The routine is within your tolerance, and its tables are within your budget.**
 - **You get the cheapest routine that the search finds.** No start that it refines gives a cheaper
   one, or one as cheap with a lower degree. The order in which rounds end makes no difference. No
@@ -115,7 +139,7 @@ way is only tested.
 - **Nudging never loses a routine.** If a start that isn't dropped as hopeless is within your
   tolerance just as it was rounded, you get a routine that's at least as cheap.
 - **A looser tolerance or a larger budget never gets a costlier routine,** or a refusal where there
-  was a routine.
+  was a routine, for the same trim.
 - **A tolerance is refused exactly when no start gives a routine, and no listed segmented routine is
   within it and the budget.** The program then exits with 1, and prints no routine.
 
@@ -143,27 +167,34 @@ If a bug broke one of these, the program would stop and print no routine.
 
 - The unsegmented winner gets through the final measurement, with no overflow and within the
   tolerance.
+- A start that passes with the trim folded in doesn't overflow without it.
 - The threads have finished refining the winner and every hopeful start that's ranked before it.
 
 ## What's only tested
-- That the search finds routines. With no tables, its cost changes at 62 tolerances, and both sides
-  of each are tested, to the millionth of a degree (src/prices.tests). With the proof about looser
-  tolerances, that fixes the cost at every tolerance.
+- That the search finds routines. With no tables or trim, its cost changes at 62 tolerances, and both
+  sides of each are tested, to the millionth of a degree (src/prices.tests). With the proof about
+  looser tolerances, that fixes the cost at every tolerance.
 - That segments save cycles, at seven tolerances and budgets (src/budget.tests), and that each entry
   at degree 0 is the nearest to halfway between its segment's ends (src/segments.tests).
 - That it passes over no unsegmented layout that would win. Every one, hopeless or not, is
   measured as it was rounded, and then refined, at the loosest tolerance where it would beat the
   search. It has to fail both. The only ones left out are those that can't be rounded, or that
-  overflow before any nudging.
+  overflow before any nudging. This is only tried with no trim.
 - That the search comes to an end in any order of rounds. Just below each step in cost, 30 schedules
   are simulated (src/agenda.tests). Both ends of each step also run on 1, 2, 3 and 8 cores
   (test/steps.sh).
 - That src/c.stet is right about C. An interpreter that shares none of it runs the text of generated
   routines, as on a processor with a 16-bit `int`. Where there's a C compiler, test/compiled.sh also
-  compiles each step's routine and one for every number of segments, traps overflows and reads
-  outside a table, and compares every reading with a curve that's worked out separately.
+  compiles each step's routine, one for every number of segments and seven trimmed ones, traps
+  overflows and reads outside a table, and compares every reading with a curve that's worked out
+  separately.
 - That the fast nudging and scanning make the same choices as plain versions (src/plain.tests,
   src/scan.tests), and that a sweep of 41 tolerances prints the routines that are on record
   (test/sweep.sh).
+- That the answers with no trim are the ones from before there were trims (src/main.tests,
+  test/sweep.sh), that a trim of zero is the same as none (test/trims.sh), and that a trim leaves the
+  winner as it was where there's accuracy to spare (src/search.tests, src/budget.tests).
+- That a run ends within five seconds on four cores. slow/timing.sh tries the slowest kind known, and
+  is run by hand.
 - That the formula follows Planck's law, that Remez finds the best fit, that an error equal to the
   tolerance passes, that a bad command line is refused, and that lost output is reported.

@@ -6,7 +6,7 @@
 set -e
 
 # The slowest runs have the tightest tolerance and the largest budget. Their time depends on how far
-# the trim is from a whole number of units, and steps of a millionth go round that every 21.
+# the trim is from a whole number of units, and these steps of a millionth cover that range.
 for trim in 0.002493 -99.999989 $(LC_ALL=C seq -f %.6f 0 0.000001 0.0002); do
   status=0
   timeout 5 "$PROGRAM" 0.000001 --table-bytes 65536 --trim "$trim" >/dev/null 2>&1 || status=$?
