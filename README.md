@@ -63,14 +63,15 @@ searches take about a tenth of a second on four cores, and the slowest known abo
 `--trim 2.5`. D runs from -100 to 100, has at most six decimal places, and is 0 by default. It works
 with or without `--table-bytes`. Unless it's zero, the figures gain a `Trim:` line.
 
-The trim is folded into the constant term, or into every entry of that term's table, so it takes no
-cycles. It's added as the nearest whole number of the result's units, with a half going away from
-zero: 2.5 adds 40 to a 16-bit term, and 2,621,440 to a 32-bit one.
+The trim is folded into the constant term, or into every entry of that term's table, so it's never a
+step of its own. It's added as the nearest whole number of the result's units, with a half going away
+from zero: 2.5 adds 40 to a 16-bit term, and 2,621,440 to a 32-bit one.
 
 Errors are measured against the curve plus the exact trim, so that rounding can move a 16-bit
-result's error by up to 1/32 °C. If that takes a routine across your tolerance, either way, you can
-get a different routine than with no trim, or a refusal. A multiple of 0.0625 needs no rounding. The
-slowest known search with a trim takes about 1.2 seconds on four cores.
+result's error by up to 1/32 °C, and a 32-bit one's by about half a millionth. If that takes a routine
+across your tolerance, either way, you can get a different routine than with no trim, or a refusal.
+For example, `0.1 --table-bytes 1024` takes 17 cycles, but 26 with `--trim 0.1`. A multiple of 0.0625
+needs no rounding. The slowest known search with a trim takes about 1.4 seconds on four cores.
 
 ## The sensor and the processor
 The sensor follows Planck's law at 2.3 µm, and its 20-bit reading spans 700 to 1,600 °C. The curve
@@ -92,7 +93,7 @@ That makes a fresh build take some tens of seconds. The other steps happen on ev
 
 1. Remez exchange fits each degree (src/remez.stet).
 2. Each fit is rounded onto grids in many layouts, which differ in the width of x, in how many stages
-   are 16-bit, and in how the last shift rounds (src/grids.stet).
+   are 16-bit, and in how the last shift rounds (src/grids.stet). Each rounded fit is a *start*.
 3. The layouts that might meet the tolerance are refined, cheapest first and several at once, until
    one passes (src/search.stet, src/refine.stet).
 4. Refining tries the fit as it was rounded, then nudges coefficients among their neighbors
@@ -114,47 +115,49 @@ Fitting and nudging ignore a trim. It's folded into each candidate just before t
 (src/calibration.stet).
 
 ## What's proved
-These hold for every run that ends without a panic, with or without segments. That runs do end that
-way is only tested. With a trim, they're about the trimmed routines, and the curve's formula plus the
+These hold with or without tables, for every run that ends without a panic. That runs do end that way
+is only tested. The right temperature is the curve's formula, as computed in 64-bit floats, plus your
 exact trim.
 
-- **The worst error is the true one.** It's the worst over every reading, against the curve's formula
-  as computed in 64-bit floats, rounded up to a millionth of a degree. The reading that's named is
-  the worst before any rounding, and the lowest of those that tie.
-- **No overflow is missed.** The final measurement refuses a routine exactly when some coefficient,
-  product, shifted term or sum overflows its width on some reading.
-- **The printed C does the arithmetic that was checked.** On every reading, it returns the measured
-  routine's result, and no operation, cast or assignment overflows, whether an `int` has 16, 32 or 64
-  bits. It never reads outside a table. This needs no C compiler.
-- **The figures above it are that routine's own:** its degree, its worst error, your tolerance and
-  trim, its segments and table bytes, and its cycles by the cost model.
-- **Your trim is part of the constant term, and never a step of its own.** The printed routine is the
-  search's choice with the rounded trim added to that term, or to every entry of its table, and
-  nothing else changed. That costs no cycles or bytes, and moves every result by the same amount.
-- **The routine is within your tolerance, and its tables are within your budget.**
-- **You get the cheapest routine that the search finds.** No start that it refines gives a cheaper
-  one, or one as cheap with a lower degree. The order in which rounds end makes no difference. No
-  segmented routine that it lists, and that's within your tolerance and budget, has fewer cycles, or
-  as many with fewer bytes, or as many of both with a lower degree.
-- **Nudging never loses a routine.** If a start that isn't dropped as hopeless is within your
-  tolerance just as it was rounded, you get a routine that's at least as cheap.
+About the routine that you're given:
+
+- **It's within your tolerance on every reading, and none of its values overflows its width.** For a
+  routine without tables, this is checked on every run: the program would stop rather than print one
+  that failed.
+- **Its tables are within your budget.**
+- **The worst error is the true one,** over every reading, rounded up to a millionth of a degree. The
+  reading that's named is the worst before that rounding, and the lowest of those that tie.
+- **The printed C does the arithmetic that was checked.** On every reading, no operation, cast or
+  assignment overflows, and nothing is read outside a table, whether an `int` has 16, 32 or 64 bits.
+- **The figures above it are its own:** its degree, segments, table bytes and cycles by the cost
+  model, with your tolerance and trim.
+- **Your trim is part of the constant term, and never a step of its own.** The rounded trim is added
+  to that term, or to every entry of its table, and nothing else in the routine changes. But the
+  routine is chosen with your trim in it, so it may be a different one than you'd get with no trim,
+  and a costlier one.
+
+About which routine you're given:
+
+- **You get the cheapest routine that the search finds:** the fewest cycles, then the fewest table
+  bytes, then the lowest degree. No segmented routine that it makes is cheaper and within your
+  tolerance and budget.
+- **Nudging never loses a routine.** If the search takes up a fit that's within your tolerance just as
+  it was rounded, you get a routine that's at least as cheap.
 - **A looser tolerance or a larger budget never gets a costlier routine,** or a refusal where there
   was a routine, for the same trim.
-- **A tolerance is refused exactly when no start gives a routine, and no listed segmented routine is
-  within it and the budget.** The program then exits with 1, and prints no routine.
+- **You're refused exactly when the search finds no routine within your tolerance and budget.** The
+  program then exits with 1, and prints no routine.
 
 ### Where the proofs stop
-- They take C's meaning from src/c.stet, a short model of the part of C11 that a listing uses. They
-  don't cover the `#include`, the assertion that `>>` rounds down, or the units in the comment at the
-  end of each line. The result's units, in the comment above the function, are covered.
+- They don't say that the search finds anything, or finds the best. They take as given which fits and
+  layouts it makes, which it drops as hopeless, how it nudges and scans them, and when it gives up on
+  one. So a cheaper routine may exist, and NOTES.md lists some that do. Likewise, a refusal only means
+  that none was found.
 - They take the curve's formula as the reference, right or wrong.
-- They take the list of starts, the rule for dropping a hopeless one, the nudging and the scan as
-  they are. So they don't say that any start passes, or that one that's dropped or fails its scan
-  was really out of tolerance.
-- They take the list of segmented routines as it is, apart from its order. So they don't say that
-  those are good fits, or that any passes.
-- The search is a heuristic, so a cheaper routine than the one printed may exist. NOTES.md lists some
-  that do. Likewise, a refusal only means that none was found.
+- They take C's meaning from src/c.stet, a short model of the part of C11 that's printed. They don't
+  cover the `#include`, the assertion that `>>` rounds down, or the units in the comment at the end
+  of each line. The result's units, in the comment above the function, are covered.
+- They begin once the command line has been read. Reading its numbers is only tested.
 
 ## What's checked on every build
 The proofs rest on these, and the build stops if one doesn't hold.
