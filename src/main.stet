@@ -6,6 +6,7 @@ import ./budget { TableBytes, choice }
 import ./calibration
 import ./cost
 import ./listing
+import ./notice
 import ./routine { Routine }
 import ./search { Found }
 import ./segments
@@ -46,22 +47,20 @@ fn run(ranking: Ranking) -> u8 {
 
 // Prints the routine or the refusal, and returns the exit code.
 fn answer(ranking: Ranking, tolerance: Degrees, allowed: TableBytes, trim: Trim) -> u8 {
+  spec chosen = choice(ranking, segments.cheapest_first(), tolerance, allowed, trim)
+  spec untrimmed = choice(ranking, segments.cheapest_first(), tolerance, allowed, 0)
   claim never uses Stdout except [io.write_stdout]
-  claim (result == 1)
-    == (choice(ranking, segments.cheapest_first(), tolerance, allowed, trim) is none)
+  claim (result == 1) == (chosen is none)
   claim if result == 1 { io.write_stdout never called and io.report called }
   claim if result == 0 {
-    io.printed() is some(text)
-      and is_right_answer(
-        text,
-        choice(ranking, segments.cheapest_first(), tolerance, allowed, trim),
-        tolerance,
-        allowed,
-        trim,
-      )
+    io.printed() is some(text) and is_right_answer(text, chosen, tolerance, allowed, trim)
   }
 
   claim result <= 1 or (result == 3 and io.write_stdout failed io.Error)
+
+  // The user is told whenever the trim changed more than the constant term, and only then.
+  claim notice.has_told_of_swap() == (result == 0 and notice.is_swapped(untrimmed, chosen))
+  claim notice.has_warned_of_units() == (result == 0 and notice.is_rescaled(untrimmed, chosen))
 
   found = budget.cheapest(ranking, tolerance, allowed, trim)
     else return io.report(1, "pyrofit: no routine was found within {tolerance} °C")

@@ -1,0 +1,43 @@
+#!/bin/sh
+# Works out what has to be said about a trim from the C that's printed with it and without it, and
+# compares that with standard error.
+set -e
+
+cycles() { sed -n 's|^// Cost: *\([0-9]*\).*|\1|p' "$1"; }
+units() { sed -n 's/.* times \(2^[0-9]*\)\.$/\1/p' "$1"; }
+
+# The C, without the constant term or its table's entries. Their length can move the comments.
+code() {
+  sed -e '1,/^#include/d' -e '/ c0\[.*{$/,/^}/{/,$/d;}' -e '/ a0 = /s/ [0-9]*;/;/' "$1" | tr -s ' '
+}
+
+notices() {
+  if [ ! -s untrimmed ] || [ ! -s given ]; then return; fi
+
+  if [ "$(code untrimmed)" != "$(code given)" ]; then
+    echo "pyrofit: the trim brought a different routine" \
+      "(cycles: $(cycles untrimmed) with no trim, $(cycles given) with it)"
+  fi
+
+  if [ "$(units untrimmed)" != "$(units given)" ]; then
+    echo "pyrofit: warning: the result's units changed" \
+      "(degrees times $(units untrimmed) with no trim, $(units given) with it)"
+  fi
+}
+
+# As TOLERANCE:BYTES. Each is close to some routine's error, where a trim's rounding matters.
+for request in 450:0 449.99:0 85.875:0 85.865:0 7.880927:0 0.097551:0 0.000244:0 300.8:64 \
+  85.875:4 33.744626:64 2.181727:64 1.898148:1024 0.3:64 0.08:128 0.077822:1024; do
+  set -- ${request%:*} --table-bytes ${request#*:}
+  "$PROGRAM" "$@" >untrimmed 2>/dev/null || test $? -eq 1
+  for trim in 0.003757 -0.03 0.2 -99.9375; do
+    echo "$* --trim $trim"
+    "$PROGRAM" "$@" --trim $trim >given 2>said || test $? -eq 1
+    notices >expected
+    sed '/no routine was found/d' said | diff expected -
+    wc -l <expected >>counts
+  done
+done
+
+# Those include silence, a different routine, and different units.
+test "$(sort -u counts | wc -l)" -eq 3
