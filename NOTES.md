@@ -1,10 +1,10 @@
 # Notes
 
 ## Open questions
-- Should a trim ever change which routine wins? Its ticket says that the other coefficients stay as
-  they are, but rounding a trim can take a routine across the tolerance. Rules 2, 5 and 6 are kept
-  there, so `85.875 --trim 0.062499` takes 12 cycles where no trim takes 11, and `85.865 --trim 0.01`
-  takes 11 where no trim takes 12.
+- Should I be told if a trim picks a routine that differs only in its constant term, but not by the
+  rounded trim? The ticket says both that I'm told of anything but the untrimmed routine with the trim
+  folded in, and that I'm not if only the constant term moved. Rule 11 is kept, so I'm not told. No
+  request is known to do this.
 
 ## Rules that must always hold
 These hold for segmented routines too, on the first and last reading of each segment as on any other.
@@ -25,6 +25,9 @@ With a trim, they're about the trimmed routine, and the reference curve plus the
 9. My trim is part of the constant term, and is never a step of its own for the processor to run.
 10. With no trim, or a trim of zero, I get exactly the answer that I did before there were trims, as
     fast.
+11. I'm told whenever my trim changes anything in the routine but its constant term, and warned
+    whenever it changes the result's units. Otherwise I'm told neither. The comparison is with the
+    *untrimmed routine*, which is the answer to the same request with no trim, if there is one.
 
 ## Other rules
 - A tolerance has at most six decimal places, and can't be negative. An error that equals it passes.
@@ -33,7 +36,8 @@ With a trim, they're about the trimmed routine, and the reference curve plus the
 - A trim is written as a tolerance is, so `+2.5`, `25e-1` and `2.5000000` all mean 2.5.
 - The constant term only moves by whole units, so a trim can change a routine's error by up to half
   of one. Every candidate is judged with the trim folded in. So a trim can bring a costlier routine
-  or a refusal, and sometimes a cheaper routine.
+  or a refusal, and sometimes a cheaper routine. The tolerance and the cost come before keeping the
+  untrimmed routine, or its units.
 - Fitting and nudging ignore the trim. Of a layout's candidates that pass with it, the one that's
   most accurate without it is chosen, so that the other coefficients stay as they were if they can.
 - A 16-bit result counts sixteenths of a degree, and a 32-bit one counts 2^-20 °C, with or without

@@ -70,8 +70,23 @@ from zero: 2.5 adds 40 to a 16-bit term, and 2,621,440 to a 32-bit one.
 Errors are measured against the curve plus the exact trim, so that rounding can move a 16-bit
 result's error by up to 1/32 °C, and a 32-bit one's by about half a millionth. If that takes a routine
 across your tolerance, either way, you can get a different routine than with no trim, or a refusal.
-For example, `0.1 --table-bytes 1024` takes 17 cycles, but 26 with `--trim 0.1`. A multiple of 0.0625
-needs no rounding. The slowest known search with a trim takes about 1.4 seconds on four cores.
+A multiple of 0.0625 needs no rounding.
+
+So a run with a trim also searches without it. If anything but the constant term differs, even at the
+same cost, it says so on standard error once the routine has been written. If the result's units
+differ too, a warning follows. For `0.08 --table-bytes 128 --trim 0.2`, that's:
+
+    pyrofit: the trim brought a different routine (cycles: 58 with no trim, 55 with it)
+    pyrofit: warning: the result's units changed (degrees times 2^20 with no trim, 2^4 with it)
+
+The exit code is still 0, even if standard error can't be written. Nothing is said if there's no
+routine without the trim.
+
+**The comparison is only with no trim.** The program can't know which routine your firmware was
+written for. Another trim, tolerance or budget can also change the units, with no warning, and your
+firmware would still compile. So check the comment above the function whenever you replace it.
+
+The slowest known run with a trim takes about 1.4 seconds on four cores.
 
 ## The sensor and the processor
 The sensor follows Planck's law at 2.3 µm, and its 20-bit reading spans 700 to 1,600 °C. The curve

@@ -45,7 +45,7 @@ fn run(ranking: Ranking) -> u8 {
   answer(ranking, options.tolerance, options.table_bytes, options.trim)
 }
 
-// Prints the routine or the refusal, and returns the exit code.
+// Prints the routine or the refusal, and then any notices about the trim. Returns the exit code.
 fn answer(ranking: Ranking, tolerance: Degrees, allowed: TableBytes, trim: Trim) -> u8 {
   spec chosen = choice(ranking, segments.cheapest_first(), tolerance, allowed, trim)
   spec untrimmed = choice(ranking, segments.cheapest_first(), tolerance, allowed, 0)
@@ -61,12 +61,17 @@ fn answer(ranking: Ranking, tolerance: Degrees, allowed: TableBytes, trim: Trim)
   // The user is told whenever the trim changed more than the constant term, and only then.
   claim notice.has_told_of_swap() == (result == 0 and notice.is_swapped(untrimmed, chosen))
   claim notice.has_warned_of_units() == (result == 0 and notice.is_rescaled(untrimmed, chosen))
+  claim before io.print_error(_) { io.write_stdout returned _ }
 
   found = budget.cheapest(ranking, tolerance, allowed, trim)
     else return io.report(1, "pyrofit: no routine was found within {tolerance} °C")
 
   io.write_stdout(report(found, tolerance, trim)) catch e {
     return io.report(3, "pyrofit: output was lost: {e}")
+  }
+
+  if trim != 0 and budget.cheapest(ranking, tolerance, allowed, 0) is some(other) {
+    notice.tell_changes(other.routine, found.routine)
   }
 
   0

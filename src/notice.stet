@@ -3,7 +3,34 @@ import io
 import ./cost { have_same_shape }
 import ./routine { Routine }
 
-// In these, none stands for a refusal.
+// Compares the routine that was printed with the one that the same request gets with no trim.
+pub fn tell_changes(untrimmed: Routine, given: Routine) {
+  claim has_told_of_swap() == is_swapped(untrimmed, given)
+  claim has_warned_of_units() == is_rescaled(untrimmed, given)
+
+  if without_constant(untrimmed) == without_constant(given) { return }
+  cycles = "{cost.cycles(untrimmed)} with no trim, {cost.cycles(given)} with it"
+  io.print_error("pyrofit: the trim brought a different routine (cycles: {cycles})")
+
+  if untrimmed.result_width() == given.result_width() { return }
+  scales = "{scale(untrimmed)} with no trim, {scale(given)} with it"
+  io.print_error("pyrofit: warning: the result's units changed (degrees times {scales})")
+}
+
+fn without_constant(take routine: Routine) -> Routine {
+  routine.stages[0].coefficient = 0
+  if routine.is_segmented() {
+    routine.tables[0] = List.filled(routine.segment_count(), i32(0))
+  }
+
+  routine
+}
+
+fn scale(routine: Routine) -> Text { "2^{routine.result_width().result_fraction_bits()}" }
+
+// The rest of this file says what has to be told, and what counts as telling it.
+
+// In these two, none stands for a refusal.
 pub spec fn is_swapped(untrimmed: Routine?, given: Routine?) -> Bool {
   untrimmed is some(a) and given is some(b) and not is_same_but_for_constant(a, b)
 }
