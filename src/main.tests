@@ -386,7 +386,7 @@ test "a trim is shown to six places, with a sign only if it's negative" with sce
   })
 }
 
-test "a refusal is the same with a trim" with scenarios {
+test "a refusal is the same with a trim that didn't cause it" with scenarios {
   with_tool(() => {
     expect run_command("0.0001 --trim 3") == CommandResult {
       exit_code: 1,
@@ -673,5 +673,16 @@ test "nothing is said if only the constant term moved, or there's no untrimmed r
   with_tool(() => {
     outcome = run_command(arguments)
     expect outcome.exit_code == 0 and outcome.stderr.is_empty()
+  })
+}
+
+test "a refusal says so if there's a routine with no trim" with scenarios {
+  set_time_limit(120s)
+  with_tool(() => {
+    expect run_command("0.000001 --table-bytes 65536 --trim 0.1") == CommandResult {
+      exit_code: 1,
+      stderr: "pyrofit: no routine was found within 0.000001 °C\n"
+        + "pyrofit: with no trim, a routine was found (cycles: 52)\n",
+    }
   })
 }
