@@ -63,6 +63,9 @@ fn answer(ranking: Ranking, tolerance: Degrees, allowed: TableBytes, trim: Trim)
   claim notice.has_warned_of_units() == (result == 0 and notice.is_rescaled(untrimmed, chosen))
   claim before io.print_error(_) { io.write_stdout returned _ }
 
+  // A refusal mentions the trim exactly when there'd have been a routine without it.
+  claim notice.has_blamed_trim() == (result == 1 and untrimmed is not none)
+
   found = budget.cheapest(ranking, tolerance, allowed, trim)
     else return io.report(1, "pyrofit: no routine was found within {tolerance} °C")
 

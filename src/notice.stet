@@ -7,6 +7,7 @@ import ./routine { Routine }
 pub fn tell_changes(untrimmed: Routine, given: Routine) {
   claim has_told_of_swap() == is_swapped(untrimmed, given)
   claim has_warned_of_units() == is_rescaled(untrimmed, given)
+  claim not has_blamed_trim()
 
   if without_constant(untrimmed) == without_constant(given) { return }
   cycles = "{cost.cycles(untrimmed)} with no trim, {cost.cycles(given)} with it"
@@ -50,6 +51,8 @@ pub spec fn has_told_of_swap() -> Bool { has_said("pyrofit: the trim brought a d
 pub spec fn has_warned_of_units() -> Bool {
   has_said("pyrofit: warning: the result's units changed")
 }
+
+pub spec fn has_blamed_trim() -> Bool { has_said("pyrofit: with no trim, a routine was found") }
 
 spec fn has_said(opening: [u8]) -> Bool {
   any io.print_error(line) returned _ {

@@ -11,7 +11,15 @@ code() {
   sed -e '1,/^#include/d' -e '/ c0\[.*{$/,/^}/{/,$/d;}' -e '/ a0 = /s/ [0-9]*;/;/' "$1" | tr -s ' '
 }
 
+# Takes the tolerance.
 notices() {
+  if [ ! -s given ]; then
+    LC_ALL=C printf 'pyrofit: no routine was found within %.6f °C\n' "$1"
+    if [ -s untrimmed ]; then
+      echo "pyrofit: with no trim, a routine was found (cycles: $(cycles untrimmed))"
+    fi
+  fi
+
   if [ ! -s untrimmed ] || [ ! -s given ]; then return; fi
 
   if [ "$(code untrimmed)" != "$(code given)" ]; then
@@ -27,17 +35,20 @@ notices() {
 
 # As TOLERANCE:BYTES. Each is close to some routine's error, where a trim's rounding matters.
 for request in 450:0 449.99:0 85.875:0 85.865:0 7.880927:0 0.097551:0 0.000244:0 300.8:64 \
-  85.875:4 33.744626:64 2.181727:64 1.898148:1024 0.3:64 0.08:128 0.077822:1024; do
+  85.875:4 33.744626:64 2.181727:64 1.898148:1024 0.3:64 0.08:128 0.077822:1024 \
+  0.000001:672; do
   set -- ${request%:*} --table-bytes ${request#*:}
   "$PROGRAM" "$@" >untrimmed 2>/dev/null || test $? -eq 1
   for trim in 0.003757 -0.03 0.2 -99.9375; do
     echo "$* --trim $trim"
-    "$PROGRAM" "$@" --trim $trim >given 2>said || test $? -eq 1
-    notices >expected
-    sed '/no routine was found/d' said | diff expected -
-    wc -l <expected >>counts
+    status=0
+    "$PROGRAM" "$@" --trim $trim >given 2>said || status=$?
+    if [ -s given ]; then test $status -eq 0; else test $status -eq 1; fi
+    notices "$1" >expected
+    diff expected said
+    echo "$status $(wc -l <said)" >>kinds
   done
 done
 
-# Those include silence, a different routine, and different units.
-test "$(sort -u counts | wc -l)" -eq 3
+# Those include silence, a different routine, different units, and both kinds of refusal.
+test "$(sort -u kinds | wc -l)" -eq 5
