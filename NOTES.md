@@ -28,6 +28,7 @@ With a trim, they're about the trimmed routine, and the reference curve plus the
 11. I'm told whenever my trim changes anything in the routine but its constant term, and warned
     whenever it changes the result's units. Otherwise I'm told neither. The comparison is with the
     *untrimmed routine*, which is the answer to the same request with no trim, if there is one.
+12. A refusal mentions the trim exactly when I'd have had a routine without it.
 
 ## Other rules
 - A tolerance has at most six decimal places, and can't be negative. An error that equals it passes.

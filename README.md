@@ -80,7 +80,10 @@ differ too, a warning follows. For `0.08 --table-bytes 128 --trim 0.2`, that's:
     pyrofit: warning: the result's units changed (degrees times 2^20 with no trim, 2^4 with it)
 
 The exit code is still 0, even if standard error can't be written. Nothing is said if there's no
-routine without the trim.
+routine without the trim. If there is one but you're refused, as with
+`0.000001 --table-bytes 65536 --trim 0.1`, the exit code is 1, and the refusal is followed by:
+
+    pyrofit: with no trim, a routine was found (cycles: 52)
 
 **The comparison is only with no trim.** The program can't know which routine your firmware was
 written for. Another trim, tolerance or budget can also change the units, with no warning, and your

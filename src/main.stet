@@ -61,22 +61,33 @@ fn answer(ranking: Ranking, tolerance: Degrees, allowed: TableBytes, trim: Trim)
   // The user is told whenever the trim changed more than the constant term, and only then.
   claim notice.has_told_of_swap() == (result == 0 and notice.is_swapped(untrimmed, chosen))
   claim notice.has_warned_of_units() == (result == 0 and notice.is_rescaled(untrimmed, chosen))
-  claim before io.print_error(_) { io.write_stdout returned _ }
 
   // A refusal mentions the trim exactly when there'd have been a routine without it.
   claim notice.has_blamed_trim() == (result == 1 and untrimmed is not none)
 
+  // Those notices follow the routine or the refusal. The log only gets a run's one reason to fail.
+  claim before io.print_error(_) { io.write_stdout returned _ or io.report returned 1 }
+  claim never uses Stderr except [io.print_error]
+  claim Log.line.calls.size == if result == 0 { 0 } else { 1 }
+
   found = budget.cheapest(ranking, tolerance, allowed, trim)
-    else return io.report(1, "pyrofit: no routine was found within {tolerance} °C")
-
-  io.write_stdout(report(found, tolerance, trim)) catch e {
-    return io.report(3, "pyrofit: output was lost: {e}")
+  code = match found {
+    some(winner) => print(report(winner, tolerance, trim))
+    none => io.report(1, "pyrofit: no routine was found within {tolerance} °C")
   }
 
-  if trim != 0 and budget.cheapest(ranking, tolerance, allowed, 0) is some(other) {
-    notice.tell_changes(other.routine, found.routine)
+  // With no trim there's nothing to compare, and so no second search.
+  if code == 3 or trim == 0 { return code }
+  if budget.cheapest(ranking, tolerance, allowed, 0) is some(other) {
+    notice.tell_changes(other.routine, found?.routine)
   }
 
+  code
+}
+
+// Returns the exit code.
+fn print(text: Str) -> u8 {
+  io.write_stdout(text) catch e { return io.report(3, "pyrofit: output was lost: {e}") }
   0
 }
 

@@ -3,11 +3,17 @@ import io
 import ./cost { have_same_shape }
 import ./routine { Routine }
 
-// Compares the routine that was printed with the one that the same request gets with no trim.
-pub fn tell_changes(untrimmed: Routine, given: Routine) {
-  claim has_told_of_swap() == is_swapped(untrimmed, given)
-  claim has_warned_of_units() == is_rescaled(untrimmed, given)
-  claim not has_blamed_trim()
+// Compares the answer with the routine that the same request gets with no trim. `answer` is none
+// for a refusal.
+pub fn tell_changes(untrimmed: Routine, answer: Routine?) {
+  claim has_told_of_swap() == is_swapped(untrimmed, answer)
+  claim has_warned_of_units() == is_rescaled(untrimmed, answer)
+  claim has_blamed_trim() == (answer is none)
+
+  given = answer else {
+    io.print_error("pyrofit: with no trim, a routine was found (cycles: {cost.cycles(untrimmed)})")
+    return
+  }
 
   if without_constant(untrimmed) == without_constant(given) { return }
   cycles = "{cost.cycles(untrimmed)} with no trim, {cost.cycles(given)} with it"
