@@ -686,3 +686,17 @@ test "a refusal says so if there's a routine with no trim" with scenarios {
     }
   })
 }
+
+test "an option can't be given twice, even with equal values" with scenarios {
+  (arguments, option) = each(
+    ("8 --trim 1 --trim 2", "--trim"),
+    ("--trim=0 8 --table-bytes 4 --trim 0", "--trim"),
+    ("8 --trim hot --trim 2", "--trim"),
+    ("--table-bytes 64 8 --table-bytes 64", "--table-bytes"),
+    ("8 --table-bytes 64 --table-bytes=0", "--table-bytes"),
+  )
+  with_tool(() => {
+    expect run_command(arguments)
+      == CommandResult { exit_code: 2, stderr: "pyrofit: {option} was given twice (see --help)\n" }
+  })
+}
