@@ -35,6 +35,7 @@ With a trim, they're about the trimmed routine, and the reference curve plus the
 - The reference curve is the sensor's formula as computed in 64-bit floats. The trim is added to that
   with no rounding.
 - A trim is written as a tolerance is, so `+2.5`, `25e-1` and `2.5000000` all mean 2.5.
+- A repeated option is refused even if its values are equal, or if `--help` comes after it.
 - The constant term only moves by whole units, so a trim can change a routine's error by up to half
   of one. Every candidate is judged with the trim folded in. So a trim can bring a costlier routine
   or a refusal, and sometimes a cheaper routine. The tolerance and the cost come before keeping the

@@ -30,9 +30,11 @@ int32_t temperature(int32_t reading) {
 ```
 
 If nothing passes, it says so on standard error and exits with 1, as `tmp/pyrofit 0.0001` does. It
-exits with 2 for a bad command line, and 3 if its output was lost. On four cores with AVX-512, most
-searches without tables take a few milliseconds, and the slowest about a tenth of a second and 3 MB.
-With only AVX2 they take about twice as long.
+exits with 2 for a bad command line, such as one that gives `--table-bytes` or `--trim` twice, and 3
+if its output was lost.
+
+On four cores with AVX-512, most searches without tables take a few milliseconds, and the slowest
+about a tenth of a second and 3 MB. With only AVX2 they take about twice as long.
 
 | Tolerance, °C | 10 | 1 | 0.1 | 0.01 | 0.001 | 0.00025 |
 |-|-|-|-|-|-|-|

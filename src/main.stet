@@ -41,7 +41,7 @@ fn run(ranking: Ranking) -> u8 {
     }
   }
 
-  options = cli.read<Options>("pyrofit") catch e { return cli.report(e) }
+  options = cli.read<Options>("pyrofit", reject_repeats: true) catch e { return cli.report(e) }
   answer(ranking, options.tolerance, options.table_bytes, options.trim)
 }
 
