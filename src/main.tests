@@ -403,8 +403,17 @@ test "a trim has to be from -100 to 100, to at most six places" with scenarios {
   })
 }
 
-test "the help describes the trim" with scenarios {
-  with_tool(() => { expect run_command("--help").stdout.contains("--trim D") })
+test "the help describes the options" with scenarios {
+  expected = """
+    usage: pyrofit [options] TOLERANCE
+    Prints the cheapest integer routine that it can find for turning a pyrometer's readings into
+    temperatures. Exits with 1 if none is within the tolerance.
+      TOLERANCE        the largest error to allow, in degrees Celsius, to at most 6 places
+      --table-bytes N  the most bytes to spend on tables (0 to 65536) (0 by default)
+      --trim D         degrees Celsius to add to every temperature, to at most 6 places (-100 to 100) (0.000000 by default)
+      -h, --help
+    """
+  check_output(each("--help", "-h", "8 -h --help"), expected)
 }
 
 test "a trim that brings coarser units is warned of" with scenarios {
