@@ -29,7 +29,13 @@ fn main() -> u8 { run(starts.ranking) }
 
 // The real ranking is too large for a proof to look into, so the claims are about any ranking.
 fn run(ranking: Ranking) -> u8 {
-  claim never uses Stdout except [answer, cli.read, cli.report]
+  // Lost output exits with 3, whatever it was. cli can print through Console, which wouldn't tell
+  // us of a loss.
+  claim never uses Stdout except [io.write_stdout, cli.read, cli.report]
+  claim Console.print never called and Console.line never called
+  claim (result == 3) == (io.write_stdout failed io.Error)
+  claim io.write_stdout.calls.size == if result == 1 or result == 2 { 0 } else { 1 }
+
   claim cli.read<Options> called and answer.calls.size <= 1
   claim before answer(_, _, _, _) { cli.read<Options> returned _ }
   claim after cli.read<Options>(_, _, _, _, _) returned options {
