@@ -29,6 +29,8 @@ With a trim, they're about the trimmed routine, and the reference curve plus the
     whenever it changes the result's units. Otherwise I'm told neither. The comparison is with the
     *untrimmed routine*, which is the answer to the same request with no trim, if there is one.
 12. A refusal mentions the trim exactly when I'd have had a routine without it.
+13. Lost output exits with 3, whatever was being printed. That means standard output: a message that's
+    lost on standard error never changes the exit code.
 
 ## Other rules
 - A tolerance has at most six decimal places, and can't be negative. An error that equals it passes.

@@ -31,7 +31,7 @@ int32_t temperature(int32_t reading) {
 
 If nothing passes, it says so on standard error and exits with 1, as `tmp/pyrofit 0.0001` does. It
 exits with 2 for a bad command line, such as one that gives `--table-bytes` or `--trim` twice, and 3
-if its output was lost.
+if its output was lost, whether that's a routine or the help.
 
 On four cores with AVX-512, most searches without tables take a few milliseconds, and the slowest
 about a tenth of a second and 3 MB. With only AVX2 they take about twice as long.

@@ -47,7 +47,11 @@ fn run(ranking: Ranking) -> u8 {
     }
   }
 
-  options = cli.read<Options>("pyrofit", reject_repeats: true) catch e { return cli.report(e) }
+  options = cli.read<Options>("pyrofit", reject_repeats: true, prints_help: false) catch e {
+    if e.reason is not :help { return cli.report(e) }
+    return print(e.help.map(line => "{line}\n").join(""))
+  }
+
   answer(ranking, options.tolerance, options.table_bytes, options.trim)
 }
 
