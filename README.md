@@ -91,7 +91,7 @@ routine without the trim. If there is one but you're refused, as with
 written for. Another trim, tolerance or budget can also change the units, with no warning, and your
 firmware would still compile. So check the comment above the function whenever you replace it.
 
-The slowest known run with a trim takes about 1.4 seconds on four cores.
+The slowest known run with a trim takes about a second on four cores.
 
 ## The sensor and the processor
 The sensor follows Planck's law at 2.3 µm, and its 20-bit reading spans 700 to 1,600 °C. The curve
@@ -132,7 +132,8 @@ failed earlier ones, then on the coldest, where most that fail do so, and then o
 against the curve's formula.
 
 Fitting and nudging ignore a trim. It's folded into each candidate just before that's judged
-(src/calibration.stet).
+(src/calibration.stet). Then the whole search runs again with no trim, and the two answers are
+compared (src/notice.stet).
 
 ## What's proved
 These hold with or without tables, for every run that ends without a panic. That runs do end that way
@@ -168,6 +169,14 @@ About which routine you're given:
 - **You're refused exactly when the search finds no routine within your tolerance and budget.** The
   program then exits with 1, and prints no routine.
 
+About what you're told:
+
+- **You're told exactly when your trim changed anything in the routine but its constant term, and
+  warned exactly when it changed the result's units.** Both come only once the routine is written.
+- **A refusal says that there's a routine with no trim exactly when there is one.**
+- **The exit code is 3 exactly when standard output couldn't be written,** whether that was a routine
+  or the help.
+
 ### Where the proofs stop
 - They don't say that the search finds anything, or finds the best. They take as given which fits and
   layouts it makes, which it drops as hopeless, how it nudges and scans them, and when it gives up on
@@ -177,7 +186,9 @@ About which routine you're given:
 - They take C's meaning from src/c.stet, a short model of the part of C11 that's printed. They don't
   cover the `#include`, the assertion that `>>` rounds down, or the units in the comment at the end
   of each line. The result's units, in the comment above the function, are covered.
-- They begin once the command line has been read. Reading its numbers is only tested.
+- They cover when each line about a trim is written, and its opening words. Its figures, and the
+  order of the lines, are only tested.
+- Reading the command line is only tested, and so is the help's text.
 
 ## What's checked on every build
 The proofs rest on these, and the build stops if one doesn't hold.
@@ -217,7 +228,11 @@ If a bug broke one of these, the program would stop and print no routine.
 - That the answers with no trim are the ones from before there were trims (src/main.tests,
   test/sweep.sh), that a trim of zero is the same as none (test/trims.sh), and that a trim leaves the
   winner as it was where there's accuracy to spare (src/search.tests, src/budget.tests).
+- That what's said about a trim matches the C that's printed with it and without it, for 64 requests
+  (test/notices.sh).
 - That a run ends within five seconds on four cores. slow/timing.sh tries the slowest kind known, and
   is run by hand.
 - That the formula follows Planck's law, that Remez finds the best fit, that an error equal to the
-  tolerance passes, that a bad command line is refused, and that lost output is reported.
+  tolerance passes, and that a bad command line or a repeated option is refused.
+- That a closed, full or broken standard output is noticed and reported, and that a closed or broken
+  standard error leaves the exit code at 0 (test/lost.sh).
