@@ -115,7 +115,7 @@ That makes a fresh build take some tens of seconds. The other steps happen on ev
 2. Each fit is rounded onto grids in many layouts, which differ in the width of x, in how many stages
    are 16-bit, and in how the last shift rounds (src/grids.stet). Each rounded fit is a *start*.
 3. The layouts that might meet the tolerance are refined, cheapest first and several at once, until
-   one passes (src/search.stet, src/refine.stet).
+   one passes (src/unsegmented.stet, src/refine.stet).
 4. Refining tries the fit as it was rounded, then nudges coefficients among their neighbors
    (src/nudge.stet), and keeps the most accurate routine that passes. A candidate is tried on known
    troublesome readings first (src/trouble.stet). A promising one is scanned for its worst readings
@@ -227,7 +227,7 @@ If a bug broke one of these, the program would stop and print no routine.
   (test/sweep.sh).
 - That the answers with no trim are the ones from before there were trims (src/main.tests,
   test/sweep.sh), that a trim of zero is the same as none (test/trims.sh), and that a trim leaves the
-  winner as it was where there's accuracy to spare (src/search.tests, src/budget.tests).
+  winner as it was where there's accuracy to spare (src/unsegmented.tests, src/budget.tests).
 - That what's said about a trim matches the C that's printed with it and without it, for 64 requests
   (test/notices.sh).
 - That a run ends within five seconds on four cores. slow/timing.sh tries the slowest kind known, and

@@ -3,7 +3,7 @@ import ./accuracy { Degrees, Trim, Worst, is_true_worst, is_within }
 import ./calibration { is_within_once_trimmed, trimmed }
 import ./cost { exact_cycles, exact_table_bytes, is_as_cheap }
 import ./routine { Routine }
-import ./search { Found, is_made_from }
+import ./unsegmented { Found, is_made_from }
 import ./segments { is_ranked }
 import ./sensor { Reading }
 import ./starts { Ranking }
@@ -22,16 +22,16 @@ pub fn cheapest(ranking: Ranking, tolerance: Degrees, allowed: TableBytes, trim:
     trim,
   )
 
-  unsegmented = search.cheapest(ranking, tolerance, trim)
-  proof search.choice_has_no_tables(ranking, tolerance, trim)
-  proof if unsegmented is some(after) and search.choice(ranking, tolerance, trim) is some(before) {
+  rival = unsegmented.winner(ranking, tolerance, trim)
+  proof unsegmented.winner_has_no_tables(ranking, tolerance, trim)
+  proof if rival is some(after)
+      and unsegmented.winning_offer(ranking, tolerance, trim) is some(before) {
     calibration.trim_costs_nothing(after.routine, before.routine, trim)
   }
 
   // Fitting the segments takes longer than most unsegmented searches.
-  if allowed == 0 { return unsegmented }
-  first_to_beat(unsegmented?.routine, segments.cheapest_first(), tolerance, allowed, trim)
-    else unsegmented
+  if allowed == 0 { return rival }
+  first_to_beat(rival?.routine, segments.cheapest_first(), tolerance, allowed, trim) else rival
 }
 
 // The rival has no tables, so it wins a tie in cycles.
@@ -104,8 +104,8 @@ pub spec fn choice(
   allowed: Int,
   trim: Trim,
 ) -> Routine? {
-  unsegmented = search.choice(ranking, tolerance, trim)?.routine
-  first_winner(unsegmented, ranked, tolerance, allowed, trim) else unsegmented
+  rival = unsegmented.winning_offer(ranking, tolerance, trim)?.routine
+  first_winner(rival, ranked, tolerance, allowed, trim) else rival
 }
 
 spec fn first_winner(
@@ -143,7 +143,7 @@ pub proof fn choice_is_cheapest(
   claim choice(ranking, ranked, tolerance, allowed, trim) is some(chosen)
     and is_as_cheap(chosen, other)
 
-  search.choice_has_no_tables(ranking, tolerance, trim)
+  unsegmented.winner_has_no_tables(ranking, tolerance, trim)
 }
 
 pub proof fn choice_is_on_offer(
@@ -166,7 +166,7 @@ spec fn is_on_offer(
   allowed: Int,
   trim: Trim,
 ) -> Bool {
-  search.choice(ranking, tolerance, trim)?.routine == routine
+  unsegmented.winning_offer(ranking, tolerance, trim)?.routine == routine
     or (ranked.has(routine) and passes(routine, tolerance, allowed, trim))
 }
 
@@ -188,20 +188,16 @@ pub proof fn more_is_never_costlier(
   before = choice(ranking, ranked, tight, fewer, trim) else return
 
   // A segmented winner is still on offer.
-  if search.choice(ranking, tight, trim)?.routine != before {
+  if unsegmented.winning_offer(ranking, tight, trim)?.routine != before {
     choice_is_cheapest(ranking, ranked, loose, more, before, trim)
     return
   }
 
   // An unsegmented one may not be, but then another is, and that's at least as cheap.
-  search.looser_is_never_costlier(ranking, tight, loose, trim)
-  search.choice_has_no_tables(ranking, tight, trim)
-
-  // The new one has no tables either, so it's as cheap in bytes too.
-  search.choice_has_no_tables(ranking, loose, trim)
+  unsegmented.looser_is_never_costlier(ranking, tight, loose, trim)
 
   // And the choice is at least as cheap as that.
-  if search.choice(ranking, loose, trim) is some(looser) {
+  if unsegmented.winning_offer(ranking, loose, trim) is some(looser) {
     choice_is_cheapest(ranking, ranked, loose, more, looser.routine, trim)
   }
 }

@@ -8,7 +8,7 @@ import ./cost
 import ./listing
 import ./notice
 import ./routine { Routine }
-import ./search { Found }
+import ./unsegmented { Found }
 import ./segments
 import ./sensor
 import ./starts { Ranking }

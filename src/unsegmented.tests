@@ -20,7 +20,7 @@ fn rounded_routines(fit: Fit, cheaper_than: Int?) -> List<Routine> {
 }
 
 fn find(tolerance: Degrees, trim: Trim = 0) -> Found {
-  cheapest(starts.ranking, tolerance, trim) else panic("nothing is within {tolerance}")
+  winner(starts.ranking, tolerance, trim) else panic("nothing is within {tolerance}")
 }
 
 test "a loose tolerance needs only a constant" {
@@ -33,7 +33,7 @@ test "an error that equals the tolerance passes" {
   expect find(found.worst.error - 0.000001) != found
 }
 
-test "nothing is within a tolerance of zero" { expect cheapest(starts.ranking, 0, 0) is none }
+test "nothing is within a tolerance of zero" { expect winner(starts.ranking, 0, 0) is none }
 
 test "each step in cost is where it's listed, to the millionth of a degree" {
   set_time_limit(120s)
@@ -45,7 +45,7 @@ test "each step in cost is where it's listed, to the millionth of a degree" {
   if prices.all.get(at + 1) is some(next) {
     expect next.cycles > price.cycles and has_price(find(price.just_missed()).routine, next)
   } else {
-    expect cheapest(starts.ranking, price.just_missed(), 0) is none
+    expect winner(starts.ranking, price.just_missed(), 0) is none
   }
 }
 
@@ -134,9 +134,9 @@ test "where widths are mixed, the winner is the one that plain nudges and scans 
     }
   }
 
-  winner = first_to_pass(starts.ranking, price.tightest, 0) else panic("nothing passes")
-  expect winner == expected
-  expect Width.all.all(width => winner.routine.stages.any(stage => stage.width == width))
+  passed = first_to_pass(starts.ranking, price.tightest, 0) else panic("nothing passes")
+  expect passed == expected
+  expect Width.all.all(width => passed.routine.stages.any(stage => stage.width == width))
 }
 
 fn plain_start(degree: Size, layout: grids.Layout) -> Start? {

@@ -1,9 +1,10 @@
-// Looks for the cheapest unsegmented routine that's within a tolerance.
+// The first half of the search: finds the cheapest routine with no tables that's within a
+// tolerance.
 import parallel
 import ./accuracy { Degrees, Trim, Worst, is_true_worst, is_within }
 import ./agenda { Agenda, first_outcome }
 import ./calibration { is_within_once_trimmed, trimmed }
-import ./cost { exact_cycles }
+import ./cost { is_as_cheap }
 import ./refine { Passed, outcome }
 import ./routine { Routine }
 import ./starts { Ranking, Start }
@@ -14,7 +15,7 @@ const max_running = 8
 // The routine has the trim folded in.
 pub data Found { routine: Routine, worst: Worst }
 
-pub fn cheapest(ranking: Ranking, tolerance: Degrees, trim: Trim) -> Found? {
+pub fn winner(ranking: Ranking, tolerance: Degrees, trim: Trim) -> Found? {
   claim if result is some(found) {
     is_within(tolerance, found.routine, trim)
       and is_true_worst(found.worst, found.routine, trim)
@@ -23,7 +24,7 @@ pub fn cheapest(ranking: Ranking, tolerance: Degrees, trim: Trim) -> Found? {
 
   // The answer depends on the tolerance and the trim alone, and not on the order in which rounds
   // end.
-  claim is_made_from(result, choice(ranking, tolerance, trim)?.routine, trim)
+  claim is_made_from(result, winning_offer(ranking, tolerance, trim)?.routine, trim)
 
   passed = try first_to_pass(ranking, tolerance, trim)
   routine =
@@ -37,7 +38,7 @@ pub fn cheapest(ranking: Ranking, tolerance: Degrees, trim: Trim) -> Found? {
 // Refines the starts in order of cost, several at once. Degrees are mixed, since a higher one wins
 // if its spare accuracy lets it use narrower arithmetic.
 fn first_to_pass(ranking: Ranking, tolerance: Degrees, trim: Trim) -> Passed? {
-  claim result == choice(ranking, tolerance, trim)
+  claim result == winning_offer(ranking, tolerance, trim)
 
   hopeful = ranking.cheapest_first.filter(start => refine.is_hopeful(start, tolerance))
   var agenda = Agenda.new(hopeful, tolerance, trim)
@@ -70,7 +71,7 @@ fn first_to_pass(ranking: Ranking, tolerance: Degrees, trim: Trim) -> Passed? {
   agenda.winner
 }
 
-// The rest of this file says what the search comes to, and proves the rules about that.
+// The rest of this file says what this half comes to, and proves the rules about that.
 
 // What's found is the chosen routine with the trim folded in, or nothing if none was chosen.
 pub spec fn is_made_from(found: Found?, chosen: Routine?, trim: Trim) -> Bool {
@@ -78,7 +79,8 @@ pub spec fn is_made_from(found: Found?, chosen: Routine?, trim: Trim) -> Bool {
   found is some(after) and calibration.is_trimmed(after.routine, before, trim)
 }
 
-pub spec fn choice(ranking: Ranking, tolerance: Degrees, trim: Trim) -> Passed? {
+// The routine that wins, before it's trimmed.
+pub spec fn winning_offer(ranking: Ranking, tolerance: Degrees, trim: Trim) -> Passed? {
   first_offer(ranking.cheapest_first, tolerance, trim)
 }
 
@@ -94,14 +96,16 @@ spec fn first_offer(ranked: [Start], tolerance: Degrees, trim: Trim) -> Passed? 
 
 // A tolerance is refused exactly when no start offers a routine.
 pub proof fn refuses_if_nothing_passes(ranking: Ranking, tolerance: Degrees, trim: Trim) {
-  claim (choice(ranking, tolerance, trim) is none)
+  claim (winning_offer(ranking, tolerance, trim) is none)
     == every start in ranking.cheapest_first { offer(start, tolerance, trim) is none }
 
   first_offer_is_found(ranking.cheapest_first, tolerance, trim)
 }
 
-pub proof fn choice_has_no_tables(ranking: Ranking, tolerance: Degrees, trim: Trim) {
-  claim if choice(ranking, tolerance, trim) is some(chosen) { chosen.routine.segment_bits == 0 }
+pub proof fn winner_has_no_tables(ranking: Ranking, tolerance: Degrees, trim: Trim) {
+  claim if winning_offer(ranking, tolerance, trim) is some(chosen) {
+    chosen.routine.segment_bits == 0
+  }
 
   first_offer_is_found(ranking.cheapest_first, tolerance, trim)
   if ranking.cheapest_first.first_where(start => offer(start, tolerance, trim) is not none)
@@ -111,10 +115,10 @@ pub proof fn choice_has_no_tables(ranking: Ranking, tolerance: Degrees, trim: Tr
 }
 
 // No start offers a cheaper routine, or one as cheap with a lower degree.
-pub proof fn choice_is_cheapest(ranking: Ranking, tolerance: Degrees, trim: Trim) {
+pub proof fn no_offer_is_cheaper(ranking: Ranking, tolerance: Degrees, trim: Trim) {
   claim every start in ranking.cheapest_first {
     if offer(start, tolerance, trim) is some(other) {
-      choice(ranking, tolerance, trim) is some(chosen)
+      winning_offer(ranking, tolerance, trim) is some(chosen)
         and is_as_cheap(chosen.routine, other.routine)
     }
   }
@@ -130,7 +134,7 @@ pub proof fn choice_is_cheapest(ranking: Ranking, tolerance: Degrees, trim: Trim
 }
 
 // Whatever nudging does, the answer is as cheap as any hopeful start that passes without it.
-pub proof fn choice_is_as_cheap_as_rounding(
+pub proof fn winner_is_as_cheap_as_rounding(
   ranking: Ranking,
   tolerance: Degrees,
   start: Start,
@@ -138,14 +142,14 @@ pub proof fn choice_is_as_cheap_as_rounding(
 ) {
   require ranking.cheapest_first.has(start), refine.is_hopeful(start, tolerance)
   claim if is_within_once_trimmed(tolerance, start.routine(), trim) {
-    choice(ranking, tolerance, trim) is some(chosen)
+    winning_offer(ranking, tolerance, trim) is some(chosen)
       and is_as_cheap(chosen.routine, start.routine())
   }
 
-  // Such a start has an outcome, at its own cost, and the choice is as cheap as any outcome.
+  // Such a start has an outcome, at its own cost, and the winner is as cheap as any outcome.
   refine.rounding_is_enough(start, tolerance, trim)
   refine.cost_is_kept(start, tolerance, trim)
-  choice_is_cheapest(ranking, tolerance, trim)
+  no_offer_is_cheaper(ranking, tolerance, trim)
 }
 
 // Loosening the tolerance never brings a refusal, or a costlier routine.
@@ -156,8 +160,9 @@ pub proof fn looser_is_never_costlier(
   trim: Trim,
 ) {
   require tight <= loose
-  claim if choice(ranking, tight, trim) is some(before) {
-    choice(ranking, loose, trim) is some(after) and is_as_cheap(after.routine, before.routine)
+  claim if winning_offer(ranking, tight, trim) is some(before) {
+    winning_offer(ranking, loose, trim) is some(after)
+      and is_as_cheap(after.routine, before.routine)
   }
 
   first_offer_is_found(ranking.cheapest_first, tight, trim)
@@ -166,13 +171,8 @@ pub proof fn looser_is_never_costlier(
     refine.looser_still_passes(start, tight, loose, trim)
     refine.cost_is_kept(start, tight, trim)
     refine.cost_is_kept(start, loose, trim)
-    choice_is_cheapest(ranking, loose, trim)
+    no_offer_is_cheaper(ranking, loose, trim)
   }
-}
-
-spec fn is_as_cheap(a: Routine, b: Routine) -> Bool {
-  exact_cycles(a) < exact_cycles(b)
-    or (exact_cycles(a) == exact_cycles(b) and a.stages.size <= b.stages.size)
 }
 
 proof fn hopeless_are_skipped(ranked: [Start], tolerance: Degrees, trim: Trim) {
