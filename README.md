@@ -127,7 +127,7 @@ That makes a fresh build take some tens of seconds. The other steps happen on ev
 
 If tables are allowed, the run then fits every segment and rounds those fits in the same layouts,
 without nudging (src/segments.stet). The ones that are within the budget and take fewer cycles than
-the winner so far are tried cheapest first (src/budget.stet). Each is run on the readings that
+the winner so far are tried cheapest first (src/search.stet). Each is run on the readings that
 failed earlier ones, then on the coldest, where most that fail do so, and then on every reading,
 against the curve's formula.
 
@@ -208,7 +208,7 @@ If a bug broke one of these, the program would stop and print no routine.
 - That the search finds routines. With no tables or trim, its cost changes at 62 tolerances, and both
   sides of each are tested, to the millionth of a degree (src/prices.tests). With the proof about
   looser tolerances, that fixes the cost at every tolerance.
-- That segments save cycles, at seven tolerances and budgets (src/budget.tests), and that each entry
+- That segments save cycles, at seven tolerances and budgets (src/search.tests), and that each entry
   at degree 0 is the nearest to halfway between its segment's ends (src/segments.tests).
 - That it passes over no unsegmented layout that would win. Every one, hopeless or not, is
   measured as it was rounded, and then refined, at the loosest tolerance where it would beat the
@@ -227,7 +227,7 @@ If a bug broke one of these, the program would stop and print no routine.
   (test/sweep.sh).
 - That the answers with no trim are the ones from before there were trims (src/main.tests,
   test/sweep.sh), that a trim of zero is the same as none (test/trims.sh), and that a trim leaves the
-  winner as it was where there's accuracy to spare (src/unsegmented.tests, src/budget.tests).
+  winner as it was where there's accuracy to spare (src/unsegmented.tests, src/search.tests).
 - That what's said about a trim matches the C that's printed with it and without it, for 64 requests
   (test/notices.sh).
 - That a run ends within five seconds on four cores. slow/timing.sh tries the slowest kind known, and

@@ -2,7 +2,7 @@
 import cli
 import io
 import ./accuracy { Degrees, Trim }
-import ./budget { TableBytes, choice }
+import ./search { TableBytes, choice }
 import ./calibration
 import ./cost
 import ./listing
@@ -80,7 +80,7 @@ fn answer(ranking: Ranking, tolerance: Degrees, allowed: TableBytes, trim: Trim)
   claim never uses Stderr except [io.print_error]
   claim Log.line.calls.size == if result == 0 { 0 } else { 1 }
 
-  found = budget.cheapest(ranking, tolerance, allowed, trim)
+  found = search.cheapest(ranking, tolerance, allowed, trim)
   code = match found {
     some(winner) => print(report(winner, tolerance, trim))
     none => io.report(1, "pyrofit: no routine was found within {tolerance} °C")
@@ -88,7 +88,7 @@ fn answer(ranking: Ranking, tolerance: Degrees, allowed: TableBytes, trim: Trim)
 
   // With no trim there's nothing to compare, and so no second search.
   if code == 3 or trim == 0 { return code }
-  if budget.cheapest(ranking, tolerance, allowed, 0) is some(other) {
+  if search.cheapest(ranking, tolerance, allowed, 0) is some(other) {
     notice.tell_changes(other.routine, found?.routine)
   }
 
@@ -146,7 +146,7 @@ spec fn is_right_answer(
     is_report_of(text, found, tolerance, trim)
       and chosen is some(before)
       and calibration.is_trimmed(found.routine, before, trim)
-      and budget.is_acceptable(found, tolerance, allowed, trim)
+      and search.is_acceptable(found, tolerance, allowed, trim)
   }
 }
 

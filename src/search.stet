@@ -1,4 +1,5 @@
-// Spends a budget of table bytes: looks for a segmented routine that beats the unsegmented search.
+// The way into the whole search. It finds the cheapest routine with no tables (unsegmented.stet),
+// and then, if tables are allowed, looks for a segmented one that beats it.
 import ./accuracy { Degrees, Trim, Worst, is_true_worst, is_within }
 import ./calibration { is_within_once_trimmed, trimmed }
 import ./cost { exact_cycles, exact_table_bytes, is_as_cheap }
@@ -12,7 +13,7 @@ pub type TableBytes = Int where 0 <= it <= 65_536
 
 // The curve is steepest and bends most at its cold end. So with no trim, nearly every routine that
 // fails does so on one of this many readings.
-const troublesome_count = 32_768
+const coldest_count = 32_768
 
 pub fn cheapest(ranking: Ranking, tolerance: Degrees, allowed: TableBytes, trim: Trim) -> Found? {
   claim if result is some(found) { is_acceptable(found, tolerance, allowed, trim) }
@@ -31,11 +32,11 @@ pub fn cheapest(ranking: Ranking, tolerance: Degrees, allowed: TableBytes, trim:
 
   // Fitting the segments takes longer than most unsegmented searches.
   if allowed == 0 { return rival }
-  first_to_beat(rival?.routine, segments.cheapest_first(), tolerance, allowed, trim) else rival
+  segmented_winner(rival?.routine, segments.cheapest_first(), tolerance, allowed, trim) else rival
 }
 
 // The rival has no tables, so it wins a tie in cycles.
-fn first_to_beat(
+fn segmented_winner(
   rival: Routine?,
   take ranked: List<Routine>,
   tolerance: Degrees,
@@ -43,7 +44,7 @@ fn first_to_beat(
   trim: Trim,
 ) -> Found? {
   claim if result is some(found) { is_acceptable(found, tolerance, allowed, trim) }
-  claim is_made_from(result, first_winner(rival, old ranked, tolerance, allowed, trim), trim)
+  claim is_made_from(result, first_to_beat(rival, old ranked, tolerance, allowed, trim), trim)
 
   var learned = List<Reading>()
   for candidate in take ranked {
@@ -74,7 +75,7 @@ fn worst_if_within(
     if not accuracy.is_within_at(tolerance, routine, trim, reading) { return none }
   }
 
-  for reading in 0..troublesome_count {
+  for reading in 0..coldest_count {
     if not accuracy.is_within_at(tolerance, routine, trim, reading) { return none }
   }
 
@@ -105,10 +106,10 @@ pub spec fn choice(
   trim: Trim,
 ) -> Routine? {
   rival = unsegmented.winning_offer(ranking, tolerance, trim)?.routine
-  first_winner(rival, ranked, tolerance, allowed, trim) else rival
+  first_to_beat(rival, ranked, tolerance, allowed, trim) else rival
 }
 
-spec fn first_winner(
+spec fn first_to_beat(
   rival: Routine?,
   ranked: [Routine],
   tolerance: Degrees,

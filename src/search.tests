@@ -36,7 +36,7 @@ test "a routine with no tables wins a tie in cycles" {
   expect cost.price(find(33.744625, 64).routine) == (17, 64, 1)
 }
 
-test "a routine that gets past the troublesome readings can still fail on the last" {
+test "a routine that gets past the coldest readings can still fail on the last" {
   stages = List.filled(2, Stage { width: :wide, coefficient: 0 })
   excess = each(i32(0), 1)
   tables: List<List<i32>> = [[1000 << 20, i32.max_value() - 262_143 + excess], [0, 1]]
