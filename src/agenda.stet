@@ -1,29 +1,22 @@
 // Shares out the rounds of a search, and keeps track of which start has won.
-import ./accuracy { Degrees, Trim }
 import ./refine { Passed, Refinement, outcome }
 import ./starts { Start }
+import ./target { Target }
 
 // One start's next round. Its rank is its place in order of cost.
-pub type Job {
-  rank: Size,
-  start: Start,
-  tolerance: Degrees,
-  trim: Trim,
-  refinement: Refinement? = none,
-}
+pub type Job { rank: Size, start: Start, target: Target, refinement: Refinement? = none }
 
 pub fn Job.advanced(take self) -> Job {
-  var refinement = take @refinement else Refinement.new(@start, @tolerance, @trim)
+  var refinement = take @refinement else Refinement.new(@start, @target)
   refinement.advance()
-  Job { rank: @rank, start: @start, tolerance: @tolerance, trim: @trim, refinement }
+  Job { rank: @rank, start: @start, target: @target, refinement }
 }
 
 // Rounds may end in any order. Every rank below `end` is refined to its finish, so the winner is
 // the one that taking them in turn would find.
 pub type Agenda {
   pub readonly starts: List<Start>,
-  pub readonly tolerance: Degrees,
-  pub readonly trim: Trim,
+  pub readonly target: Target,
   pub readonly begun: Size = 0,
   pub readonly end: Size,  // No rank from here on can win.
   pub readonly winner: Passed? = none,
@@ -35,32 +28,30 @@ pub type Agenda {
   claim if @winner is none {
     @end == @starts.size
   } else {
-    @end > 0 and outcome(@starts[@end - 1], @tolerance, @trim) is not none
+    @end > 0 and outcome(@starts[@end - 1], @target) is not none
   }
   // A finished rank has either failed, or is the winner.
   claim every rank in 0..@end {
     if @is_finished[rank] {
-      outcome(@starts[rank], @tolerance, @trim) == if rank == @end - 1 { @winner } else { none }
+      outcome(@starts[rank], @target) == if rank == @end - 1 { @winner } else { none }
     }
   }
 
-pub fn Agenda.new(starts: [Start], tolerance: Degrees, trim: Trim) -> Agenda {
-  Agenda { starts, tolerance, trim, end: starts.size, is_finished: List.filled(starts.size, false) }
+pub fn Agenda.new(starts: [Start], target: Target) -> Agenda {
+  Agenda { starts, target, end: starts.size, is_finished: List.filled(starts.size, false) }
 }
 
 pub fn Agenda.next(edit self) -> Job? {
   if @paused.find_min_by(job => job.rank) is some(at) { return @paused.swap_remove(at) }
   if @begun >= @end { return none }
   @begun += 1
-  Job { rank: @begun - 1, start: @starts[@begun - 1], tolerance: @tolerance, trim: @trim }
+  Job { rank: @begun - 1, start: @starts[@begun - 1], target: @target }
 }
 
 pub fn Agenda.record(edit self, take job: Job) {
   if job.rank >= @end { return }
   refinement = job.refinement else panic("a job that has run has a refinement")
-  if refinement.start != @starts[job.rank]
-      or refinement.tolerance != @tolerance
-      or refinement.trim != @trim {
+  if refinement.start != @starts[job.rank] or refinement.target != @target {
     panic("a job comes back to the agenda that gave it out")
   }
 
@@ -74,13 +65,13 @@ pub fn Agenda.record(edit self, take job: Job) {
 }
 
 pub fn Agenda.is_settled(self) -> Bool {
-  claim if result { @winner == first_outcome(@starts, @tolerance, @trim) }
+  claim if result { @winner == first_outcome(@starts, @target) }
 
   @is_finished[..@end].all(is_finished => is_finished)
 }
 
 // What taking the starts in turn would find.
-pub spec fn first_outcome(starts: [Start], tolerance: Degrees, trim: Trim) -> Passed? {
+pub spec fn first_outcome(starts: [Start], target: Target) -> Passed? {
   start = starts.first() else return none
-  outcome(start, tolerance, trim) else first_outcome(starts[1..], tolerance, trim)
+  outcome(start, target) else first_outcome(starts[1..], target)
 }

@@ -2,6 +2,7 @@
 // with rounds that overlap. The proof says who wins a settled agenda, but not that one ever
 // settles.
 import random
+import ./accuracy { Degrees, Trim }
 import ./prices
 
 // Which of the running rounds ends next.
@@ -36,9 +37,9 @@ fn work_through(take agenda: Agenda, at_once: Int, order: Order, edit rounds: Ro
   }
 }
 
-fn first_in_turn(starts: [Start], tolerance: Degrees, edit rounds: Rounds, trim: Trim) -> Passed? {
+fn first_in_turn(starts: [Start], target: Target, edit rounds: Rounds) -> Passed? {
   for rank, start in starts {
-    var job = Job { rank, start, tolerance, trim }, round = 0
+    var job = Job { rank, start, target }, round = 0
     while job.refinement?.is_finished != true {
       job = rounds.result_of(job, round)
       round += 1
@@ -69,13 +70,14 @@ test "rounds may end in any order, where a trim fails some of the starts" {
 
 fn check_orders(tolerance: Degrees, trim: Trim = 0) {
   hopeful = starts.ranking.cheapest_first.filter(start => refine.is_hopeful(start, tolerance))
+  target = Target { tolerance, trim }
   var rounds = Rounds {}
-  expected = first_in_turn(hopeful, tolerance, edit rounds, trim)
+  expected = first_in_turn(hopeful, target, edit rounds)
   var orders: List<Order> = [:oldest, :newest, :cheapest, :costliest]
   for seed in 0..6 { orders.push(:shuffled(u64(tolerance.units + seed))) }
   for order in orders {
     for at_once in [2, 3, 8] {
-      agenda = work_through(Agenda.new(hopeful, tolerance, trim), at_once, order, edit rounds)
+      agenda = work_through(Agenda.new(hopeful, target), at_once, order, edit rounds)
       expect agenda.is_settled() and agenda.winner == expected
     }
   }

@@ -12,6 +12,7 @@ import ./unsegmented { Found }
 import ./segments
 import ./sensor
 import ./starts { Ranking }
+import ./target { Target }
 
 // Prints the cheapest integer routine that it can find for turning a pyrometer's readings into
 // temperatures. Exits with 1 if none is within the tolerance.
@@ -37,12 +38,12 @@ fn run(ranking: Ranking) -> u8 {
   claim io.write_stdout.calls.size == if result == 1 or result == 2 { 0 } else { 1 }
 
   claim cli.read<Options> called and answer.calls.size <= 1
-  claim before answer(_, _, _, _) { cli.read<Options> returned _ }
+  claim before answer(_, _, _) { cli.read<Options> returned _ }
   claim after cli.read<Options>(_, _, _, _, _) returned options {
-    any answer(_, tolerance, allowed, trim) returned code {
-      tolerance == options.tolerance
+    any answer(_, target, allowed) returned code {
+      target.tolerance == options.tolerance
+        and target.trim == options.trim
         and allowed == options.table_bytes
-        and trim == options.trim
         and result == code
     }
   }
@@ -52,18 +53,19 @@ fn run(ranking: Ranking) -> u8 {
     return print(e.help.map(line => "{line}\n").join(""))
   }
 
-  answer(ranking, options.tolerance, options.table_bytes, options.trim)
+  target = Target { tolerance: options.tolerance, trim: options.trim }
+  answer(ranking, target, options.table_bytes)
 }
 
 // Prints the routine or the refusal, and then any notices about the trim. Returns the exit code.
-fn answer(ranking: Ranking, tolerance: Degrees, allowed: TableBytes, trim: Trim) -> u8 {
-  spec chosen = choice(ranking, segments.cheapest_first(), tolerance, allowed, trim)
-  spec untrimmed = choice(ranking, segments.cheapest_first(), tolerance, allowed, 0)
+fn answer(ranking: Ranking, target: Target, allowed: TableBytes) -> u8 {
+  spec chosen = choice(ranking, segments.cheapest_first(), target, allowed)
+  spec untrimmed = choice(ranking, segments.cheapest_first(), Target { ..target, trim: 0 }, allowed)
   claim never uses Stdout except [io.write_stdout]
   claim (result == 1) == (chosen is none)
   claim if result == 1 { io.write_stdout never called and io.report called }
   claim if result == 0 {
-    io.printed() is some(text) and is_right_answer(text, chosen, tolerance, allowed, trim)
+    io.printed() is some(text) and is_right_answer(text, chosen, target, allowed)
   }
 
   claim result <= 1 or (result == 3 and io.write_stdout failed io.Error)
@@ -80,15 +82,15 @@ fn answer(ranking: Ranking, tolerance: Degrees, allowed: TableBytes, trim: Trim)
   claim never uses Stderr except [io.print_error]
   claim Log.line.calls.size == if result == 0 { 0 } else { 1 }
 
-  found = search.cheapest(ranking, tolerance, allowed, trim)
+  found = search.cheapest(ranking, target, allowed)
   code = match found {
-    some(winner) => print(report(winner, tolerance, trim))
-    none => io.report(1, "pyrofit: no routine was found within {tolerance} °C")
+    some(winner) => print(report(winner, target))
+    none => io.report(1, "pyrofit: no routine was found within {target.tolerance} °C")
   }
 
   // With no trim there's nothing to compare, and so no second search.
-  if code == 3 or trim == 0 { return code }
-  if search.cheapest(ranking, tolerance, allowed, 0) is some(other) {
+  if code == 3 or target.trim == 0 { return code }
+  if search.cheapest(ranking, Target { ..target, trim: 0 }, allowed) is some(other) {
     notice.tell_changes(other.routine, found?.routine)
   }
 
@@ -101,19 +103,19 @@ fn print(text: Str) -> u8 {
   0
 }
 
-fn report(found: Found, tolerance: Degrees, trim: Trim) -> Text {
-  claim is_report_of(result, found, tolerance, trim)
+fn report(found: Found, target: Target) -> Text {
+  claim is_report_of(result, found, target)
 
-  figures(found, tolerance, trim) + listing.c_source(found.routine)
+  figures(found, target) + listing.c_source(found.routine)
 }
 
-fn figures(found: Found, tolerance: Degrees, trim: Trim) -> Text {
-  claim result == exact_figures(found, tolerance, trim)
+fn figures(found: Found, target: Target) -> Text {
+  claim result == exact_figures(found, target)
 
   """
     // Degree:      {found.routine.degree()}
     {table_figures(found.routine)}// Cost:        {cost.cycles(found.routine).with_noun("cycle")}
-    {trim_figure(trim)}// Tolerance:   {tolerance} C
+    {trim_figure(target.trim)}// Tolerance:   {target.tolerance} C
     // Worst error: {found.worst.error} C, at reading {found.worst.reading}
     // All {sensor.reading_count} readings were checked, and no value overflows on any of them.\n\n
     """
@@ -135,40 +137,33 @@ fn trim_figure(trim: Trim) -> Text {
 
 // The text gives the search's choice with the trim folded in, which is within the tolerance and the
 // budget, and its true worst error.
-spec fn is_right_answer(
-  text: [u8],
-  chosen: Routine?,
-  tolerance: Degrees,
-  allowed: Int,
-  trim: Trim,
-) -> Bool {
+spec fn is_right_answer(text: [u8], chosen: Routine?, target: Target, allowed: Int) -> Bool {
   any found: Found {
-    is_report_of(text, found, tolerance, trim)
+    is_report_of(text, found, target)
       and chosen is some(before)
-      and calibration.is_trimmed(found.routine, before, trim)
-      and search.is_acceptable(found, tolerance, allowed, trim)
+      and calibration.is_trimmed(found.routine, before, target.trim)
+      and search.is_acceptable(found, target, allowed)
   }
 }
 
-spec fn is_report_of(text: [u8], found: Found, tolerance: Degrees, trim: Trim) -> Bool {
+spec fn is_report_of(text: [u8], found: Found, target: Target) -> Bool {
   any source: Text {
-    text == exact_figures(found, tolerance, trim) + source
-      and listing.is_listing_of(source, found.routine)
+    text == exact_figures(found, target) + source and listing.is_listing_of(source, found.routine)
   }
 }
 
-spec fn exact_figures(found: Found, tolerance: Degrees, trim: Trim) -> [u8] {
+spec fn exact_figures(found: Found, target: Target) -> [u8] {
   cycles = cost.exact_cycles(found.routine)
   degree_line = "// Degree:      ".bytes + signed_decimal(found.routine.stages.size - 1) + "\n"
   cost_line = "// Cost:        ".bytes
     + decimal_with_commas(cycles)
     + if cycles == 1 { " cycle\n" } else { " cycles\n" }
-  trim_line: Text = if trim == 0 { "" } else { "// Trim:        {trim} C\n" }
+  trim_line: Text = if target.trim == 0 { "" } else { "// Trim:        {target.trim} C\n" }
   degree_line
     + exact_table_figures(found.routine)
     + cost_line
     + trim_line
-    + "// Tolerance:   {tolerance} C\n"
+    + "// Tolerance:   {target.tolerance} C\n"
     + "// Worst error: {found.worst.error} C, at reading {found.worst.reading}\n"
     + "// All 1048576 readings were checked, and no value overflows on any of them.\n\n"
 }

@@ -6,14 +6,15 @@
 //
 // The trim only decides which candidates pass. They're nudged, scanned and compared without it, so
 // that it changes the other coefficients no more than it has to.
-import ./accuracy { Degrees, ErrorTicks, Trim, Worst, is_true_worst }
-import ./calibration { is_within_once_trimmed, trimmed }
+import ./accuracy { Degrees, ErrorTicks, Worst, is_true_worst }
+import ./calibration { trimmed }
 import ./cost { exact_cycles }
 import ./nudge
 import ./routine { Routine }
 import ./scan { Peak }
 import ./sensor { Reading, max_ticks, tick_bits }
 import ./starts { Start, is_priced_as }
+import ./target { Target, is_as_loose }
 import ./trouble { Trouble }
 
 // Nudging doesn't win back half of an error, so a routine that's further out isn't worth the time.
@@ -45,15 +46,15 @@ fn least_error(start: Start) -> ErrorTicks {
 
 // Returns the start's own routine, if it's within the tolerance. Nudges only see the troublesome
 // readings, so they can make a routine worse on the others, or make it overflow there.
-fn unnudged(start: Start, tolerance: Degrees, trim: Trim) -> Passed? {
-  claim result == if_within(tolerance, start.routine(), trim)
+fn unnudged(start: Start, target: Target) -> Passed? {
+  claim result == if_passing(start.routine(), target)
 
   routine = start.routine()
 
   // The scan is much quicker than the audit, and one reading is enough to rule a routine out.
   suspect = if scan.peaks(routine) is some(peaks) { highest(peaks).reading } else { 0 }
-  var worst = try trimmed_worst(routine, suspect, tolerance, trim)
-  if trim != 0 {
+  var worst = try trimmed_worst(routine, suspect, target)
+  if target.trim != 0 {
     worst =
       accuracy.audit(routine, suspect) else panic("no start is close to overflowing its result")
   }
@@ -64,14 +65,14 @@ fn unnudged(start: Start, tolerance: Degrees, trim: Trim) -> Passed? {
 }
 
 // Returns the routine's worst error once it's trimmed, if that's within the tolerance.
-fn trimmed_worst(routine: Routine, suspect: Reading, tolerance: Degrees, trim: Trim) -> Worst? {
-  claim (result is not none) == is_within_once_trimmed(tolerance, routine, trim)
-  claim if trim == 0 and result is some(worst) { is_true_worst(worst, routine, 0) }
+fn trimmed_worst(routine: Routine, suspect: Reading, target: Target) -> Worst? {
+  claim (result is not none) == target.is_met_by(routine)
+  claim if target.trim == 0 and result is some(worst) { is_true_worst(worst, routine, 0) }
 
-  after = try trimmed(routine, trim)
-  if not accuracy.is_within_at(tolerance, after, trim, suspect) { return none }
-  worst = try accuracy.audit(after, suspect, trim)
-  if worst.error <= tolerance { worst } else { none }
+  after = try trimmed(routine, target.trim)
+  if not accuracy.is_within_at(target.tolerance, after, target.trim, suspect) { return none }
+  worst = try accuracy.audit(after, suspect, target.trim)
+  if worst.error <= target.tolerance { worst } else { none }
 }
 
 // The error is the worst on the troublesome readings.
@@ -104,11 +105,11 @@ fn Candidate.scan(edit self) -> Reading? {
 
 // Judges a candidate that's just been scanned. A trim seldom comes to a whole number of the
 // result's units, so it can raise or lower the error that the scan found.
-fn Candidate.passes(self, suspect: Reading, tolerance: Degrees, trim: Trim) -> Bool {
-  claim result == is_passing(self, tolerance, trim)
+fn Candidate.passes(self, suspect: Reading, target: Target) -> Bool {
+  claim result == is_passing(self, target)
 
-  if trim == 0 { return is_tolerable(@error, tolerance) }
-  trimmed_worst(@routine, suspect, tolerance, trim) is not none
+  if target.trim == 0 { return is_tolerable(@error, target.tolerance) }
+  trimmed_worst(@routine, suspect, target) is not none
 }
 
 fn highest(peaks: [Peak]) -> Peak {
@@ -117,40 +118,35 @@ fn highest(peaks: [Peak]) -> Peak {
 
 pub type Refinement {
   pub readonly start: Start,
-  pub readonly tolerance: Degrees,
-  pub readonly trim: Trim,
+  pub readonly target: Target,
   candidate: Candidate,
   scans: Size = 0,
   pub readonly is_finished: Bool = false,
   pub readonly best: Passed?,  // the most accurate routine that has passed, nudged or not
 }
   // However it's paused and resumed, it ends with the start's outcome.
-  claim outcome(@start, @tolerance, @trim)
-    == if @is_finished {
-      @best
-    } else {
-      best_after(@candidate, @best, max_scans - @scans, @tolerance, @trim)
-    }
+  claim outcome(@start, @target)
+    == if @is_finished { @best } else { best_after(@candidate, @best, max_scans - @scans, @target) }
   claim @is_finished or @scans < max_scans
-  claim @best is none or outcome(@start, @tolerance, @trim) is not none
+  claim @best is none or outcome(@start, @target) is not none
 
-pub fn Refinement.new(start: Start, tolerance: Degrees, trim: Trim) -> Refinement {
-  claim result.start == start and result.tolerance == tolerance and result.trim == trim
+pub fn Refinement.new(start: Start, target: Target) -> Refinement {
+  claim result.start == start and result.target == target
 
   candidate = Candidate.of(start)
-  Refinement { start, tolerance, trim, candidate, best: unnudged(start, tolerance, trim) }
+  Refinement { start, target, candidate, best: unnudged(start, target) }
 }
 
 // Runs one round.
 pub fn Refinement.advance(edit self) {
-  claim @start == old @start and @tolerance == old @tolerance and @trim == old @trim
+  claim @start == old @start and @target == old @target
 
   if @is_finished { return }
   @candidate.nudge()
   prove identical(nudged(old @candidate), some(@candidate))
   hoped_for = @candidate.error
   spec before = @candidate
-  if not is_worth_scanning(hoped_for, @tolerance) {
+  if not is_worth_scanning(hoped_for, @target.tolerance) {
     @is_finished = true
     return
   }
@@ -162,7 +158,7 @@ pub fn Refinement.advance(edit self) {
 
   prove identical(scanned(before), some((@candidate, reading)))
   error = @candidate.error
-  if error < (@best?.error else Int.max_value()) and @candidate.passes(reading, @tolerance, @trim) {
+  if error < (@best?.error else Int.max_value()) and @candidate.passes(reading, @target) {
     @best = Passed { routine: @candidate.routine, error, reading }
   }
 
@@ -181,49 +177,42 @@ fn is_tolerable(error: ErrorTicks, tolerance: Degrees) -> Bool {
 // The rest of this file says what refining a start comes to, if it's run to its end. It takes the
 // nudges and the scans as they are, and relies only on their not being told the tolerance.
 
-pub spec fn outcome(start: Start, tolerance: Degrees, trim: Trim) -> Passed? {
+pub spec fn outcome(start: Start, target: Target) -> Passed? {
   opaque
 
-  rounded = if_within(tolerance, start.routine(), trim)
+  rounded = if_passing(start.routine(), target)
   first = first_candidate(start) else return rounded
-  best_after(first, rounded, max_scans, tolerance, trim)
+  best_after(first, rounded, max_scans, target)
 }
 
-spec fn if_within(tolerance: Degrees, routine: Routine, trim: Trim) -> Passed? {
-  if not is_within_once_trimmed(tolerance, routine, trim) { return none }
+spec fn if_passing(routine: Routine, target: Target) -> Passed? {
+  if not target.is_met_by(routine) { return none }
   reading = accuracy.first_worst(routine, sensor.reading_count - 1)
-  proof calibration.untrimmed_error_fits(tolerance, routine, trim, reading)
+  proof calibration.untrimmed_error_fits(target.tolerance, routine, target.trim, reading)
   Passed { routine, error: accuracy.exact_error(routine, 0, reading) / 1_000_000, reading }
 }
 
-spec fn is_passing(candidate: Candidate, tolerance: Degrees, trim: Trim) -> Bool {
-  if trim == 0 { return is_tolerable(candidate.error, tolerance) }
-  is_within_once_trimmed(tolerance, candidate.routine, trim)
+spec fn is_passing(candidate: Candidate, target: Target) -> Bool {
+  if target.trim == 0 { return is_tolerable(candidate.error, target.tolerance) }
+  target.is_met_by(candidate.routine)
 }
 
-spec fn best_after(
-  candidate: Candidate,
-  best: Passed?,
-  rounds: Int,
-  tolerance: Degrees,
-  trim: Trim,
-) -> Passed? {
+spec fn best_after(candidate: Candidate, best: Passed?, rounds: Int, target: Target) -> Passed? {
   decreases rounds
   claim best is none or result is not none
 
   if rounds <= 0 { return best }
   hope = nudged(candidate) else return best
-  if not is_worth_scanning(hope.error, tolerance) { return best }
+  if not is_worth_scanning(hope.error, target.tolerance) { return best }
   (next, reading) = scanned(hope) else return best
-  is_better =
-    is_passing(next, tolerance, trim) and (best is not some(known) or next.error < known.error)
+  is_better = is_passing(next, target) and (best is not some(known) or next.error < known.error)
   kept = if is_better {
     some(Passed { routine: next.routine, error: next.error, reading })
   } else {
     best
   }
 
-  if next.error == hope.error { kept } else { best_after(next, kept, rounds - 1, tolerance, trim) }
+  if next.error == hope.error { kept } else { best_after(next, kept, rounds - 1, target) }
 }
 
 // These three only put the steps in a form that a claim can call. To a proof, each is also none if
@@ -248,51 +237,35 @@ spec fn are_alike(a: Routine, b: Routine) -> Bool {
     and a.segment_bits == b.segment_bits
 }
 
-pub proof fn cost_is_kept(start: Start, tolerance: Degrees, trim: Trim) {
-  claim if outcome(start, tolerance, trim) is some(passed) { is_priced_as(passed.routine, start) }
+pub proof fn cost_is_kept(start: Start, target: Target) {
+  claim if outcome(start, target) is some(passed) { is_priced_as(passed.routine, start) }
 
   if first_candidate(start) is some(first) {
-    rounds_keep_cost(first, if_within(tolerance, start.routine(), trim), max_scans, tolerance, trim)
+    rounds_keep_cost(first, if_passing(start.routine(), target), max_scans, target)
   }
 }
 
-proof fn rounds_keep_cost(
-  candidate: Candidate,
-  best: Passed?,
-  rounds: Int,
-  tolerance: Degrees,
-  trim: Trim,
-) {
+proof fn rounds_keep_cost(candidate: Candidate, best: Passed?, rounds: Int, target: Target) {
   require if best is some(known) { are_alike(known.routine, candidate.routine) }
-  claim if best_after(candidate, best, rounds, tolerance, trim) is some(passed) {
+  claim if best_after(candidate, best, rounds, target) is some(passed) {
     are_alike(passed.routine, candidate.routine)
   }
 }
 
-pub proof fn rounding_is_enough(start: Start, tolerance: Degrees, trim: Trim) {
-  claim if is_within_once_trimmed(tolerance, start.routine(), trim) {
-    outcome(start, tolerance, trim) is not none
-  }
+pub proof fn rounding_is_enough(start: Start, target: Target) {
+  claim if target.is_met_by(start.routine()) { outcome(start, target) is not none }
 }
 
-pub proof fn looser_still_passes(start: Start, tight: Degrees, loose: Degrees, trim: Trim) {
-  require tight <= loose
-  claim if is_hopeful(start, tight) { is_hopeful(start, loose) }
-  claim outcome(start, tight, trim) is none or outcome(start, loose, trim) is not none
+pub proof fn looser_still_passes(start: Start, tight: Target, loose: Target) {
+  require is_as_loose(loose, tight)
+  claim if is_hopeful(start, tight.tolerance) { is_hopeful(start, loose.tolerance) }
+  claim outcome(start, tight) is none or outcome(start, loose) is not none
 
-  if first_candidate(start) is some(first) {
-    looser_goes_as_far(first, max_scans, tight, loose, trim)
-  }
+  if first_candidate(start) is some(first) { looser_goes_as_far(first, max_scans, tight, loose) }
 }
 
-proof fn looser_goes_as_far(
-  candidate: Candidate,
-  rounds: Int,
-  tight: Degrees,
-  loose: Degrees,
-  trim: Trim,
-) {
-  require tight <= loose
-  claim best_after(candidate, none, rounds, tight, trim) is none
-    or best_after(candidate, none, rounds, loose, trim) is not none
+proof fn looser_goes_as_far(candidate: Candidate, rounds: Int, tight: Target, loose: Target) {
+  require is_as_loose(loose, tight)
+  claim best_after(candidate, none, rounds, tight) is none
+    or best_after(candidate, none, rounds, loose) is not none
 }

@@ -1,8 +1,10 @@
+import ./accuracy { Degrees, Trim }
 import ./plain
 import ./routine { Stage }
 
 fn find(tolerance: Degrees, allowed: TableBytes, trim: Trim = 0) -> Found {
-  cheapest(starts.ranking, tolerance, allowed, trim) else panic("nothing is within {tolerance}")
+  cheapest(starts.ranking, Target { tolerance, trim }, allowed)
+    else panic("nothing is within {tolerance}")
 }
 
 test "it does as well as the ticket's plain fits" {
@@ -42,8 +44,9 @@ test "a routine that gets past the coldest readings can still fail on the last" 
   tables: List<List<i32>> = [[1000 << 20, i32.max_value() - 262_143 + excess], [0, 1]]
   routine = Routine { input: :wide, stages, segment_bits: 1, tables }
   var learned = List<Reading>()
-  expect (worst_if_within(1000, routine, 0, edit learned) is none) == (excess > 0)
-  expect worst_if_within(400, routine, 0, edit learned) is none
+  expect (worst_if_within(Target { tolerance: 1000 }, routine, edit learned) is none)
+    == (excess > 0)
+  expect worst_if_within(Target { tolerance: 400 }, routine, edit learned) is none
 }
 
 test "a trim goes into every entry of the constant term's table, and no other" {
@@ -71,8 +74,9 @@ test "the reading that fails an audit is learned, and spares the next one" {
   halves = Routine { input: :narrow, stages, segment_bits: 1, tables: [[16_000, 23_212]] }
   var learned = List<Reading>()
   for _ in 0..2 {
-    expect worst_if_within(301, halves, 0, edit learned) is none and learned == [524_287]
+    expect worst_if_within(Target { tolerance: 301 }, halves, edit learned) is none
+      and learned == [524_287]
   }
 
-  expect worst_if_within(302, halves, 0, edit learned) is not none
+  expect worst_if_within(Target { tolerance: 302 }, halves, edit learned) is not none
 }

@@ -1,13 +1,14 @@
 // The first half of the search: finds the cheapest routine with no tables that's within a
 // tolerance.
 import parallel
-import ./accuracy { Degrees, Trim, Worst, is_true_worst, is_within }
+import ./accuracy { Trim, Worst, is_true_worst, is_within }
 import ./agenda { Agenda, first_outcome }
-import ./calibration { is_within_once_trimmed, trimmed }
+import ./calibration { trimmed }
 import ./cost { is_as_cheap }
 import ./refine { Passed, outcome }
 import ./routine { Routine }
 import ./starts { Ranking, Start }
+import ./target { Target, is_as_loose }
 
 // Any that run beyond the one that passes are wasted, so more would seldom help.
 const max_running = 8
@@ -15,33 +16,32 @@ const max_running = 8
 // The routine has the trim folded in.
 pub data Found { routine: Routine, worst: Worst }
 
-pub fn winner(ranking: Ranking, tolerance: Degrees, trim: Trim) -> Found? {
+pub fn winner(ranking: Ranking, target: Target) -> Found? {
   claim if result is some(found) {
-    is_within(tolerance, found.routine, trim)
-      and is_true_worst(found.worst, found.routine, trim)
-      and found.worst.error <= tolerance
+    is_within(target.tolerance, found.routine, target.trim)
+      and is_true_worst(found.worst, found.routine, target.trim)
+      and found.worst.error <= target.tolerance
   }
 
-  // The answer depends on the tolerance and the trim alone, and not on the order in which rounds
-  // end.
-  claim is_made_from(result, winning_offer(ranking, tolerance, trim)?.routine, trim)
+  // The answer depends on the target alone, and not on the order in which rounds end.
+  claim is_made_from(result, winning_offer(ranking, target)?.routine, target.trim)
 
-  passed = try first_to_pass(ranking, tolerance, trim)
-  routine =
-    trimmed(passed.routine, trim) else panic("the search chose a routine with no room for the trim")
-  worst = accuracy.audit(routine, passed.reading, trim)
+  passed = try first_to_pass(ranking, target)
+  routine = trimmed(passed.routine, target.trim)
+    else panic("the search chose a routine with no room for the trim")
+  worst = accuracy.audit(routine, passed.reading, target.trim)
     else panic("the search chose a routine that overflows")
-  if worst.error > tolerance { panic("the search chose a routine that's out of tolerance") }
+  if worst.error > target.tolerance { panic("the search chose a routine that's out of tolerance") }
   Found { routine, worst }
 }
 
 // Refines the starts in order of cost, several at once. Degrees are mixed, since a higher one wins
 // if its spare accuracy lets it use narrower arithmetic.
-fn first_to_pass(ranking: Ranking, tolerance: Degrees, trim: Trim) -> Passed? {
-  claim result == winning_offer(ranking, tolerance, trim)
+fn first_to_pass(ranking: Ranking, target: Target) -> Passed? {
+  claim result == winning_offer(ranking, target)
 
-  hopeful = ranking.cheapest_first.filter(start => refine.is_hopeful(start, tolerance))
-  var agenda = Agenda.new(hopeful, tolerance, trim)
+  hopeful = ranking.cheapest_first.filter(start => refine.is_hopeful(start, target.tolerance))
+  var agenda = Agenda.new(hopeful, target)
 
   // The cheapest start often passes in its first round. If it does, there's no other to run, and
   // starting the threads would take longer than the search.
@@ -60,14 +60,11 @@ fn first_to_pass(ranking: Ranking, tolerance: Degrees, trim: Trim) -> Passed? {
   }
 
   // A proof can't see into `work_through`, so what it's trusted to do is checked.
-  if agenda.starts != hopeful
-      or agenda.tolerance != tolerance
-      or agenda.trim != trim
-      or not agenda.is_settled() {
+  if agenda.starts != hopeful or agenda.target != target or not agenda.is_settled() {
     panic("the search stopped before it had finished")
   }
 
-  proof hopeless_are_skipped(ranking.cheapest_first, tolerance, trim)
+  proof hopeless_are_skipped(ranking.cheapest_first, target)
   agenda.winner
 }
 
@@ -80,110 +77,91 @@ pub spec fn is_made_from(found: Found?, chosen: Routine?, trim: Trim) -> Bool {
 }
 
 // The routine that wins, before it's trimmed.
-pub spec fn winning_offer(ranking: Ranking, tolerance: Degrees, trim: Trim) -> Passed? {
-  first_offer(ranking.cheapest_first, tolerance, trim)
+pub spec fn winning_offer(ranking: Ranking, target: Target) -> Passed? {
+  first_offer(ranking.cheapest_first, target)
 }
 
 // What the search gets from one start.
-spec fn offer(start: Start, tolerance: Degrees, trim: Trim) -> Passed? {
-  if refine.is_hopeful(start, tolerance) { outcome(start, tolerance, trim) } else { none }
+spec fn offer(start: Start, target: Target) -> Passed? {
+  if refine.is_hopeful(start, target.tolerance) { outcome(start, target) } else { none }
 }
 
-spec fn first_offer(ranked: [Start], tolerance: Degrees, trim: Trim) -> Passed? {
+spec fn first_offer(ranked: [Start], target: Target) -> Passed? {
   start = ranked.first() else return none
-  offer(start, tolerance, trim) else first_offer(ranked[1..], tolerance, trim)
+  offer(start, target) else first_offer(ranked[1..], target)
 }
 
 // A tolerance is refused exactly when no start offers a routine.
-pub proof fn refuses_if_nothing_passes(ranking: Ranking, tolerance: Degrees, trim: Trim) {
-  claim (winning_offer(ranking, tolerance, trim) is none)
-    == every start in ranking.cheapest_first { offer(start, tolerance, trim) is none }
+pub proof fn refuses_if_nothing_passes(ranking: Ranking, target: Target) {
+  claim (winning_offer(ranking, target) is none)
+    == every start in ranking.cheapest_first { offer(start, target) is none }
 
-  first_offer_is_found(ranking.cheapest_first, tolerance, trim)
+  first_offer_is_found(ranking.cheapest_first, target)
 }
 
-pub proof fn winner_has_no_tables(ranking: Ranking, tolerance: Degrees, trim: Trim) {
-  claim if winning_offer(ranking, tolerance, trim) is some(chosen) {
-    chosen.routine.segment_bits == 0
-  }
+pub proof fn winner_has_no_tables(ranking: Ranking, target: Target) {
+  claim if winning_offer(ranking, target) is some(chosen) { chosen.routine.segment_bits == 0 }
 
-  first_offer_is_found(ranking.cheapest_first, tolerance, trim)
-  if ranking.cheapest_first.first_where(start => offer(start, tolerance, trim) is not none)
-      is some(start) {
-    refine.cost_is_kept(start, tolerance, trim)
+  first_offer_is_found(ranking.cheapest_first, target)
+  if ranking.cheapest_first.first_where(start => offer(start, target) is not none) is some(start) {
+    refine.cost_is_kept(start, target)
   }
 }
 
 // No start offers a cheaper routine, or one as cheap with a lower degree.
-pub proof fn no_offer_is_cheaper(ranking: Ranking, tolerance: Degrees, trim: Trim) {
+pub proof fn no_offer_is_cheaper(ranking: Ranking, target: Target) {
   claim every start in ranking.cheapest_first {
-    if offer(start, tolerance, trim) is some(other) {
-      winning_offer(ranking, tolerance, trim) is some(chosen)
-        and is_as_cheap(chosen.routine, other.routine)
+    if offer(start, target) is some(other) {
+      winning_offer(ranking, target) is some(chosen) and is_as_cheap(chosen.routine, other.routine)
     }
   }
 
-  first_offer_is_found(ranking.cheapest_first, tolerance, trim)
+  first_offer_is_found(ranking.cheapest_first, target)
   prove every start in ranking.cheapest_first {
-    if outcome(start, tolerance, trim) is some(passed) {
-      starts.is_priced_as(passed.routine, start)
-    }
+    if outcome(start, target) is some(passed) { starts.is_priced_as(passed.routine, start) }
   } by {
-    refine.cost_is_kept(start, tolerance, trim)
+    refine.cost_is_kept(start, target)
   }
 }
 
 // Whatever nudging does, the answer is as cheap as any hopeful start that passes without it.
-pub proof fn winner_is_as_cheap_as_rounding(
-  ranking: Ranking,
-  tolerance: Degrees,
-  start: Start,
-  trim: Trim,
-) {
-  require ranking.cheapest_first.has(start), refine.is_hopeful(start, tolerance)
-  claim if is_within_once_trimmed(tolerance, start.routine(), trim) {
-    winning_offer(ranking, tolerance, trim) is some(chosen)
-      and is_as_cheap(chosen.routine, start.routine())
+pub proof fn winner_is_as_cheap_as_rounding(ranking: Ranking, target: Target, start: Start) {
+  require ranking.cheapest_first.has(start), refine.is_hopeful(start, target.tolerance)
+  claim if target.is_met_by(start.routine()) {
+    winning_offer(ranking, target) is some(chosen) and is_as_cheap(chosen.routine, start.routine())
   }
 
   // Such a start has an outcome, at its own cost, and the winner is as cheap as any outcome.
-  refine.rounding_is_enough(start, tolerance, trim)
-  refine.cost_is_kept(start, tolerance, trim)
-  no_offer_is_cheaper(ranking, tolerance, trim)
+  refine.rounding_is_enough(start, target)
+  refine.cost_is_kept(start, target)
+  no_offer_is_cheaper(ranking, target)
 }
 
 // Loosening the tolerance never brings a refusal, or a costlier routine.
-pub proof fn looser_is_never_costlier(
-  ranking: Ranking,
-  tight: Degrees,
-  loose: Degrees,
-  trim: Trim,
-) {
-  require tight <= loose
-  claim if winning_offer(ranking, tight, trim) is some(before) {
-    winning_offer(ranking, loose, trim) is some(after)
-      and is_as_cheap(after.routine, before.routine)
+pub proof fn looser_is_never_costlier(ranking: Ranking, tight: Target, loose: Target) {
+  require is_as_loose(loose, tight)
+  claim if winning_offer(ranking, tight) is some(before) {
+    winning_offer(ranking, loose) is some(after) and is_as_cheap(after.routine, before.routine)
   }
 
-  first_offer_is_found(ranking.cheapest_first, tight, trim)
-  if ranking.cheapest_first.first_where(start => offer(start, tight, trim) is not none)
-      is some(start) {
-    refine.looser_still_passes(start, tight, loose, trim)
-    refine.cost_is_kept(start, tight, trim)
-    refine.cost_is_kept(start, loose, trim)
-    no_offer_is_cheaper(ranking, loose, trim)
+  first_offer_is_found(ranking.cheapest_first, tight)
+  if ranking.cheapest_first.first_where(start => offer(start, tight) is not none) is some(start) {
+    refine.looser_still_passes(start, tight, loose)
+    refine.cost_is_kept(start, tight)
+    refine.cost_is_kept(start, loose)
+    no_offer_is_cheaper(ranking, loose)
   }
 }
 
-proof fn hopeless_are_skipped(ranked: [Start], tolerance: Degrees, trim: Trim) {
-  claim first_offer(ranked, tolerance, trim)
-    == first_outcome(ranked.filter(start => refine.is_hopeful(start, tolerance)), tolerance, trim)
+proof fn hopeless_are_skipped(ranked: [Start], target: Target) {
+  claim first_offer(ranked, target)
+    == first_outcome(ranked.filter(start => refine.is_hopeful(start, target.tolerance)), target)
 }
 
-proof fn first_offer_is_found(ranked: [Start], tolerance: Degrees, trim: Trim) {
-  claim if ranked.find_where(start => offer(start, tolerance, trim) is not none) is some(rank) {
-    first_offer(ranked, tolerance, trim) == offer(ranked[rank], tolerance, trim)
+proof fn first_offer_is_found(ranked: [Start], target: Target) {
+  claim if ranked.find_where(start => offer(start, target) is not none) is some(rank) {
+    first_offer(ranked, target) == offer(ranked[rank], target)
   } else {
-    first_offer(ranked, tolerance, trim) is none
+    first_offer(ranked, target) is none
   }
 }

@@ -1,4 +1,5 @@
 import random
+import ./accuracy { Degrees }
 import ./agenda { Job }
 import ./cost
 import ./grids
@@ -20,7 +21,7 @@ fn rounded_routines(fit: Fit, cheaper_than: Int?) -> List<Routine> {
 }
 
 fn find(tolerance: Degrees, trim: Trim = 0) -> Found {
-  winner(starts.ranking, tolerance, trim) else panic("nothing is within {tolerance}")
+  winner(starts.ranking, Target { tolerance, trim }) else panic("nothing is within {tolerance}")
 }
 
 test "a loose tolerance needs only a constant" {
@@ -33,7 +34,9 @@ test "an error that equals the tolerance passes" {
   expect find(found.worst.error - 0.000001) != found
 }
 
-test "nothing is within a tolerance of zero" { expect winner(starts.ranking, 0, 0) is none }
+test "nothing is within a tolerance of zero" {
+  expect winner(starts.ranking, Target { tolerance: 0 }) is none
+}
 
 test "each step in cost is where it's listed, to the millionth of a degree" {
   set_time_limit(120s)
@@ -45,7 +48,7 @@ test "each step in cost is where it's listed, to the millionth of a degree" {
   if prices.all.get(at + 1) is some(next) {
     expect next.cycles > price.cycles and has_price(find(price.just_missed()).routine, next)
   } else {
-    expect winner(starts.ranking, price.just_missed(), 0) is none
+    expect winner(starts.ranking, Target { tolerance: price.just_missed() }) is none
   }
 }
 
@@ -134,7 +137,8 @@ test "where widths are mixed, the winner is the one that plain nudges and scans 
     }
   }
 
-  passed = first_to_pass(starts.ranking, price.tightest, 0) else panic("nothing passes")
+  passed =
+    first_to_pass(starts.ranking, Target { tolerance: price.tightest }) else panic("nothing passes")
   expect passed == expected
   expect Width.all.all(width => passed.routine.stages.any(stage => stage.width == width))
 }
@@ -148,7 +152,7 @@ fn plain_start(degree: Size, layout: grids.Layout) -> Start? {
 }
 
 fn refined(start: Start, tolerance: Degrees) -> Passed? {
-  var refinement = Refinement.new(start, tolerance, 0)
+  var refinement = Refinement.new(start, Target { tolerance })
   while not refinement.is_finished { refinement.advance() }
   refinement.best
 }
@@ -158,7 +162,7 @@ test "rounds that run at the same time may end in any order" {
   order = each(0..3)
   tolerance: Degrees = 0.73
   hopeful = starts.ranking.cheapest_first.filter(start => refine.is_hopeful(start, tolerance))
-  var agenda = Agenda.new(hopeful, tolerance, 0)
+  var agenda = Agenda.new(hopeful, Target { tolerance })
   var running = List<Job>()
   var rng = random.new(u64(order))
   loop {
@@ -168,7 +172,8 @@ test "rounds that run at the same time may end in any order" {
     agenda.record(job.advanced())
   }
 
-  expect agenda.winner is not none and agenda.winner == first_to_pass(starts.ranking, tolerance, 0)
+  expect agenda.winner is not none
+    and agenda.winner == first_to_pass(starts.ranking, Target { tolerance })
 }
 
 test "a higher degree wins if it can use narrower arithmetic" {
