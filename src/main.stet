@@ -8,11 +8,10 @@ import ./cost
 import ./listing
 import ./notice
 import ./routine { Routine }
-import ./unsegmented { Found }
 import ./segments
 import ./sensor
 import ./starts { Ranking }
-import ./target { Target }
+import ./target { Found, Target }
 
 // Prints the cheapest integer routine that it can find for turning a pyrometer's readings into
 // temperatures. Exits with 1 if none is within the tolerance.

@@ -6,8 +6,8 @@
 //
 // The trim only decides which candidates pass. They're nudged, scanned and compared without it, so
 // that it changes the other coefficients no more than it has to.
-import ./accuracy { Degrees, ErrorTicks, Worst, is_true_worst }
-import ./calibration { trimmed }
+import ./accuracy { Degrees, ErrorTicks }
+import ./calibration
 import ./cost { exact_cycles }
 import ./nudge
 import ./routine { Routine }
@@ -53,26 +53,20 @@ fn unnudged(start: Start, target: Target) -> Passed? {
 
   // The scan is much quicker than the audit, and one reading is enough to rule a routine out.
   suspect = if scan.peaks(routine) is some(peaks) { highest(peaks).reading } else { 0 }
-  var worst = try trimmed_worst(routine, suspect, target)
-  if target.trim != 0 {
-    worst =
-      accuracy.audit(routine, suspect) else panic("no start is close to overflowing its result")
+  var suspects: List<Reading> = [suspect]
+  found = try target.judge(routine, edit suspects)
+
+  // Candidates are compared without the trim. That takes a second audit, unless there's no trim and
+  // it would only repeat the first.
+  worst = if target.trim == 0 {
+    found.worst
+  } else {
+    accuracy.audit(routine, suspect) else panic("no start is close to overflowing its result")
   }
 
   error = accuracy.error_at(routine, worst.reading) else panic("the audit found no overflow")
   proof accuracy.first_worst_is_unique(routine, worst.reading, sensor.reading_count - 1)
   Passed { routine, error, reading: worst.reading }
-}
-
-// Returns the routine's worst error once it's trimmed, if that's within the tolerance.
-fn trimmed_worst(routine: Routine, suspect: Reading, target: Target) -> Worst? {
-  claim (result is not none) == target.is_met_by(routine)
-  claim if target.trim == 0 and result is some(worst) { is_true_worst(worst, routine, 0) }
-
-  after = try trimmed(routine, target.trim)
-  if not accuracy.is_within_at(target.tolerance, after, target.trim, suspect) { return none }
-  worst = try accuracy.audit(after, suspect, target.trim)
-  if worst.error <= target.tolerance { worst } else { none }
 }
 
 // The error is the worst on the troublesome readings.
@@ -103,13 +97,15 @@ fn Candidate.scan(edit self) -> Reading? {
   worst.reading
 }
 
-// Judges a candidate that's just been scanned. A trim seldom comes to a whole number of the
-// result's units, so it can raise or lower the error that the scan found.
+// Judges a candidate that's just been scanned. With no trim, the scan has found its error already,
+// so the slower audit is left for the winner. But a trim seldom comes to a whole number of the
+// result's units, so it can raise or lower that error.
 fn Candidate.passes(self, suspect: Reading, target: Target) -> Bool {
   claim result == is_passing(self, target)
 
   if target.trim == 0 { return is_tolerable(@error, target.tolerance) }
-  trimmed_worst(@routine, suspect, target) is not none
+  var suspects: List<Reading> = [suspect]
+  target.judge(@routine, edit suspects) is not none
 }
 
 fn highest(peaks: [Peak]) -> Peak {
@@ -192,6 +188,7 @@ spec fn if_passing(routine: Routine, target: Target) -> Passed? {
   Passed { routine, error: accuracy.exact_error(routine, 0, reading) / 1_000_000, reading }
 }
 
+// With no trim, this takes the scan's word for the error, as `Candidate.passes` does.
 spec fn is_passing(candidate: Candidate, target: Target) -> Bool {
   if target.trim == 0 { return is_tolerable(candidate.error, target.tolerance) }
   target.is_met_by(candidate.routine)

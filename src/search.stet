@@ -1,14 +1,13 @@
 // The way into the whole search. It finds the cheapest routine with no tables (unsegmented.stet),
 // and then, if tables are allowed, looks for a segmented one that beats it.
-import ./accuracy { Worst, is_true_worst, is_within }
-import ./calibration { trimmed }
+import ./calibration
 import ./cost { exact_cycles, exact_table_bytes, is_as_cheap }
 import ./routine { Routine }
 import ./segments { is_ranked }
 import ./sensor { Reading }
 import ./starts { Ranking }
-import ./target { Target, is_as_loose }
-import ./unsegmented { Found, is_made_from }
+import ./target { Found, Target, is_as_loose, is_made_from }
+import ./unsegmented
 
 pub type TableBytes = Int where 0 <= it <= 65_536
 
@@ -45,46 +44,24 @@ fn segmented_winner(
   claim if result is some(found) { is_acceptable(found, target, allowed) }
   claim is_made_from(result, first_to_beat(rival, old ranked, target, allowed), target.trim)
 
-  var learned = List<Reading>()
+  // A trim's rounding can fail hundreds of routines that pass at the cold end, mostly on the same
+  // few readings. So they all share one list of suspects, which learns those.
+  var suspects = coldest_readings()
   for candidate in take ranked {
     if cost.table_bytes(candidate) > allowed { continue }
     if rival is some(other) and cost.cycles(other) <= cost.cycles(candidate) { continue }
-    routine = trimmed(candidate, target.trim) else continue
-    if worst_if_within(target, routine, edit learned) is some(worst) {
-      return Found { routine, worst }
-    }
+    if target.judge(candidate, edit suspects) is some(found) { return found }
   }
 
   none
 }
 
-// A trim's rounding can fail hundreds of routines that pass at the cold end, mostly on the same few
-// readings. So the worst reading of each failed audit is learned, and tried first on later
-// routines.
-fn worst_if_within(target: Target, routine: Routine, edit learned: List<Reading>) -> Worst? {
-  claim (result is not none) == is_within(target.tolerance, routine, target.trim)
-  claim if result is some(worst) { is_true_worst(worst, routine, target.trim) }
-
-  for reading in learned {
-    if not accuracy.is_within_at(target.tolerance, routine, target.trim, reading) { return none }
-  }
-
-  for reading in 0..coldest_count {
-    if not accuracy.is_within_at(target.tolerance, routine, target.trim, reading) { return none }
-  }
-
-  worst = try accuracy.audit(routine, 0, target.trim)
-  if worst.error <= target.tolerance { return worst }
-  learned.push(worst.reading)
-  none
-}
+fn coldest_readings() -> List<Reading> { List.filled_by(coldest_count, at => Reading(at)) }
 
 // The rest of this file says what the whole search comes to, and proves the rules about that.
 
 pub spec fn is_acceptable(found: Found, target: Target, allowed: Int) -> Bool {
-  exact_table_bytes(found.routine) <= allowed
-    and is_within(target.tolerance, found.routine, target.trim)
-    and is_true_worst(found.worst, found.routine, target.trim)
+  exact_table_bytes(found.routine) <= allowed and target.accepts(found)
 }
 
 spec fn passes(routine: Routine, target: Target, allowed: Int) -> Bool {

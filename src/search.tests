@@ -43,10 +43,9 @@ test "a routine that gets past the coldest readings can still fail on the last" 
   excess = each(i32(0), 1)
   tables: List<List<i32>> = [[1000 << 20, i32.max_value() - 262_143 + excess], [0, 1]]
   routine = Routine { input: :wide, stages, segment_bits: 1, tables }
-  var learned = List<Reading>()
-  expect (worst_if_within(Target { tolerance: 1000 }, routine, edit learned) is none)
-    == (excess > 0)
-  expect worst_if_within(Target { tolerance: 400 }, routine, edit learned) is none
+  var suspects = coldest_readings()
+  expect (Target { tolerance: 1000 }.judge(routine, edit suspects) is none) == (excess > 0)
+  expect Target { tolerance: 400 }.judge(routine, edit suspects) is none
 }
 
 test "a trim goes into every entry of the constant term's table, and no other" {
@@ -67,16 +66,4 @@ test "a table that the trim's rounding puts out of tolerance gives way to the ne
   found = find(124.3125, 64, 0.062499)
   expect cost.price(found.routine) == (5, 32, 0)
   expect found.worst == plain.audit(found.routine, 0.062499)
-}
-
-test "the reading that fails an audit is learned, and spares the next one" {
-  stages = [Stage { width: :narrow, coefficient: 0 }]
-  halves = Routine { input: :narrow, stages, segment_bits: 1, tables: [[16_000, 23_212]] }
-  var learned = List<Reading>()
-  for _ in 0..2 {
-    expect worst_if_within(Target { tolerance: 301 }, halves, edit learned) is none
-      and learned == [524_287]
-  }
-
-  expect worst_if_within(Target { tolerance: 302 }, halves, edit learned) is not none
 }

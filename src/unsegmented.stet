@@ -1,38 +1,28 @@
 // The first half of the search: finds the cheapest routine with no tables that's within a
 // tolerance.
 import parallel
-import ./accuracy { Trim, Worst, is_true_worst, is_within }
 import ./agenda { Agenda, first_outcome }
-import ./calibration { trimmed }
 import ./cost { is_as_cheap }
 import ./refine { Passed, outcome }
 import ./routine { Routine }
+import ./sensor { Reading }
 import ./starts { Ranking, Start }
-import ./target { Target, is_as_loose }
+import ./target { Found, Target, is_as_loose, is_made_from }
 
 // Any that run beyond the one that passes are wasted, so more would seldom help.
 const max_running = 8
 
-// The routine has the trim folded in.
-pub data Found { routine: Routine, worst: Worst }
-
 pub fn winner(ranking: Ranking, target: Target) -> Found? {
-  claim if result is some(found) {
-    is_within(target.tolerance, found.routine, target.trim)
-      and is_true_worst(found.worst, found.routine, target.trim)
-      and found.worst.error <= target.tolerance
-  }
+  claim if result is some(found) { target.accepts(found) }
 
   // The answer depends on the target alone, and not on the order in which rounds end.
   claim is_made_from(result, winning_offer(ranking, target)?.routine, target.trim)
 
   passed = try first_to_pass(ranking, target)
-  routine = trimmed(passed.routine, target.trim)
-    else panic("the search chose a routine with no room for the trim")
-  worst = accuracy.audit(routine, passed.reading, target.trim)
-    else panic("the search chose a routine that overflows")
-  if worst.error > target.tolerance { panic("the search chose a routine that's out of tolerance") }
-  Found { routine, worst }
+  var suspects: List<Reading> = [passed.reading]
+  found = target.judge(passed.routine, edit suspects)
+    else panic("the search chose a routine that overflows or is out of tolerance")
+  found
 }
 
 // Refines the starts in order of cost, several at once. Degrees are mixed, since a higher one wins
@@ -69,12 +59,6 @@ fn first_to_pass(ranking: Ranking, target: Target) -> Passed? {
 }
 
 // The rest of this file says what this half comes to, and proves the rules about that.
-
-// What's found is the chosen routine with the trim folded in, or nothing if none was chosen.
-pub spec fn is_made_from(found: Found?, chosen: Routine?, trim: Trim) -> Bool {
-  before = chosen else return found is none
-  found is some(after) and calibration.is_trimmed(after.routine, before, trim)
-}
 
 // The routine that wins, before it's trimmed.
 pub spec fn winning_offer(ranking: Ranking, target: Target) -> Passed? {

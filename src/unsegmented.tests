@@ -1,6 +1,7 @@
 import random
-import ./accuracy { Degrees }
+import ./accuracy { Degrees, Trim, Worst }
 import ./agenda { Job }
+import ./calibration { trimmed }
 import ./cost
 import ./grids
 import ./plain
