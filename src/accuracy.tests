@@ -8,7 +8,7 @@ import ./starts
 const one_degree = 1 << tick_bits
 
 fn constant(width: Width, coefficient: i32) -> Routine {
-  Routine { input: :wide, stages: [Stage { width, coefficient }] }
+  Routine { input: :wide, stages: [Stage { width, coefficients: [coefficient] }] }
 }
 
 test "a constant is worst at the farther end of the range" {
@@ -93,8 +93,8 @@ test "a tie between the two ends goes to the cold one, whichever is suspected" {
 
 test "a routine that overflows on only the last reading has no error to report" {
   stages: List<Stage> = [
-    Stage { width: :wide, coefficient: i32.max_value() - 524_286 },
-    Stage { width: :narrow, coefficient: 1 },
+    Stage { width: :wide, coefficients: [i32.max_value() - 524_286] },
+    Stage { width: :narrow, coefficients: [1] },
   ]
   routine = Routine { input: :wide, stages }
   expect routine.run(reading_count - 2) is not none
@@ -103,17 +103,17 @@ test "a routine that overflows on only the last reading has no error to report" 
 
 test "an overflow on only one end of one segment is seen" {
   (slope, excess) = (each(i32(1), -1), each(i32(0), 1))
-  var tables = List.filled(2, List.filled(1024, i32(0)))
-  tables[0][700] = 32_767 + excess - if slope > 0 { 511 } else { 512 }
-  tables[1][700] = slope
-  stages = List.filled(2, Stage { width: :narrow, coefficient: 0 })
-  routine = Routine { input: :narrow, stages, segment_bits: 10, tables }
+  var stages = List.filled(2, Stage { width: :narrow, coefficients: List.filled(1024, i32(0)) })
+  stages[0].coefficients[700] = 32_767 + excess - if slope > 0 { 511 } else { 512 }
+  stages[1].coefficients[700] = slope
+  routine = Routine { input: :narrow, stages, segment_bits: 10 }
   worst = audit(routine, 0)
   expect (worst is none) == (excess > 0) and worst == plain.audit(routine)
 }
 
 test "a table of constants is worst at the end of a segment" {
-  halves = Routine { ..constant(:narrow, 0), segment_bits: 1, tables: [[16_012, 23_212]] }
+  stages = [Stage { width: :narrow, coefficients: [16_012, 23_212] }]
+  halves = Routine { input: :wide, stages, segment_bits: 1 }
   expect audit(halves, each(0, 654_321)) == Worst { error: 300.788365, reading: 524_287 }
 }
 

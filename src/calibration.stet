@@ -1,7 +1,7 @@
 // Folds a calibration offset into a routine's constant term.
 import ./accuracy { Degrees, Trim, exact_error, is_within }
 import ./cost { exact_cycles, exact_table_bytes, have_same_shape }
-import ./routine { Routine, Width, exact_result, exact_stages, fits }
+import ./routine { Routine, Width, exact_result, fits }
 import ./sensor { Reading }
 
 // Returns none if the constant term would overflow 32 bits. A narrow one that overflows its own
@@ -12,12 +12,7 @@ pub fn trimmed(take routine: Routine, trim: Trim) -> Routine? {
   claim (result is not none) == has_room(old routine, trim)
 
   added = i32(in_units(trim, routine.result_width()))
-  if routine.is_segmented() {
-    routine.tables[0] = try raised(routine.tables[0], added)
-  } else {
-    routine.stages[0].coefficient = try routine.stages[0].coefficient.checked_add(added)
-  }
-
+  routine.stages[0].coefficients = try raised(routine.stages[0].coefficients, added)
   routine
 }
 
@@ -43,20 +38,15 @@ fn in_units(trim: Trim, width: Width) -> Int {
 
 // The rest of this file says what trimming a routine means.
 
-// The constant term has gained the trim, or every entry of its table has. Nothing else has changed,
-// so the processor runs the same steps.
+// The constant term has gained the trim, in every segment. Nothing else has changed, so the
+// processor runs the same steps.
 pub spec fn is_trimmed(after: Routine, before: Routine, trim: Trim) -> Bool {
   added = exact_units(trim, before.stages[0].width)
-  have_same_shape(after, before)
-    and every k, stage in before.stages {
-      after.stages[k].coefficient
-        == stage.coefficient + if k == 0 and before.segment_bits == 0 { added } else { 0 }
+  have_same_shape(after, before) and every k, stage in before.stages {
+    every i, coefficient in stage.coefficients {
+      after.stages[k].coefficients[i] == coefficient + if k == 0 { added } else { 0 }
     }
-    and every k, entries in before.tables {
-      every i, entry in entries {
-        after.tables[k][i] == entry + if k == 0 { added } else { 0 }
-      }
-    }
+  }
 }
 
 pub spec fn is_within_once_trimmed(tolerance: Degrees, routine: Routine, trim: Trim) -> Bool {
@@ -65,8 +55,7 @@ pub spec fn is_within_once_trimmed(tolerance: Degrees, routine: Routine, trim: T
 
 spec fn has_room(routine: Routine, trim: Trim) -> Bool {
   added = exact_units(trim, routine.stages[0].width)
-  constants = routine.tables.first() else return fits(routine.stages[0].coefficient + added, 32)
-  every constant in constants { fits(constant + added, 32) }
+  every constant in routine.stages[0].coefficients { fits(constant + added, 32) }
 }
 
 // A narrow result counts sixteenths of a degree, and a wide one 2^-20 °C.
@@ -95,7 +84,7 @@ pub proof fn trim_moves_every_result(
     == exact_result(before, reading) + exact_units(trim, before.stages[0].width)
 
   // Only the last stage to run has changed.
-  prove exact_stages(after, reading)[1..] == exact_stages(before, reading)[1..]
+  prove after.stages[1..] == before.stages[1..]
 }
 
 // A routine that passes once it's trimmed can't have been far outside its width before.

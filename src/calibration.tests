@@ -36,9 +36,10 @@ test "a trim moves every result by the same amount, at no cost" (
 }
 
 test "a constant term may reach the limit of 32 bits, and no further" {
-  stages = [Stage { width: :wide, coefficient: i32.max_value() - 1 }]
-  constant = Routine { input: :wide, stages }
-  halves = Routine { ..constant, segment_bits: 1, tables: [[0, i32.max_value() - 1]] }
+  stage = Stage { width: :wide, coefficients: [i32.max_value() - 1] }
+  constant = Routine { input: :wide, stages: [stage] }
+  stages = [Stage { ..stage, coefficients: [0, i32.max_value() - 1] }]
+  halves = Routine { input: :wide, stages, segment_bits: 1 }
   for routine in [constant, halves] {
     expect trimmed(routine, 0.000001)?.run(sensor.reading_count - 1) == i32.max_value()
     expect trimmed(routine, 0.000002) is none

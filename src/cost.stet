@@ -85,7 +85,8 @@ spec fn fetch_cycles(routine: Routine) -> Int {
 pub spec fn exact_table_bytes(routine: Routine) -> Int {
   claim if routine.segment_bits == 0 { result == 0 } else { result > 0 }
 
-  entries = routine.tables.first() else return 0
+  if routine.segment_bits == 0 { return 0 }
+  entries = routine.stages[0].coefficients
   entries.size * 2 * routine.stages.sum(stage => exact_words(stage.width))
 }
 

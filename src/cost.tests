@@ -1,10 +1,10 @@
 import ./routine { SegmentBits, Stage }
 
 test "each operation is charged by its words" {
-  load = Stage { width: :narrow, coefficient: 1 }
-  narrow = Stage { width: :narrow, coefficient: 1, shift: 15 }
-  widening = Stage { width: :wide, coefficient: 1 }
-  rounded = Stage { width: :wide, coefficient: 1, shift: 15, rounding: :nearest }
+  load = Stage { width: :narrow, coefficients: [1] }
+  narrow = Stage { width: :narrow, coefficients: [1], shift: 15 }
+  widening = Stage { width: :wide, coefficients: [1] }
+  rounded = Stage { width: :wide, coefficients: [1], shift: 15, rounding: :nearest }
 
   // A constant has no use for x.
   expect cycles(Routine { input: :narrow, stages: [load] }) == 1
@@ -18,15 +18,16 @@ test "each operation is charged by its words" {
   expect cycles(Routine { input: :wide, stages: [rounded, widening] }) == 4 + (16 + 4 + 4 + 2)
 }
 
-fn cycles_and_bytes(input: Width, segment_bits: SegmentBits, stages: [Stage]) -> (Int, Int) {
-  tables = List.filled(stages.size, List.filled(1 << segment_bits, i32(0)))
-  routine = Routine { input, stages, segment_bits, tables }
+fn cycles_and_bytes(input: Width, segment_bits: SegmentBits, shapes: [Stage]) -> (Int, Int) {
+  coefficients = List.filled(1 << segment_bits, i32(0))
+  stages = shapes.map(shape => Stage { ..shape, coefficients })
+  routine = Routine { input, stages, segment_bits }
   (cycles(routine), table_bytes(routine))
 }
 
 test "segments are charged for picking one, masking and reading tables" {
   (narrow, wide) =
-    (Stage { width: :narrow, coefficient: 0 }, Stage { width: :wide, coefficient: 0 })
+    (Stage { width: :narrow, coefficients: [0] }, Stage { width: :wide, coefficients: [0] })
   line = [Stage { ..narrow, shift: 17 }, narrow]
   expect table_bytes(Routine { input: :narrow, stages: copy line[..] }) == 0
 

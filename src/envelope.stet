@@ -28,11 +28,12 @@ pub fn Envelope.new(routine: Routine) -> Envelope {
   stages.reserve(routine.stages.size)
   for k, grid in reverse grids.fraction_bits(routine) {
     stage = routine.stages[k]
-    (unit, limit, count) = (F64(1).ldexp(-grid), F64(stage.width.limit()), F64(stage.coefficient))
+    units = stage.coefficients[0]
+    (unit, limit, count) = (F64(1).ldexp(-grid), F64(stage.width.limit()), F64(units))
     coefficient = (count - grids.average_loss(stage)) * unit
 
     // A coefficient that overflows by itself leaves no room at all.
-    room = if stage.width.holds(stage.coefficient) { limit - count.abs() / 2.0 - 1.0 } else { -1.0 }
+    room = if stage.width.holds(units) { limit - count.abs() / 2.0 - 1.0 } else { -1.0 }
 
     // No derivative is larger than it would be at 1 if every coefficient were positive.
     for order in reverse 1..=taylor_terms { majorant[order] += majorant[order - 1] }

@@ -35,9 +35,9 @@ test "a fitted routine stays inside its envelope" (near: NearStart, piece: Piece
 
 test "a coefficient that overflows is a risk, even where the term and the sum fit" {
   stages: List<Stage> = [
-    Stage { width: :narrow, coefficient: 0, shift: 6, rounding: :nearest },
-    Stage { width: :narrow, coefficient: -33732, shift: 3, rounding: :nearest },
-    Stage { width: :wide, coefficient: 2006 },
+    Stage { width: :narrow, coefficients: [0], shift: 6, rounding: :nearest },
+    Stage { width: :narrow, coefficients: [-33732], shift: 3, rounding: :nearest },
+    Stage { width: :wide, coefficients: [2006] },
   ]
   for first in [0, piece_count / 2 - 4] { check_bounds(Routine { input: :narrow, stages }, first) }
 }

@@ -68,13 +68,7 @@ pub fn Centered.round(self, layout: Layout) -> Routine? {
   for segment, coefficients in @polynomials {
     var wanted = copy coefficients
     for k, stage in routine.stages { wanted[k] += average_loss(stage).ldexp(-grids[k]) }
-    for k, count in try snap(wanted, grids) {
-      if routine.is_segmented() {
-        routine.tables[k][segment] = count
-      } else {
-        routine.stages[k].coefficient = count
-      }
-    }
+    for k, count in try snap(wanted, grids) { routine.stages[k].coefficients[segment] = count }
   }
 
   routine
@@ -135,14 +129,13 @@ fn blank_routine(peaks: [F64], layout: Layout, segment_bits: SegmentBits) -> Rou
 
     shift = if product_grid is some(available) { try Shift.of(available - grid) } else { 0 }
     rounding: Rounding = if k == 0 { layout.last_rounding } else { :down }
-    stages.push(Stage { width, coefficient: 0, shift, rounding })
+    coefficients = List.filled(1 << segment_bits, i32(0))
+    stages.push(Stage { width, coefficients, shift, rounding })
     product_grid = grid + x_fraction_bits(layout.input, segment_bits)
   }
 
   stages.reverse()
-  table_count = if segment_bits == 0 { 0 } else { stages.size }
-  tables = List.filled(table_count, List.filled(1 << segment_bits, i32(0)))
-  Routine { input: layout.input, stages, segment_bits, tables }
+  Routine { input: layout.input, stages, segment_bits }
 }
 
 // A stage has to hold its value, and the two parts of that sum.

@@ -14,7 +14,7 @@ test "each stage gets the finest grid that fits" {
   expect fraction_bits(routine) == [20, 6, 8]
   expect routine.stages.map(stage => (stage.width, stage.shift, stage.rounding))
     == [(:wide, 1, :nearest), (:narrow, 17, :down), (:narrow, 0, :down)]
-  expect routine.stages[2].coefficient == -25_600
+  expect routine.stages[2].coefficients[0] == -25_600
 }
 
 test "a layout that would need a left shift is refused" {

@@ -1,4 +1,4 @@
-// A routine's stages, rearranged for vectors.
+// An unsegmented routine's stages, rearranged for vectors.
 //
 // A value is the low 32 bits of a 64-bit lane, and the rest of the lane is ignored. So a step is
 // three instructions, and its shift can be unsigned, which is the only 64-bit kind that AVX2 has.
@@ -44,9 +44,10 @@ pub inline fn Frame.step(self, addend: Int) -> Step? {
 }
 
 pub fn Step.of(stage: Stage) -> Step? {
+  require stage.coefficients.size == 1
   claim if result is some(step) { is_step_of(step, stage) }
 
-  Frame.of(stage).step(Int(stage.coefficient) * (1 << stage.shift) + stage.bias())
+  Frame.of(stage).step(Int(stage.coefficients[0]) * (1 << stage.shift) + stage.bias())
 }
 
 // Item k is stage k, so the last runs first.
@@ -249,7 +250,8 @@ pub spec fn stays_in_range(steps: [Step], x: Int) -> Bool {
 }
 
 spec fn is_step_of(step: Step, stage: Stage) -> Bool {
-  (unit, limit, coefficient) = (1 << stage.shift, stage.width.limit(), Int(stage.coefficient))
+  [coefficient] = stage.coefficients else return false
+  (unit, limit) = (1 << stage.shift, stage.width.limit())
   fits(coefficient, stage.width.bits)
     and step.shift == stage.shift
     and step.addend == coefficient * unit + exact_bias(stage)
@@ -263,13 +265,13 @@ pub spec fn are_steps_of(steps: [Step], stages: [Stage]) -> Bool {
 
 pub proof fn lane_is_exact(steps: [Step], stages: [Stage], input: Width, x: Int) {
   require are_steps_of(steps, stages), fits(x, input.bits), stays_in_range(steps, x)
-  claim value_of(lane_after(steps, x)) == exact_value(stages, x)
-  claim every k in 0..stages.size { stage_fits(stages, k, input, x) }
-  claim stages.is_empty() or fits(exact_value(stages, x), stages[0].width.bits)
+  claim value_of(lane_after(steps, x)) == exact_value(stages, 0, x)
+  claim every k in 0..stages.size { stage_fits(stages, k, 0, input, x) }
+  claim stages.is_empty() or fits(exact_value(stages, 0, x), stages[0].width.bits)
 
   if steps.is_empty() { return }
   lane_is_exact(steps[1..], stages[1..], input, x)
-  previous = exact_value(stages[1..], x)
+  previous = exact_value(stages[1..], 0, x)
   step_is_exact(steps[0], stages[0], lane_after(steps[1..], x), x)
   if stages.size > 1 {
     product_has_room(stages[0], previous, stages[1].width, x, input)
@@ -279,9 +281,9 @@ pub proof fn lane_is_exact(steps: [Step], stages: [Stage], input: Width, x: Int)
 proof fn step_is_exact(step: Step, stage: Stage, lane: Int, x: Int) {
   require Int.min_value() <= lane <= Int.max_value(), fits(x, 32), is_step_of(step, stage)
   require step.lowest <= sum_of(lane, x, step.addend) <= step.highest
-  claim sum_fits(stage, value_of(lane), x)
+  claim sum_fits(stage, 0, value_of(lane), x)
   claim value_of(step.shifted(sum_of(lane, x, step.addend)))
-    == exact_term(stage, value_of(lane), x) + stage.coefficient
+    == exact_term(stage, value_of(lane), x) + stage.coefficients[0]
 
   product = value_of(lane) * x
   prove -(1 << 62) <= product <= 1 << 62
@@ -289,8 +291,8 @@ proof fn step_is_exact(step: Step, stage: Stage, lane: Int, x: Int) {
   sum = product + step.addend
   prove sum_of(lane, x, step.addend) == sum
   term = (product + exact_bias(stage)).floor_div(1 << stage.shift)
-  prove sum.floor_div(1 << stage.shift) == term + stage.coefficient by { cases stage.shift }
-  prove fits(term, stage.width.bits) and fits(term + stage.coefficient, stage.width.bits) by {
+  prove sum.floor_div(1 << stage.shift) == term + stage.coefficients[0] by { cases stage.shift }
+  prove fits(term, stage.width.bits) and fits(term + stage.coefficients[0], stage.width.bits) by {
     cases stage.shift
   }
 

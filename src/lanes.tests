@@ -34,8 +34,8 @@ test "a block may end on a width's limit, but not one past it" {
   (slope, edge) = each((1, width.limit() - 1), (-1, -width.limit()))
   excess = each(0, 1)
   stages: List<Stage> = [
-    Stage { width, coefficient: i32(edge + slope * (excess - 63)) },
-    Stage { width: :narrow, coefficient: i32(slope) },
+    Stage { width, coefficients: [i32(edge + slope * (excess - 63))] },
+    Stage { width: :narrow, coefficients: [i32(slope)] },
   ]
   steps = steps_of(Routine { input: :wide, stages }) else panic("the coefficients fit")
   expect any_negative(run_checked(steps, counting<8>(0)).1) == (excess > 0)

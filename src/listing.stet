@@ -19,10 +19,12 @@ pub fn c_source(routine: Routine) -> Text {
   result_width = routine.result_width()
   var source = "{preamble}\n\n"
   spec tables = translation.tables_of(routine)
-  for k, entries in reverse routine.tables {
-    invariant source == preamble.bytes + "\n\n" + c.tables_text(tables, k)
+  if routine.is_segmented() {
+    for k, stage in reverse routine.stages {
+      invariant source == preamble.bytes + "\n\n" + c.tables_text(tables, k)
 
-    source.add(table_source(k, routine.stages[k].width, entries))
+      source.add(table_source(k, stage.width, stage.coefficients))
+    }
   }
 
   source.add("// Takes a reading from 0 to {sensor.reading_count - 1}, and returns degrees Celsius")
@@ -128,7 +130,7 @@ fn stage_expression(routine: Routine, k: Int) -> Text {
 
   stage = routine.stages[k]
   if k == routine.degree() {
-    return if routine.is_segmented() { "c{k}[i]" } else { "{stage.coefficient}" }
+    return if routine.is_segmented() { "c{k}[i]" } else { "{stage.coefficients[0]}" }
   }
 
   is_short_product = routine.stages[k + 1].width is :narrow and routine.input is :narrow
@@ -137,8 +139,9 @@ fn stage_expression(routine: Routine, k: Int) -> Text {
   if stage.shift > 0 { term = "({term}) >> {stage.shift}" }
   narrowed = "({c_type(stage.width)})({term})"
   if routine.is_segmented() { return "{narrowed} + c{k}[i]" }
-  sign = if stage.coefficient < 0 { "-" } else { "+" }
-  "{narrowed} {sign} {stage.coefficient.abs()}"
+  coefficient = stage.coefficients[0]
+  sign = if coefficient < 0 { "-" } else { "+" }
+  "{narrowed} {sign} {coefficient.abs()}"
 }
 
 fn c_type(width: Width) -> Text {

@@ -4,10 +4,10 @@ import ./sensor { Reading }
 
 test "a routine with each kind of stage" {
   stages: List<Stage> = [
-    Stage { width: :wide, coefficient: 1_363_148_800, shift: 16, rounding: :nearest },
-    Stage { width: :wide, coefficient: -7 },
-    Stage { width: :narrow, coefficient: 300, shift: 17 },
-    Stage { width: :narrow, coefficient: -25_600 },
+    Stage { width: :wide, coefficients: [1_363_148_800], shift: 16, rounding: :nearest },
+    Stage { width: :wide, coefficients: [-7] },
+    Stage { width: :narrow, coefficients: [300], shift: 17 },
+    Stage { width: :narrow, coefficients: [-25_600] },
   ]
   expect c_source(Routine { input: :narrow, stages }).lines()[4..] == [
     "// Takes a reading from 0 to 1048575, and returns degrees Celsius times 2^20.",
@@ -34,10 +34,10 @@ test "the printed C computes what was checked, with no overflow" (
 
 test "tables come first, from the highest coefficient down" {
   stages: List<Stage> = [
-    Stage { width: :wide, coefficient: 0, shift: 3, rounding: :nearest },
-    Stage { width: :narrow, coefficient: 0 },
+    Stage { width: :wide, coefficients: [70_000, -1], shift: 3, rounding: :nearest },
+    Stage { width: :narrow, coefficients: [-5, 0] },
   ]
-  routine = Routine { input: :narrow, stages, segment_bits: 1, tables: [[70_000, -1], [-5, 0]] }
+  routine = Routine { input: :narrow, stages, segment_bits: 1 }
   expect c_source(routine).lines()[4..] == [
     "static const int16_t c1[2] = \{",
     "  -5, 0,",
@@ -79,10 +79,10 @@ test "the printed C is right at the ends of each width" {
     for coefficient in ends_of(width) {
       for shift in [0, 1, 15, 16, 30] {
         for rounding in Rounding.all {
-          last = Stage { width, coefficient, shift: Shift(shift), rounding }
+          last = Stage { width, coefficients: [coefficient], shift: Shift(shift), rounding }
           check_ends(Routine {
             input,
-            stages: [last, Stage { width: first_width, coefficient: first }],
+            stages: [last, Stage { width: first_width, coefficients: [first] }],
           })
         }
       }
@@ -105,7 +105,7 @@ fn check_ends(routine: Routine) {
 
 // The proof relies on this.
 test "a listing won't compile unless >> rounds down" {
-  constant = Routine { input: :narrow, stages: [Stage { width: :narrow, coefficient: 0 }] }
+  constant = Routine { input: :narrow, stages: [Stage { width: :narrow, coefficients: [0] }] }
   expect c_source(constant).lines()[..4] == [
     "#include <stdint.h>",
     "",

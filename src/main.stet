@@ -168,9 +168,9 @@ spec fn exact_figures(found: Found, target: Target) -> [u8] {
 }
 
 spec fn exact_table_figures(routine: Routine) -> [u8] {
-  entries = routine.tables.first() else return []
+  if routine.segment_bits == 0 { return [] }
   "// Segments:    ".bytes
-    + signed_decimal(entries.size)
+    + signed_decimal(routine.stages[0].coefficients.size)
     + "\n// Tables:      "
     + signed_decimal(cost.exact_table_bytes(routine))
     + " bytes\n"

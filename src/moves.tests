@@ -4,7 +4,7 @@ import ./samples { NearStart }
 
 // Its result counts sixteenths, and a shift of 15 keeps the same grid.
 fn with_shifts(shifts: [Shift]) -> Routine {
-  stages = shifts.map(shift => Stage { width: :narrow, coefficient: 0, shift })
+  stages = shifts.map(shift => Stage { width: :narrow, coefficients: [0], shift })
   Routine { input: :narrow, stages }
 }
 

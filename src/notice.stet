@@ -25,11 +25,7 @@ pub fn tell_changes(untrimmed: Routine, answer: Routine?) {
 }
 
 fn without_constant(take routine: Routine) -> Routine {
-  routine.stages[0].coefficient = 0
-  if routine.is_segmented() {
-    routine.tables[0] = List.filled(routine.segment_count(), i32(0))
-  }
-
+  routine.stages[0].coefficients.fill(0)
   routine
 }
 
@@ -48,8 +44,7 @@ pub spec fn is_rescaled(untrimmed: Routine?, given: Routine?) -> Bool {
 
 spec fn is_same_but_for_constant(a: Routine, b: Routine) -> Bool {
   have_same_shape(a, b)
-    and every k in 1..a.stages.size { a.stages[k].coefficient == b.stages[k].coefficient }
-    and every k in 1..a.tables.size { a.tables[k] == b.tables[k] }
+    and every k in 1..a.stages.size { a.stages[k].coefficients == b.stages[k].coefficients }
 }
 
 pub spec fn has_told_of_swap() -> Bool { has_said("pyrofit: the trim brought a different routine") }

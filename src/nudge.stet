@@ -34,7 +34,7 @@ pub fn improve(edit routine: Routine, error: ErrorTicks, edit trouble: Trouble) 
   }
 
   for k, edit stage in routine.stages {
-    stage.coefficient = i32(descent.steps[k].addend >> stage.shift)
+    stage.coefficients[0] = i32(descent.steps[k].addend >> stage.shift)
   }
 
   proof cost.coefficients_cost_nothing(routine, old routine)

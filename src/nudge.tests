@@ -29,7 +29,7 @@ test "nudging lowers the error, says by how much, and leaves the cost alone" {
 test "it finds its way back from a coefficient that was knocked off" {
   fit = remez.fit(3, sensor.celsius)
   var trouble = Trouble.new(:narrow, fit.peaks), routine = rounded(fit, 4)
-  routine.stages[0].coefficient += each(-16, 16)
+  routine.stages[0].coefficients[0] += each(-16, 16)
   knocked = known_error(routine, edit trouble)
   after = improve(edit routine, knocked, edit trouble)
   expect F64(after).ldexp(-tick_bits) < fit.error + 0.15
@@ -58,20 +58,20 @@ test "it makes them for any routine" (seed: RoutineSeed, reading: Reading) {
 test "a move that would overflow a coefficient is passed over" {
   // A lower a1 would raise the result at the cold end, but a1 is as low as it can be.
   stages: List<Stage> = [
-    Stage { width: :wide, coefficient: 0, shift: 30 },
-    Stage { width: :wide, coefficient: i32.min_value() },
+    Stage { width: :wide, coefficients: [0], shift: 30 },
+    Stage { width: :wide, coefficients: [i32.min_value()] },
   ]
   var routine = Routine { input: :wide, stages }, trouble = Trouble.new(:wide, [0])
   check_against_plain(routine, [0])
   _ = improve(edit routine, known_error(routine, edit trouble), edit trouble)
-  expect routine.stages[1].coefficient < 0
+  expect routine.stages[1].coefficients[0] < 0
 }
 
 test "a pair of moves may add up to more than 32 bits" {
   stages: List<Stage> = [
-    Stage { width: :wide, coefficient: 0, shift: 19 },
-    Stage { width: :wide, coefficient: 0, shift: 17 },
-    Stage { width: :wide, coefficient: 0 },
+    Stage { width: :wide, coefficients: [0], shift: 19 },
+    Stage { width: :wide, coefficients: [0], shift: 17 },
+    Stage { width: :wide, coefficients: [0] },
   ]
   routine = Routine { input: :wide, stages }
   moves = Moves.new(routine, 1500.0)

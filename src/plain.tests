@@ -122,7 +122,7 @@ type Move = List<Int>
 // Returns false if a coefficient would overflow.
 fn apply(move: Move, routine: Routine, edit candidate: Routine) -> Bool {
   for k, stage in routine.stages {
-    candidate.stages[k].coefficient = i32.of(stage.coefficient + move[k]) else return false
+    candidate.stages[k].coefficients[0] = i32.of(stage.coefficients[0] + move[k]) else return false
   }
 
   true

@@ -22,7 +22,15 @@ pub type Shift = Int where 0 <= it <= 30
 pub type Rounding = down | nearest
 
 // One step of Horner's rule: value = ((previous * x + bias) >> shift) + coefficient.
-pub data Stage { width: Width, coefficient: i32, shift: Shift = 0, rounding: Rounding = :down }
+//
+// It has a coefficient for each segment. In a segmented routine, they're printed as a table. An
+// unsegmented routine is one long segment, so its stages have only `coefficients[0]`.
+pub data Stage {
+  width: Width,
+  coefficients: List<i32>,
+  shift: Shift = 0,
+  rounding: Rounding = :down,
+}
 
 pub fn Stage.bias(self) -> Int {
   if @rounding is :nearest { (1 << @shift) / 2 } else { 0 }
@@ -35,18 +43,8 @@ pub type SegmentBits = Int where 0 <= it <= max_segment_bits
 
 // stages[k] adds the coefficient of x^k, so the last stage runs first. That one has no previous
 // value to multiply, and just loads its coefficient.
-//
-// In a segmented routine, stage k adds its segment's entry of tables[k] in place of its own
-// coefficient.
-pub data Routine {
-  input: Width,
-  stages: List<Stage>,
-  segment_bits: SegmentBits = 0,
-  tables: List<List<i32>> = [],
-}
-  where stages.size > 0,
-    tables.size == if segment_bits == 0 { 0 } else { stages.size },
-    every entries in tables { entries.size == 1 << segment_bits }
+pub data Routine { input: Width, stages: List<Stage>, segment_bits: SegmentBits = 0 }
+  where stages.size > 0, every stage in stages { stage.coefficients.size == 1 << segment_bits }
 
 pub fn Routine.degree(self) -> Int { @stages.size - 1 }
 
@@ -78,23 +76,18 @@ pub fn x_at(input: Width, reading: Reading, segment_bits: SegmentBits = 0) -> i3
   i32((place >> dropped_bits(input, segment_bits)) - midpoint(input, segment_bits))
 }
 
-// Stage k, with the coefficient that it has for this reading.
-fn Routine.stage_at(self, k: Size, reading: Reading) -> Stage {
-  require k < @stages.size
-  claim result == exact_stages(self, reading)[k]
-
-  if not @is_segmented() { return @stages[k] }
-  Stage { ..@stages[k], coefficient: @tables[k][reading >> place_bits(@segment_bits)] }
-}
-
 // Returns the stage's value, or none if something overflows its width.
-fn Stage.apply(self, previous: i32, x: i32) -> i32? {
-  claim (result is not none) == sum_fits(self, previous, x)
-  claim if result is some(value) { value == exact_term(self, previous, x) + @coefficient }
+fn Stage.apply(self, segment: Size, previous: i32, x: i32) -> i32? {
+  require segment < @coefficients.size
+  claim (result is not none) == sum_fits(self, segment, previous, x)
+  claim if result is some(value) {
+    value == exact_term(self, previous, x) + @coefficients[segment]
+  }
 
+  coefficient = @coefficients[segment]
   term = (Int(previous) * x + @bias()) >> @shift
-  sum = term + @coefficient
-  if @width.holds(term) and @width.holds(@coefficient) and @width.holds(sum) {
+  sum = term + coefficient
+  if @width.holds(term) and @width.holds(coefficient) and @width.holds(sum) {
     i32(sum)
   } else {
     none
@@ -109,20 +102,22 @@ pub fn Routine.run(self, reading: Reading) -> i32? {
     value == exact_result(self, reading) and @result_width().holds(value)
   }
 
+  segment = reading >> place_bits(@segment_bits)
+  proof reading_splits(reading, @segment_bits)
   x = x_at(@input, reading, @segment_bits)
   var value: i32 = 0
   for at in reverse 0..@stages.size {
-    invariant value == exact_value(exact_stages(self, reading)[at..], x)
+    invariant value == exact_value(@stages[at..], segment, x)
 
     // The value fits its stage's width, which is what gives the next product room.
     invariant at == @stages.size or fits(value, @stages[at].width.bits)
 
-    stage = @stage_at(at, reading)
+    stage = @stages[at]
     proof if at + 1 < @stages.size {
       product_has_room(stage, value, @stages[at + 1].width, x, @input)
     }
 
-    value = try stage.apply(value, x)
+    value = try stage.apply(segment, value, x)
   }
 
   value
@@ -131,27 +126,14 @@ pub fn Routine.run(self, reading: Reading) -> i32? {
 // The rest of this file says what a routine means, in arithmetic that can't overflow.
 
 pub spec fn exact_result(routine: Routine, reading: Reading) -> Int {
-  exact_value(exact_stages(routine, reading), exact_x(routine.input, reading, routine.segment_bits))
+  segment = exact_segment(reading, routine.segment_bits)
+  exact_value(routine.stages, segment, exact_x(routine.input, reading, routine.segment_bits))
 }
 
 pub spec fn stays_in_width(routine: Routine, reading: Reading) -> Bool {
-  x = exact_x(routine.input, reading, routine.segment_bits)
-  every k in 0..routine.stages.size {
-    stage_fits(exact_stages(routine, reading), k, routine.input, x)
-  }
-}
-
-// The stages, with the coefficients of the reading's segment.
-pub spec fn exact_stages(routine: Routine, reading: Reading) -> [Stage] {
-  claim result.size == routine.stages.size
-  claim every k, stage in result {
-    stage == Stage { ..routine.stages[k], coefficient: stage.coefficient }
-  }
-
-  if routine.segment_bits == 0 { return routine.stages }
   segment = exact_segment(reading, routine.segment_bits)
-  range_list(0, routine.stages.size)
-    .map(k => Stage { ..routine.stages[k], coefficient: routine.tables[k][segment] })
+  x = exact_x(routine.input, reading, routine.segment_bits)
+  every k in 0..routine.stages.size { stage_fits(routine.stages, k, segment, routine.input, x) }
 }
 
 pub spec fn exact_segment_size(segment_bits: SegmentBits) -> Int { 1 << (20 - segment_bits) }
@@ -179,9 +161,9 @@ pub spec fn exact_x(input: Width, reading: Int, segment_bits: SegmentBits) -> In
   }
 }
 
-pub spec fn exact_value(stages: [Stage], x: Int) -> Int {
+pub spec fn exact_value(stages: [Stage], segment: Int, x: Int) -> Int {
   if stages.is_empty() { return 0 }
-  exact_term(stages[0], exact_value(stages[1..], x), x) + stages[0].coefficient
+  exact_term(stages[0], exact_value(stages[1..], segment, x), x) + stages[0].coefficients[segment]
 }
 
 pub spec fn exact_term(stage: Stage, previous: Int, x: Int) -> Int {
@@ -192,17 +174,17 @@ pub spec fn exact_bias(stage: Stage) -> Int {
   if stage.rounding is :nearest { (1 << stage.shift) / 2 } else { 0 }
 }
 
-pub spec fn stage_fits(stages: [Stage], k: Int, input: Width, x: Int) -> Bool {
-  previous = exact_value(stages[k + 1..], x)
-  sum_fits(stages[k], previous, x)
+pub spec fn stage_fits(stages: [Stage], k: Int, segment: Int, input: Width, x: Int) -> Bool {
+  previous = exact_value(stages[k + 1..], segment, x)
+  sum_fits(stages[k], segment, previous, x)
     and (k + 1 == stages.size or product_fits(stages[k], previous, stages[k + 1].width, x, input))
 }
 
-pub spec fn sum_fits(stage: Stage, previous: Int, x: Int) -> Bool {
+pub spec fn sum_fits(stage: Stage, segment: Int, previous: Int, x: Int) -> Bool {
   term = exact_term(stage, previous, x)
   fits(term, stage.width.bits)
-    and fits(stage.coefficient, stage.width.bits)
-    and fits(term + stage.coefficient, stage.width.bits)
+    and fits(stage.coefficients[segment], stage.width.bits)
+    and fits(term + stage.coefficients[segment], stage.width.bits)
 }
 
 // A product is as wide as its two factors together.

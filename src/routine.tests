@@ -3,8 +3,8 @@ fn line(slope: i32, shift: Shift, rounding: Rounding, offset: i32, width: Width)
   Routine {
     input: :wide,
     stages: [
-      Stage { width, coefficient: offset, shift, rounding },
-      Stage { width: :wide, coefficient: slope },
+      Stage { width, coefficients: [offset], shift, rounding },
+      Stage { width: :wide, coefficients: [slope] },
     ],
   }
 }
@@ -57,7 +57,11 @@ test "a segment's x is centered, and only drops bits where there are over 65,536
 }
 
 test "each segment has its own coefficients, from its first reading to its last" {
-  halves = Routine { ..line(0, 0, :down, 0, :wide), segment_bits: 1, tables: [[5, 7], [1, -2]] }
+  stages: List<Stage> = [
+    Stage { width: :wide, coefficients: [5, 7] },
+    Stage { width: :wide, coefficients: [1, -2] },
+  ]
+  halves = Routine { input: :wide, stages, segment_bits: 1 }
   readings: List<Reading> = [0, middle - 1, middle, reading_count - 1]
   expect readings.filter_map(reading => halves.run(reading))
     == [5 - 262_144, 5 + 262_143, 7 + 2 * 262_144, 7 - 2 * 262_143]

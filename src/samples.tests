@@ -8,26 +8,20 @@ pub data StageSeed { width: Width, bits: u32, spare_bits: Shift, shift: Shift, r
 pub data RoutineSeed { input: Width, last: StageSeed, earlier: List<StageSeed> }
   where earlier.size <= 4
 
-pub fn RoutineSeed.routine(self) -> Routine {
-  Routine { input: @input, stages: [@last.stage()] + @earlier.map(seed => seed.stage()) }
-}
+pub fn RoutineSeed.routine(self) -> Routine { @segmented(0) }
 
 // The same shape, with a different coefficient for each segment.
 pub fn RoutineSeed.segmented(self, segment_bits: SegmentBits) -> Routine {
-  if segment_bits == 0 { return @routine() }
-  tables = ([@last] + @earlier).map(seed => {
-    List.filled_by(
-      1 << segment_bits,
-      i => StageSeed { ..seed, bits: seed.bits +% u32(i) }.stage().coefficient,
-    )
-  })
-
-  Routine { ..@routine(), segment_bits, tables }
+  stages = ([@last] + @earlier).map(seed => seed.stage(1 << segment_bits))
+  Routine { input: @input, stages, segment_bits }
 }
 
-fn StageSeed.stage(self) -> Stage {
-  coefficient = i32.wrap(@bits *% 0x9e37_79b9) >> @spare_bits
-  Stage { width: @width, coefficient, shift: @shift, rounding: @rounding }
+fn StageSeed.stage(self, segment_count: Size) -> Stage {
+  coefficients = List.filled_by(segment_count, segment => {
+    i32.wrap((@bits +% u32(segment)) *% 0x9e37_79b9) >> @spare_bits
+  })
+
+  Stage { width: @width, coefficients, shift: @shift, rounding: @rounding }
 }
 
 // A routine that the search might meet: one of its starts, with some coefficients knocked a little.
@@ -40,7 +34,8 @@ pub fn NearStart.start(self) -> Start {
 pub fn NearStart.routine(self) -> Routine {
   var routine = @start().routine()
   for i, knock in @knocks {
-    routine.stages[(Int(@number) + 5 * i) % routine.stages.size].coefficient += i32(knock) / 16
+    k = (Int(@number) + 5 * i) % routine.stages.size
+    routine.stages[k].coefficients[0] += i32(knock) / 16
   }
 
   routine

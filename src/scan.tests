@@ -52,7 +52,12 @@ test "both scans see an overflow at the very same slope" {
 
   // The coefficient decides whether the sum or the shifted term is the first to overflow.
   coefficient = i32(each(-1, 0, 1) * 100)
-  last = Stage { width, coefficient, shift: Shift(each(0, 1, 5, 15)), rounding: each(Rounding.all) }
+  last = Stage {
+    width,
+    coefficients: [coefficient],
+    shift: Shift(each(0, 1, 5, 15)),
+    rounding: each(Rounding.all),
+  }
 
   // A line is furthest out at its ends.
   steepest = (width.limit() << last.shift) / 500_000 + 2
@@ -66,7 +71,7 @@ test "both scans see an overflow at the very same slope" {
 }
 
 fn sloping(last: Stage, slope: Int) -> Routine {
-  Routine { input: :wide, stages: [last, Stage { width: :wide, coefficient: i32(slope) }] }
+  Routine { input: :wide, stages: [last, Stage { width: :wide, coefficients: [i32(slope)] }] }
 }
 
 test "a scan finds the reading that the audit does" {

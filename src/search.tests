@@ -39,10 +39,12 @@ test "a routine with no tables wins a tie in cycles" {
 }
 
 test "a routine that gets past the coldest readings can still fail on the last" {
-  stages = List.filled(2, Stage { width: :wide, coefficient: 0 })
   excess = each(i32(0), 1)
-  tables: List<List<i32>> = [[1000 << 20, i32.max_value() - 262_143 + excess], [0, 1]]
-  routine = Routine { input: :wide, stages, segment_bits: 1, tables }
+  stages: List<Stage> = [
+    Stage { width: :wide, coefficients: [1000 << 20, i32.max_value() - 262_143 + excess] },
+    Stage { width: :wide, coefficients: [0, 1] },
+  ]
+  routine = Routine { input: :wide, stages, segment_bits: 1 }
   var suspects = coldest_readings()
   expect (Target { tolerance: 1000 }.judge(routine, edit suspects) is none) == (excess > 0)
   expect Target { tolerance: 400 }.judge(routine, edit suspects) is none
@@ -55,7 +57,7 @@ test "a trim goes into every entry of the constant term's table, and no other" {
   (allowed, units) = each((64, i32(12_945_382)), (256, 198))
   (before, after) = (find(0.1, allowed), find(0.1, allowed, -12.345678))
   var expected = copy before.routine
-  for edit entry in expected.tables[0] { entry -= units }
+  for edit entry in expected.stages[0].coefficients { entry -= units }
   expect after.routine == expected and after.worst == plain.audit(expected, -12.345678)
 }
 

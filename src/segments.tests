@@ -7,7 +7,7 @@ test "at degree 0, an entry is the nearest to halfway between its segment's ends
   expect Width.all.all(width => constants.any(routine => routine.result_width() == width))
   for routine in constants {
     unit = accuracy.ticks_per_unit(routine.result_width())
-    for segment, entry in routine.tables[0] {
+    for segment, entry in routine.stages[0].coefficients {
       ends = sensor.ticks_at(segment * size) + sensor.ticks_at(segment * size + size - 1)
       expect (2 * unit * entry - ends).abs() < unit
     }

@@ -2,7 +2,7 @@
 import ./c { Declaration, Expression, Function, Line, Name, Scope, Table, Type, Value }
 import ./routine {
   Routine, SegmentBits, Stage, Width, exact_bias, exact_result, exact_segment, exact_segment_size,
-  exact_stages, exact_term, exact_value, exact_x, fits, stays_in_width, sum_fits,
+  exact_term, exact_value, exact_x, fits, stays_in_width, sum_fits,
 }
 import ./sensor { Reading, reading_count }
 
@@ -29,8 +29,8 @@ pub spec fn is_translation(function: Function, routine: Routine) -> Bool {
 }
 
 pub spec fn tables_of(routine: Routine) -> [Table] {
-  range_list(0, routine.tables.size)
-    .map(k => Table { kind: type_of(routine.stages[k].width), entries: routine.tables[k] })
+  if routine.segment_bits == 0 { return [] }
+  routine.stages.map(stage => Table { kind: type_of(stage.width), entries: stage.coefficients })
 }
 
 // A constant needs no x.
@@ -87,23 +87,19 @@ pub spec fn stage_tree(routine: Routine, k: Int) -> Expression {
 
   stage = routine.stages[k]
   if k + 1 == routine.stages.size {
-    return if routine.segment_bits > 0 { :entry(k, :i) } else { load_tree(stage) }
+    return if routine.segment_bits > 0 { :entry(k, :i) } else { load_tree(stage.coefficients[0]) }
   }
 
   term = term_tree(stage, :a(k + 1), routine.stages[k + 1].width, routine.input)
   if routine.segment_bits > 0 {
     table_sum_tree(stage.width, term, k)
   } else {
-    sum_tree(stage, term)
+    sum_tree(stage.width, term, stage.coefficients[0])
   }
 }
 
-spec fn load_tree(stage: Stage) -> Expression {
-  if stage.coefficient < 0 {
-    :negated(:number(-stage.coefficient))
-  } else {
-    :number(stage.coefficient)
-  }
+spec fn load_tree(coefficient: i32) -> Expression {
+  if coefficient < 0 { :negated(:number(-coefficient)) } else { :number(coefficient) }
 }
 
 pub spec fn term_tree(stage: Stage, previous: Name, width: Width, input: Width) -> Expression {
@@ -117,12 +113,12 @@ pub spec fn term_tree(stage: Stage, previous: Name, width: Width, input: Width) 
   term
 }
 
-spec fn sum_tree(stage: Stage, term: Expression) -> Expression {
-  narrowed = Expression.cast(type_of(stage.width), :group(term))
-  if stage.coefficient < 0 {
-    :binary(narrowed, :minus, :number(-stage.coefficient))
+spec fn sum_tree(width: Width, term: Expression, coefficient: i32) -> Expression {
+  narrowed = Expression.cast(type_of(width), :group(term))
+  if coefficient < 0 {
+    :binary(narrowed, :minus, :number(-coefficient))
   } else {
-    :binary(narrowed, :plus, :number(stage.coefficient))
+    :binary(narrowed, :plus, :number(coefficient))
   }
 }
 
@@ -166,12 +162,13 @@ spec fn has_segment(scope: Scope, routine: Routine, reading: Reading) -> Bool {
 
 // The stages from k up have been declared, with all that they need, and none below them has.
 spec fn is_declared_from(scope: Scope, routine: Routine, k: Int, reading: Reading) -> Bool {
-  (stages, x) =
-    (exact_stages(routine, reading), exact_x(routine.input, reading, routine.segment_bits))
+  (stages, segment) = (routine.stages, exact_segment(reading, routine.segment_bits))
+  x = exact_x(routine.input, reading, routine.segment_bits)
   0 <= k <= stages.size
     and has_segment(scope, routine, reading)
     and (stages.size == 1 or holds(scope, :x, x, routine.input))
-    and (k == stages.size or holds(scope, :a(k), exact_value(stages[k..], x), stages[k].width))
+    and (k == stages.size
+      or holds(scope, :a(k), exact_value(stages[k..], segment, x), stages[k].width))
     and every lower in 0..k { not scope.variables.has(:a(lower)) }
 }
 
@@ -255,38 +252,43 @@ proof fn stage_is_exact(routine: Routine, k: Int, reading: Reading, scope: Scope
   claim c.declare(declaration_at(routine, line_count(routine) - 1 - k), scope, int) is some(next)
     and is_declared_from(next, routine, k, reading)
 
-  (stages, x) =
-    (exact_stages(routine, reading), exact_x(routine.input, reading, routine.segment_bits))
-  (stage, previous) = (stages[k], exact_value(stages[k + 1..], x))
-  prove sum_fits(stage, previous, x)
+  (stages, segment) = (routine.stages, exact_segment(reading, routine.segment_bits))
+  x = exact_x(routine.input, reading, routine.segment_bits)
+  (stage, previous) = (stages[k], exact_value(stages[k + 1..], segment, x))
+  prove sum_fits(stage, segment, previous, x)
   if routine.segment_bits > 0 { entry_is_exact(routine, k, reading, scope, int) }
   if k + 1 < stages.size {
     width = stages[k + 1].width
     term = term_tree(stage, :a(k + 1), width, routine.input)
-    term_is_exact(stage, :a(k + 1), previous, width, x, routine.input, scope, int)
+    term_is_exact(stage, segment, :a(k + 1), previous, width, x, routine.input, scope, int)
     if routine.segment_bits > 0 {
-      table_sum_is_exact(stage, term, k, previous, x, scope, int)
+      table_sum_is_exact(stage, segment, term, k, previous, x, scope, int)
     } else {
-      sum_is_exact(stage, term, previous, x, scope, int)
+      sum_is_exact(stage, segment, term, previous, x, scope, int)
     }
   }
 
-  prove comes_to(stage_tree(routine, k), scope, int, exact_value(stages[k..], x))
+  prove comes_to(stage_tree(routine, k), scope, int, exact_value(stages[k..], segment, x))
 }
 
-spec fn finds_entry(scope: Scope, k: Size, stage: Stage, int: Type) -> Bool {
+spec fn finds_entry(scope: Scope, k: Size, stage: Stage, segment: Int, int: Type) -> Bool {
   c.evaluate(:entry(k, :i), scope, int)
-    == Value { number: stage.coefficient, kind: type_of(stage.width) }
+    == Value { number: stage.coefficients[segment], kind: type_of(stage.width) }
 }
 
 proof fn entry_is_exact(routine: Routine, k: Int, reading: Reading, scope: Scope, int: Type) {
-  require 0 <= k < routine.tables.size, has_segment(scope, routine, reading)
-  require fits(exact_stages(routine, reading)[k].coefficient, routine.stages[k].width.bits)
-  claim finds_entry(scope, k, exact_stages(routine, reading)[k], int)
+  spec segment = exact_segment(reading, routine.segment_bits)
+
+  require 0 <= k < routine.stages.size, routine.segment_bits > 0
+  require has_segment(scope, routine, reading)
+  require fits(routine.stages[k].coefficients[segment], routine.stages[k].width.bits)
+
+  claim finds_entry(scope, k, routine.stages[k], segment, int)
 }
 
 proof fn table_sum_is_exact(
   stage: Stage,
+  segment: Int,
   term: Expression,
   k: Size,
   previous: Int,
@@ -294,18 +296,21 @@ proof fn table_sum_is_exact(
   scope: Scope,
   int: Type,
 ) {
-  require comes_to(term, scope, int, exact_term(stage, previous, x)), sum_fits(stage, previous, x)
-  require finds_entry(scope, k, stage, int)
+  require 0 <= segment < stage.coefficients.size
+  require comes_to(term, scope, int, exact_term(stage, previous, x)),
+    sum_fits(stage, segment, previous, x)
+  require finds_entry(scope, k, stage, segment, int)
   claim comes_to(
     table_sum_tree(stage.width, term, k),
     scope,
     int,
-    exact_term(stage, previous, x) + stage.coefficient,
+    exact_term(stage, previous, x) + stage.coefficients[segment],
   )
 }
 
 proof fn term_is_exact(
   stage: Stage,
+  segment: Int,
   name: Name,
   previous: Int,
   width: Width,
@@ -315,7 +320,8 @@ proof fn term_is_exact(
   int: Type,
 ) {
   require holds(scope, name, previous, width), holds(scope, :x, x, input)
-  require sum_fits(stage, previous, x)
+  require 0 <= segment < stage.coefficients.size
+  require sum_fits(stage, segment, previous, x)
   claim comes_to(term_tree(stage, name, width, input), scope, int, exact_term(stage, previous, x))
 
   routine.product_has_room(stage, previous, width, x, input)
@@ -323,17 +329,20 @@ proof fn term_is_exact(
 
 proof fn sum_is_exact(
   stage: Stage,
+  segment: Int,
   term: Expression,
   previous: Int,
   x: Int,
   scope: Scope,
   int: Type,
 ) {
-  require comes_to(term, scope, int, exact_term(stage, previous, x)), sum_fits(stage, previous, x)
+  require 0 <= segment < stage.coefficients.size
+  require comes_to(term, scope, int, exact_term(stage, previous, x)),
+    sum_fits(stage, segment, previous, x)
   claim comes_to(
-    sum_tree(stage, term),
+    sum_tree(stage.width, term, stage.coefficients[segment]),
     scope,
     int,
-    exact_term(stage, previous, x) + stage.coefficient,
+    exact_term(stage, previous, x) + stage.coefficients[segment],
   )
 }

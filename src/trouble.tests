@@ -3,7 +3,11 @@ import ./routine { Routine, Stage }
 const one_degree = 1 << sensor.tick_bits
 
 fn constant(coefficient: i32) -> List<Step> {
-  routine = Routine { input: :wide, stages: [Stage { width: :narrow, coefficient }] }
+  routine = Routine {
+    input: :wide,
+    stages: [Stage { width: :narrow, coefficients: [coefficient] }],
+  }
+
   lanes.steps_of(routine) else panic("the coefficient overflows")
 }
 
@@ -34,11 +38,11 @@ test "the reading that sank a candidate is tried first next time" {
 
 test "an overflow sinks a candidate, whatever the bound" {
   stages: List<Stage> = [
-    Stage { width: :narrow, coefficient: 16_000 },
-    Stage { width: :narrow, coefficient: 1 },
+    Stage { width: :narrow, coefficients: [16_000] },
+    Stage { width: :narrow, coefficients: [1] },
   ]
   steps = lanes.steps_of(Routine { input: :wide, stages }) else panic("the coefficients fit")
   var trouble = Trouble.new(:wide, [0])
   expect trouble.worst_below(Int.max_value(), steps, :narrow) is none
-  expect Step.of(Stage { width: :narrow, coefficient: 32_768 }) is none
+  expect Step.of(Stage { width: :narrow, coefficients: [32_768] }) is none
 }
