@@ -2,16 +2,12 @@
 import cli
 import io
 import ./accuracy { Degrees, Trim }
-import ./search { TableBytes, choice }
-import ./calibration
-import ./cost
-import ./listing
 import ./notice
-import ./routine { Routine }
+import ./report
+import ./search { TableBytes, choice }
 import ./segments
-import ./sensor
 import ./starts { Ranking }
-import ./target { Found, Target }
+import ./target { Target }
 
 // Prints the cheapest integer routine that it can find for turning a pyrometer's readings into
 // temperatures. Exits with 1 if none is within the tolerance.
@@ -64,7 +60,7 @@ fn answer(ranking: Ranking, target: Target, allowed: TableBytes) -> u8 {
   claim (result == 1) == (chosen is none)
   claim if result == 1 { io.write_stdout never called and io.report called }
   claim if result == 0 {
-    io.printed() is some(text) and is_right_answer(text, chosen, target, allowed)
+    io.printed() is some(text) and report.is_right_answer(text, chosen, target, allowed)
   }
 
   claim result <= 1 or (result == 3 and io.write_stdout failed io.Error)
@@ -83,7 +79,7 @@ fn answer(ranking: Ranking, target: Target, allowed: TableBytes) -> u8 {
 
   found = search.cheapest(ranking, target, allowed)
   code = match found {
-    some(winner) => print(report(winner, target))
+    some(winner) => print(report.text(winner, target))
     none => io.report(1, "pyrofit: no routine was found within {target.tolerance} °C")
   }
 
@@ -100,78 +96,4 @@ fn answer(ranking: Ranking, target: Target, allowed: TableBytes) -> u8 {
 fn print(text: Str) -> u8 {
   io.write_stdout(text) catch e { return io.report(3, "pyrofit: output was lost: {e}") }
   0
-}
-
-fn report(found: Found, target: Target) -> Text {
-  claim is_report_of(result, found, target)
-
-  figures(found, target) + listing.c_source(found.routine)
-}
-
-fn figures(found: Found, target: Target) -> Text {
-  claim result == exact_figures(found, target)
-
-  """
-    // Degree:      {found.routine.degree()}
-    {table_figures(found.routine)}// Cost:        {cost.cycles(found.routine).with_noun("cycle")}
-    {trim_figure(target.trim)}// Tolerance:   {target.tolerance} C
-    // Worst error: {found.worst.error} C, at reading {found.worst.reading}
-    // All {sensor.reading_count} readings were checked, and no value overflows on any of them.\n\n
-    """
-}
-
-fn table_figures(routine: Routine) -> Text {
-  claim result == exact_table_figures(routine)
-
-  if not routine.is_segmented() { return "" }
-  """
-    // Segments:    {routine.segment_count()}
-    // Tables:      {cost.table_bytes(routine)} bytes\n
-    """
-}
-
-fn trim_figure(trim: Trim) -> Text {
-  if trim == 0 { "" } else { "// Trim:        {trim} C\n" }
-}
-
-// The text gives the search's choice with the trim folded in, which is within the tolerance and the
-// budget, and its true worst error.
-spec fn is_right_answer(text: [u8], chosen: Routine?, target: Target, allowed: Int) -> Bool {
-  any found: Found {
-    is_report_of(text, found, target)
-      and chosen is some(before)
-      and calibration.is_trimmed(found.routine, before, target.trim)
-      and search.is_acceptable(found, target, allowed)
-  }
-}
-
-spec fn is_report_of(text: [u8], found: Found, target: Target) -> Bool {
-  any source: Text {
-    text == exact_figures(found, target) + source and listing.is_listing_of(source, found.routine)
-  }
-}
-
-spec fn exact_figures(found: Found, target: Target) -> [u8] {
-  cycles = cost.exact_cycles(found.routine)
-  degree_line = "// Degree:      ".bytes + signed_decimal(found.routine.stages.size - 1) + "\n"
-  cost_line = "// Cost:        ".bytes
-    + decimal_with_commas(cycles)
-    + if cycles == 1 { " cycle\n" } else { " cycles\n" }
-  trim_line: Text = if target.trim == 0 { "" } else { "// Trim:        {target.trim} C\n" }
-  degree_line
-    + exact_table_figures(found.routine)
-    + cost_line
-    + trim_line
-    + "// Tolerance:   {target.tolerance} C\n"
-    + "// Worst error: {found.worst.error} C, at reading {found.worst.reading}\n"
-    + "// All 1048576 readings were checked, and no value overflows on any of them.\n\n"
-}
-
-spec fn exact_table_figures(routine: Routine) -> [u8] {
-  if routine.segment_bits == 0 { return [] }
-  "// Segments:    ".bytes
-    + signed_decimal(routine.stages[0].coefficients.size)
-    + "\n// Tables:      "
-    + signed_decimal(cost.exact_table_bytes(routine))
-    + " bytes\n"
 }
