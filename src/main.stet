@@ -4,10 +4,11 @@ import io
 import ./accuracy { Degrees, Trim }
 import ./notice
 import ./report
+import ./routine { Routine }
 import ./search { TableBytes, choice }
 import ./segments
 import ./starts { Ranking }
-import ./target { Target }
+import ./target { Found, Target }
 
 // Prints the cheapest integer routine that it can find for turning a pyrometer's readings into
 // temperatures. Exits with 1 if none is within the tolerance.
@@ -52,48 +53,49 @@ fn run(ranking: Ranking) -> u8 {
   answer(ranking, target, options.table_bytes)
 }
 
-// Prints the routine or the refusal, and then any notices about the trim. Returns the exit code.
+// Replies to a request, and then gives any notices about its trim. Returns the exit code.
 fn answer(ranking: Ranking, target: Target, allowed: TableBytes) -> u8 {
   spec chosen = choice(ranking, segments.cheapest_first(), target, allowed)
   spec untrimmed = choice(ranking, segments.cheapest_first(), Target { ..target, trim: 0 }, allowed)
-  claim never uses Stdout except [io.write_stdout]
-  claim (result == 1) == (chosen is none)
-  claim if result == 1 { io.write_stdout never called and io.report called }
-  claim if result == 0 {
-    io.printed() is some(text) and report.is_right_answer(text, chosen, target, allowed)
-  }
+  claim has_replied(result, chosen, target, allowed)
+  claim if result == 3 { io.print_error never called } else { notice.has_told(untrimmed, chosen) }
 
-  claim result <= 1 or (result == 3 and io.write_stdout failed io.Error)
-
-  // The user is told whenever the trim changed more than the constant term, and only then.
-  claim notice.has_told_of_swap() == (result == 0 and notice.is_swapped(untrimmed, chosen))
-  claim notice.has_warned_of_units() == (result == 0 and notice.is_rescaled(untrimmed, chosen))
-
-  // A refusal mentions the trim exactly when there'd have been a routine without it.
-  claim notice.has_blamed_trim() == (result == 1 and untrimmed is not none)
-
-  // Those notices follow the routine or the refusal. The log only gets a run's one reason to fail.
+  // The notices follow the reply, and there's no other way to print.
   claim before io.print_error(_) { io.write_stdout returned _ or io.report returned 1 }
+  claim never uses Stdout except [io.write_stdout]
   claim never uses Stderr except [io.print_error]
-  claim Log.line.calls.size == if result == 0 { 0 } else { 1 }
 
   found = search.cheapest(ranking, target, allowed)
-  code = match found {
-    some(winner) => print(report.text(winner, target))
-    none => io.report(1, "pyrofit: no routine was found within {target.tolerance} °C")
-  }
-
-  // With no trim there's nothing to compare, and so no second search.
-  if code == 3 or target.trim == 0 { return code }
-  if search.cheapest(ranking, Target { ..target, trim: 0 }, allowed) is some(other) {
-    notice.tell_changes(other.routine, found?.routine)
+  code = reply(found, target)
+  if code != 3 {
+    notice.tell_of_trim(ranking, target, allowed, found?.routine)
   }
 
   code
+}
+
+// Prints the routine or the refusal. Returns the exit code.
+fn reply(found: Found?, target: Target) -> u8 {
+  match found {
+    some(winner) => print(report.text(winner, target))
+    none => io.report(1, "pyrofit: no routine was found within {target.tolerance} °C")
+  }
 }
 
 // Returns the exit code.
 fn print(text: Str) -> u8 {
   io.write_stdout(text) catch e { return io.report(3, "pyrofit: output was lost: {e}") }
   0
+}
+
+// What each exit code promises. The log only gets a run's one reason to fail.
+spec fn has_replied(code: u8, chosen: Routine?, target: Target, allowed: Int) -> Bool {
+  (code == 1) == (chosen is none)
+    and Log.line.calls.size == (if code == 0 { 0 } else { 1 })
+    and match code {
+      0 => io.printed() is some(text) and report.is_right_answer(text, chosen, target, allowed)
+      1 => io.write_stdout never called and io.report called
+      3 => io.write_stdout failed io.Error
+      else => false
+    }
 }
