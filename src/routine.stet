@@ -162,6 +162,8 @@ pub spec fn exact_x(input: Width, reading: Int, segment_bits: SegmentBits) -> In
 }
 
 pub spec fn exact_value(stages: [Stage], segment: Int, x: Int) -> Int {
+  require every stage in stages { 0 <= segment < stage.coefficients.size }
+
   if stages.is_empty() { return 0 }
   exact_term(stages[0], exact_value(stages[1..], segment, x), x) + stages[0].coefficients[segment]
 }

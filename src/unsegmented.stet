@@ -101,10 +101,13 @@ pub proof fn no_offer_is_cheaper(ranking: Ranking, target: Target) {
   }
 
   first_offer_is_found(ranking.cheapest_first, target)
+  best = ranking.cheapest_first.first_where(start => offer(start, target) is not none) else return
   prove every start in ranking.cheapest_first {
-    if outcome(start, target) is some(passed) { starts.is_priced_as(passed.routine, start) }
+    if offer(start, target) is some(other) {
+      offer(best, target) is some(chosen) and is_as_cheap(chosen.routine, other.routine)
+    }
   } by {
-    refine.cost_is_kept(start, target)
+    offers_keep_rank(best, start, target)
   }
 }
 
@@ -135,6 +138,16 @@ pub proof fn looser_is_never_costlier(ranking: Ranking, tight: Target, loose: Ta
     refine.cost_is_kept(start, loose)
     no_offer_is_cheaper(ranking, loose)
   }
+}
+
+proof fn offers_keep_rank(earlier: Start, later: Start, target: Target) {
+  require (earlier.cycles, earlier.degree) <= (later.cycles, later.degree)
+  claim if offer(earlier, target) is some(a) and offer(later, target) is some(b) {
+    is_as_cheap(a.routine, b.routine)
+  }
+
+  refine.cost_is_kept(earlier, target)
+  refine.cost_is_kept(later, target)
 }
 
 proof fn hopeless_are_skipped(ranked: [Start], target: Target) {
