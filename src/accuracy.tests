@@ -2,8 +2,7 @@ import ./calibration
 import ./grids { Layout }
 import ./plain
 import ./routine { Stage, dropped_bits }
-import ./samples { NearStart, RoutineSeed }
-import ./starts
+import ./samples { NearStart, RoutineSeed, rounded_fit }
 
 const one_degree = 1 << tick_bits
 
@@ -21,7 +20,7 @@ test "a constant is worst at the farther end of the range" {
 test "it finds what the plain audit does, whichever reading is suspected" {
   (degree, input, narrow_stages) = each((2, Width.wide, 0), (9, :narrow, 9), (12, :wide, 3))
   layout = Layout { input, narrow_stages, last_rounding: :nearest }
-  routine = grids.round(starts.fits[degree].coefficients, layout) else panic("refused")
+  routine = rounded_fit(degree, layout)
   expected = plain.audit(routine) else panic("the routine overflows")
   for suspect in [expected.reading, Reading(654_321)] { expect audit(routine, suspect) == expected }
 }
@@ -34,7 +33,7 @@ test "it finds what the plain audit does, against a trimmed curve" {
   ]
   (degree, input, narrow_stages, trim) = each(cases)
   layout = Layout { input, narrow_stages, last_rounding: :nearest }
-  rounded = grids.round(starts.fits[degree].coefficients, layout) else panic("refused")
+  rounded = rounded_fit(degree, layout)
   routine = calibration.trimmed(rounded, trim) else panic("there's room for a trim")
   expected = plain.audit(routine, trim) else panic("the routine overflows")
   expect audit(routine, 654_321, trim) == expected

@@ -1,14 +1,13 @@
 import ./cost
 import ./grids { Layout }
-import ./remez { Fit }
+import ./remez
 import ./plain
 import ./routine { Stage }
-import ./samples { NearStart, RoutineSeed }
+import ./samples { NearStart, RoutineSeed, rounded }
 import ./sensor { Reading }
 
-fn rounded(fit: Fit, narrow_stages: Size) -> Routine {
-  layout = Layout { input: :narrow, narrow_stages, last_rounding: :down }
-  grids.round(fit.coefficients, layout) else panic("the layout was refused")
+fn narrow_layout(narrow_stages: Size) -> Layout {
+  Layout { input: :narrow, narrow_stages, last_rounding: :down }
 }
 
 fn known_error(routine: Routine, edit trouble: Trouble) -> ErrorTicks {
@@ -18,7 +17,7 @@ fn known_error(routine: Routine, edit trouble: Trouble) -> ErrorTicks {
 
 test "nudging lowers the error, says by how much, and leaves the cost alone" {
   fit = remez.fit(11, sensor.celsius)
-  start = rounded(fit, each(0, 6, 12))
+  start = rounded(fit.coefficients, narrow_layout(each(0, 6, 12)))
   var trouble = Trouble.new(:narrow, fit.peaks), routine = copy start
   before = known_error(start, edit trouble)
   after = improve(edit routine, before, edit trouble)
@@ -28,7 +27,8 @@ test "nudging lowers the error, says by how much, and leaves the cost alone" {
 
 test "it finds its way back from a coefficient that was knocked off" {
   fit = remez.fit(3, sensor.celsius)
-  var trouble = Trouble.new(:narrow, fit.peaks), routine = rounded(fit, 4)
+  var trouble = Trouble.new(:narrow, fit.peaks)
+  var routine = rounded(fit.coefficients, narrow_layout(4))
   routine.stages[0].coefficients[0] += each(-16, 16)
   knocked = known_error(routine, edit trouble)
   after = improve(edit routine, knocked, edit trouble)

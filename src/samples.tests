@@ -1,8 +1,19 @@
-// Routines for generated tests. These have shapes that the search never makes.
+// Routines for tests to try.
+import ./grids { Layout }
 import ./routine { Rounding, Routine, SegmentBits, Shift, Stage, Width }
 import ./starts { Start }
 
-// Shrinking the coefficient by some bits gives a mix of routines that overflow and ones that don't.
+// The layout has to suit the polynomial.
+pub fn rounded(coefficients: [F64], layout: Layout) -> Routine {
+  grids.round(coefficients, layout) else panic("the layout was refused")
+}
+
+pub fn rounded_fit(degree: Size, layout: Layout) -> Routine {
+  rounded(starts.fits[degree].coefficients, layout)
+}
+
+// Seeds are for generated tests, and give shapes that the search never makes. Shrinking the
+// coefficient by some bits gives a mix of routines that overflow and ones that don't.
 pub data StageSeed { width: Width, bits: u32, spare_bits: Shift, shift: Shift, rounding: Rounding }
 
 pub data RoutineSeed { input: Width, last: StageSeed, earlier: List<StageSeed> }

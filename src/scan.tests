@@ -1,8 +1,7 @@
 import ./grids { Layout }
 import ./plain
-import ./remez
 import ./routine { Rounding, Shift, Stage }
-import ./samples { NearStart, RoutineSeed }
+import ./samples { NearStart, RoutineSeed, rounded_fit }
 
 type Stretch = Int where 0 <= it < stretch_count
 
@@ -40,8 +39,7 @@ test "they agree where many readings come close to the worst" (near: NearStart, 
 test "they agree on every stretch of a routine" {
   (degree, input, narrow_stages) = each((3, Width.wide, 0), (13, :narrow, 9), (24, :wide, 1))
   layout = Layout { input, narrow_stages, last_rounding: :down }
-  routine =
-    grids.round(remez.fit(degree, sensor.celsius).coefficients, layout) else panic("refused")
+  routine = rounded_fit(degree, layout)
   plain = List.filled_by(stretch_count, n => plain_peak_in(routine, n) else panic("it overflows"))
   expect peaks(routine) == plain
 }
@@ -76,7 +74,7 @@ fn sloping(last: Stage, slope: Int) -> Routine {
 
 test "a scan finds the reading that the audit does" {
   layout = Layout { input: :narrow, narrow_stages: 5, last_rounding: :nearest }
-  routine = grids.round(remez.fit(9, sensor.celsius).coefficients, layout) else panic("refused")
+  routine = rounded_fit(9, layout)
   expect plain.audit(routine) is some(worst)
     and peaks(routine) is some(found)
     and found.any(peak => peak.reading == worst.reading)

@@ -9,8 +9,9 @@ import ./prices
 import ./refine { Refinement }
 import ./remez { Fit }
 import ./routine { Width }
-import ./starts { max_degree }
+import ./samples { rounded_fit }
 import ./sensor
+import ./starts { max_degree }
 
 // Returns the fit in each layout, cheapest first.
 fn rounded_routines(fit: Fit, cheaper_than: Int?) -> List<Routine> {
@@ -75,7 +76,7 @@ test "a fit that passes once it's rounded isn't lost by nudging it" {
   ]
   (tolerance, degree, input) = each(cases)
   layout = grids.Layout { input, narrow_stages: 1, last_rounding: :down }
-  rounded = grids.round(starts.fits[degree].coefficients, layout) else panic("refused")
+  rounded = rounded_fit(degree, layout)
   expect plain.audit(rounded) is some(worst) and worst.error <= tolerance
   expect cost.cycles(find(tolerance).routine) <= cost.cycles(rounded)
 }
@@ -187,9 +188,7 @@ test "a higher degree wins if it can use narrower arithmetic" {
 test "accuracy is already getting worse by the highest degree" {
   layout = grids.Layout { input: :wide, narrow_stages: 0, last_rounding: :nearest }
   errors = [max_degree - 5, max_degree].map(degree => {
-    routine =
-      grids.round(remez.fit(degree, sensor.celsius).coefficients, layout) else panic("refused")
-    (plain.audit(routine) else panic("the routine overflows")).error
+    (plain.audit(rounded_fit(degree, layout)) else panic("the routine overflows")).error
   })
 
   expect errors[1] > errors[0] * 2
