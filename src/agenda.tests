@@ -4,6 +4,7 @@
 import random
 import ./accuracy { Degrees, Trim }
 import ./prices
+import ./unsegmented
 
 // Which of the running rounds ends next.
 type Order = oldest | newest | cheapest | costliest | shuffled(u64)
@@ -55,20 +56,28 @@ fn first_in_turn(starts: [Start], target: Target, edit rounds: Rounds) -> Passed
 // one passes.
 test "rounds may end in any order, just below every step in cost" {
   set_time_limit(120s)
-  check_orders(prices.all[each(0..prices.all.size)].just_missed())
+  _ = check_orders(prices.all[each(0..prices.all.size)].just_missed())
 }
 
 test "rounds may end in any order, where the winner only just passes" {
   set_time_limit(120s)
-  check_orders(prices.all[each(7, 11, 14, 16, 23, 32, 46, 61)].tightest)
+  _ = check_orders(prices.all[each(7, 11, 14, 16, 23, 32, 46, 61)].tightest)
 }
 
 test "rounds may end in any order, where a trim fails some of the starts" {
   set_time_limit(120s)
-  check_orders(prices.all[each(1, 11, 14)].tightest, 0.03125)
+  _ = check_orders(prices.all[each(1, 11, 14)].tightest, 0.03125)
 }
 
-fn check_orders(tolerance: Degrees, trim: Trim = 0) {
+// Degree 8 narrowly misses this tolerance, so its starts are still running when degree 9's passes.
+test "rounds that end in any order give the search's own winner" {
+  winner = check_orders(0.73)
+  expect winner is not none
+  expect winner == unsegmented.first_to_pass(starts.ranking, Target { tolerance: 0.73 })
+}
+
+// Returns the winner that every order has to give.
+fn check_orders(tolerance: Degrees, trim: Trim = 0) -> Passed? {
   hopeful = starts.ranking.cheapest_first.filter(start => refine.is_hopeful(start, tolerance))
   target = Target { tolerance, trim }
   var rounds = Rounds {}
@@ -81,4 +90,6 @@ fn check_orders(tolerance: Degrees, trim: Trim = 0) {
       expect agenda.is_settled() and agenda.winner == expected
     }
   }
+
+  expected
 }

@@ -27,7 +27,7 @@ pub fn winner(ranking: Ranking, target: Target) -> Found? {
 
 // Refines the starts in order of cost, several at once. Degrees are mixed, since a higher one wins
 // if its spare accuracy lets it use narrower arithmetic.
-fn first_to_pass(ranking: Ranking, target: Target) -> Passed? {
+pub fn first_to_pass(ranking: Ranking, target: Target) -> Passed? {
   claim result == winning_offer(ranking, target)
 
   hopeful = ranking.cheapest_first.filter(start => refine.is_hopeful(start, target.tolerance))

@@ -1,6 +1,4 @@
-import random
 import ./accuracy { Degrees, Trim, Worst }
-import ./agenda { Job }
 import ./calibration { trimmed }
 import ./cost
 import ./grids
@@ -81,18 +79,16 @@ test "a fit that passes once it's rounded isn't lost by nudging it" {
   expect cost.cycles(find(tolerance).routine) <= cost.cycles(rounded)
 }
 
-// The plain version tries every layout of every degree, and doesn't stop early.
-test "no layout that passes is cheaper than the one chosen" {
-  tolerance: Degrees = each(450, 85.85, 7.87, 4.2)
-  var costs = List<Int>()
-  for degree in 0..=6 {
-    for layout in grids.layouts(degree) {
-      start = plain_start(degree, layout) else continue
-      if refined(start, tolerance) is some(passed) { costs.push(cost.cycles(passed.routine)) }
-    }
-  }
-
-  expect costs.min() == cost.cycles(find(tolerance).routine)
+// The next test shows that no cheaper layout passes, and this one that the winner's own does.
+test "each step in cost is reached by a layout that's refined on its own" {
+  set_time_limit(120s)
+  price = prices.all[each(0..prices.all.size)]
+  expect grids.layouts(price.degree).any(layout => {
+    plain_start(price.degree, layout) is some(start)
+      and start.cycles == price.cycles
+      and refined(start, price.tightest) is some(passed)
+      and has_price(passed.routine, price)
+  })
 }
 
 // The proofs take the list of starts as it is, and don't say that a hopeless one would have failed.
@@ -157,25 +153,6 @@ fn refined(start: Start, tolerance: Degrees) -> Passed? {
   var refinement = Refinement.new(start, Target { tolerance })
   while not refinement.is_finished { refinement.advance() }
   refinement.best
-}
-
-// Degree 8 narrowly misses this tolerance, so its starts are still running when degree 9's passes.
-test "rounds that run at the same time may end in any order" {
-  order = each(0..3)
-  tolerance: Degrees = 0.73
-  hopeful = starts.ranking.cheapest_first.filter(start => refine.is_hopeful(start, tolerance))
-  var agenda = Agenda.new(hopeful, Target { tolerance })
-  var running = List<Job>()
-  var rng = random.new(u64(order))
-  loop {
-    while running.size < max_running and agenda.next() is some(job) { running.push(job) }
-    if running.is_empty() { break }
-    job = running.remove(if order == 0 { running.size - 1 } else { rng.below(running.size) })
-    agenda.record(job.advanced())
-  }
-
-  expect agenda.winner is not none
-    and agenda.winner == first_to_pass(starts.ranking, Target { tolerance })
 }
 
 test "a higher degree wins if it can use narrower arithmetic" {
