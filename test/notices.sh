@@ -2,9 +2,7 @@
 # Works out what has to be said about a trim from the C that's printed with it and without it, and
 # compares that with standard error.
 set -e
-
-cycles() { sed -n 's|^// Cost: *\([0-9]*\).*|\1|p' "$1"; }
-units() { sed -n 's/.* times \(2^[0-9]*\)\.$/\1/p' "$1"; }
+. "$(dirname "$0")/common.sh"
 
 # The C, without the constant term or its table's entries. Their length can move the comments.
 code() {
@@ -16,7 +14,7 @@ notices() {
   if [ ! -s given ]; then
     LC_ALL=C printf 'pyrofit: no routine was found within %.6f °C\n' "$1"
     if [ -s untrimmed ]; then
-      echo "pyrofit: with no trim, a routine was found (cycles: $(cycles untrimmed))"
+      echo "pyrofit: with no trim, a routine was found (cycles: $(figure Cost untrimmed))"
     fi
   fi
 
@@ -24,12 +22,13 @@ notices() {
 
   if [ "$(code untrimmed)" != "$(code given)" ]; then
     echo "pyrofit: the trim brought a different routine" \
-      "(cycles: $(cycles untrimmed) with no trim, $(cycles given) with it)"
+      "(cycles: $(figure Cost untrimmed) with no trim, $(figure Cost given) with it)"
   fi
 
-  if [ "$(units untrimmed)" != "$(units given)" ]; then
+  if [ "$(fraction_bits untrimmed)" != "$(fraction_bits given)" ]; then
     echo "pyrofit: warning: the result's units changed" \
-      "(degrees times $(units untrimmed) with no trim, $(units given) with it)"
+      "(degrees times 2^$(fraction_bits untrimmed) with no trim," \
+      "2^$(fraction_bits given) with it)"
   fi
 }
 

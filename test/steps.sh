@@ -1,13 +1,14 @@
 #!/bin/sh
-# Walks down every step in cost, each time asking for a millionth of a degree less than the last
-# routine's error. The tests only play at overlapping rounds, and here they run on real threads.
+# Walks down every step in cost. The tests only play at overlapping rounds, and here they run on
+# real threads.
 set -e
+. "$(dirname "$0")/common.sh"
 
 # Prints the output and the exit code, without the line that repeats the tolerance.
 answer() {
   status=0
-  STET_CORES=$2 "$PROGRAM" "$1" >printed 2>&1 || status=$?
-  sed '/^\/\/ Tolerance:/d' printed
+  STET_CORES=$2 "$PROGRAM" "$1" >output 2>&1 || status=$?
+  sed '/^\/\/ Tolerance:/d' output
   echo "exit $status"
 }
 
@@ -19,20 +20,16 @@ check() {
   done
 }
 
-tolerance=9000000000000 previous=0 steps=0
-while answer $tolerance 1 >expected && grep -qx 'exit 0' expected; do
-  cycles=$(sed -n 's/.*Cost: *\([0-9]*\) cycles*$/\1/p' expected)
-  error=$(sed -n 's/.*Worst error: \([0-9.]*\) C.*/\1/p' expected)
-  echo "$tolerance down to $error: $cycles cycles"
+check_step() {
   test "$cycles" -gt "$previous"
+  { sed '/^\/\/ Tolerance:/d' printed; echo 'exit 0'; } >expected
   check $tolerance
 
   # Someone who asks for just the error that they were shown gets the same routine.
   check "$error"
+}
 
-  tolerance=$(LC_ALL=C awk "BEGIN { printf \"%.6f\", $error - 0.000001 }")
-  previous=$cycles steps=$((steps + 1))
-done
+walk check_step 9000000000000
 
 # src/prices.tests lists the steps.
 test $steps -eq 62

@@ -1,30 +1,20 @@
 #!/bin/sh
 # Tries trims where their rounding matters: at the very error of each routine, and just below it.
 set -e
+. "$(dirname "$0")/common.sh"
 
-figure() { sed -n "s|^// $1: *\([0-9.]*\).*|\1|p" printed; }
-
-# Walks down until nothing passes. The cost may never fall on the way, and someone who asks for just
-# the error that they were shown pays no more.
-walk() {
-  tolerance=500 previous=0 status=0
-  while :; do
-    "$PROGRAM" $tolerance "$@" >printed || { status=$?; break; }
-    cycles=$(figure Cost) error=$(figure 'Worst error')
-    echo "$tolerance $*: $cycles cycles"
-    test "$cycles" -ge "$previous"
-    "$PROGRAM" "$error" "$@" >printed
-    test "$(figure Cost)" -eq "$cycles"
-    tolerance=$(LC_ALL=C awk "BEGIN { printf \"%.6f\", $error - 0.000001 }") previous=$cycles
-  done
-
-  test $status -eq 1
-  test "$previous" -gt 100
+# The cost may never fall on the way down, and someone who asks for just the error that they were
+# shown pays no more.
+check_step() {
+  test "$cycles" -ge "$previous"
+  "$PROGRAM" "$error" "$@" >again
+  test "$(figure Cost again)" -eq "$cycles"
 }
 
-walk --trim 0.03125
-walk --trim -99.99
-walk --trim -0.02 --table-bytes 64
+for options in "--trim 0.03125" "--trim -99.99" "--trim -0.02 --table-bytes 64"; do
+  walk check_step 500 $options
+  test "$previous" -gt 100
+done
 
 # A trim of zero is the same as none.
 for request in 0.1 "0.01 --table-bytes 512"; do
@@ -35,9 +25,5 @@ done
 # At the tightest tolerance, a trim's rounding can fail most of the segmented routines, or them all.
 # slow/timing.sh times these.
 "$PROGRAM" 0.000001 --table-bytes 65536 --trim 0.002493 >printed
-test "$(figure Cost)" -eq 390
-
-status=0
-"$PROGRAM" 0.000001 --table-bytes 65536 --trim -99.999989 >printed || status=$?
-test $status -eq 1
-test ! -s printed
+test "$(figure Cost printed)" -eq 390
+check_refusal 0.000001 --table-bytes 65536 --trim -99.999989
