@@ -35,3 +35,6 @@ walk check_step 9000000000000
 test $steps -eq 62
 printf 'pyrofit: no routine was found within 0.000244 °C\nexit 1\n' >expected
 check $tolerance
+
+# Some degrees fit this well, but 32 bits aren't enough to evaluate them.
+check_refusal 0.0001
