@@ -22,7 +22,7 @@ Options is cli.Cli {
   tolerance as "TOLERANCE", table_bytes as "--table-bytes N", trim as "--trim D"
 }
 
-fn main() -> u8 { run(starts.ranking) }
+pub fn main() -> u8 { run(starts.ranking) }
 
 // The real ranking is too large for a proof to look into, so the claims are about any ranking.
 fn run(ranking: Ranking) -> u8 {
