@@ -1,5 +1,5 @@
-// The search as it was before tuning: one candidate at a time, on one reading at a time. The fast
-// code has to make exactly the same choices.
+// A slow model of the search, which tries one candidate at a time, on one reading at a time. The
+// fast code has to make exactly the same choices.
 import ./accuracy { Degrees, ErrorTicks, Trim, Worst }
 import ./grids
 import ./polynomial

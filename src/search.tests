@@ -7,9 +7,10 @@ fn find(tolerance: Degrees, allowed: TableBytes, trim: Trim = 0) -> Found {
     else panic("nothing is within {tolerance}")
 }
 
-test "it does as well as the ticket's plain fits" {
+// Each row is a tolerance, a budget, and the most cycles that its routine may take.
+test "tables bring the cost down to these limits" {
   set_time_limit(120s)
-  targets: List<(Degrees, TableBytes, Int)> = [
+  limits: List<(Degrees, TableBytes, Int)> = [
     (0.1, 64, 73),
     (0.1, 256, 35),
     (0.1, 1024, 17),
@@ -18,7 +19,7 @@ test "it does as well as the ticket's plain fits" {
     (0.001, 4096, 29),
     (0.0001, 4096, 46),
   ]
-  (tolerance, allowed, cycles) = each(targets)
+  (tolerance, allowed, cycles) = each(limits)
   Found { routine, worst } = find(tolerance, allowed)
   expect cost.cycles(routine) <= cycles and cost.table_bytes(routine) <= allowed
   expect plain.audit(routine) == worst and worst.error <= tolerance

@@ -6,8 +6,7 @@ test "the starts are in order of cost, and then of degree" {
   for start in ranking.cheapest_first { expect cost.cycles(start.routine()) == start.cycles }
 }
 
-// This is why going by cost finds what going degree by degree would, which stops at the first
-// degree that has nothing cheaper to offer.
+// So a higher degree can only beat a lower one's wider layouts, and never its cheapest.
 test "each degree has a start, and its cheapest costs more than the one before" {
   firsts = List.filled_by(max_degree + 1, degree => {
     ranking.cheapest_first.first_where(start => start.degree == degree)?.cycles
