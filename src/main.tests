@@ -28,6 +28,13 @@ test "a bad tolerance is refused" with scenarios {
   check_bad_value(arguments)
 }
 
+test "a tolerance with too many places is named" with scenarios {
+  stderr = "pyrofit: TOLERANCE has to be a number with at most 6 decimal places (see --help)\n"
+  with_tool(() => {
+    expect run_command("0.0000001") == CommandResult { exit_code: 2, stderr }
+  })
+}
+
 test "a budget has to be a whole number from 0 to 65536" with scenarios {
   bytes = each("", "65537", "-1", "1.5", "1e3", "4k", "0x10", "1_024", "99999999999999999999")
   check_bad_value("1 --table-bytes {bytes}")

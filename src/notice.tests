@@ -53,12 +53,22 @@ test "a trim that brings a cheaper routine is reported" with scenarios {
 // The trim's rounding takes the table from 8 entries to 16.
 test "a trim that brings another routine at the same cost is reported" with scenarios {
   set_time_limit(120s)
-  with_tool(() => {
-    outcome = run_command("124.3125 --table-bytes 64 --trim 0.062499")
-    expect outcome.exit_code == 0 and outcome.stdout.contains("c0[16]")
-    expect outcome.stderr
-      == "pyrofit: the trim brought a different routine (cycles: 5 with no trim, 5 with it)\n"
-  })
+  figures = """
+    // Degree:      0
+    // Segments:    16
+    // Tables:      32 bytes
+    // Cost:        5 cycles
+    // Trim:        0.062499 C
+    // Tolerance:   124.312500 C
+    // Worst error: 74.687501 C, at reading 0
+    """
+  code = recorded.table_of_constants(size: 16, shift: 16, rows: [
+    "12396, 14384, 15806, 16969, 17975, 18875, 19696, 20458,",
+    "21172, 21846, 22487, 23101, 23690, 24257, 24806, 25339,",
+  ])
+  check_answer("124.3125 --table-bytes 64 --trim 0.062499", figures, code, [
+    "the trim brought a different routine (cycles: 5 with no trim, 5 with it)",
+  ])
 }
 
 test "a trim that brings coarser units is warned of" with scenarios {

@@ -125,6 +125,17 @@ test "a negative trim goes into a 16-bit constant term" with scenarios {
   check_answer("100 --trim -1.25", figures, recorded.line(a0: 19_754))
 }
 
+test "half a unit of trim goes away from zero" with scenarios {
+  figures = """
+    // Degree:      1
+    // Cost:        11 cycles
+    // Trim:        -0.031250 C
+    // Tolerance:   100.000000 C
+    // Worst error: 85.858656 C, at reading 323471
+    """
+  check_answer("100 --trim=-3125e-5", figures, recorded.line(a0: 19_773))
+}
+
 test "a constant takes the lowest trim" with scenarios {
   figures = """
     // Degree:      0

@@ -1,14 +1,15 @@
 #!/bin/sh
-# Sweeps from 10 °C down to 0.0001 °C, eight to a decade. Each row is a tolerance, and the exit code
-# and checksum of what's printed for it, which no tuning may change.
+# Sweeps from 10 °C down to 0.0001 °C, eight to a decade, and then tries three more long listings.
+# Each row is a tolerance, the exit code, the checksum and size of what's printed, and any options.
+# No tuning may change them.
 set -e
 
-while read -r tolerance expected; do
+while read -r tolerance code checksum size options; do
   for cores in 1 4; do
     status=0
-    STET_CORES=$cores "$PROGRAM" "$tolerance" >printed 2>&1 || status=$?
-    if [ "$status $(cksum <printed)" != "$expected" ]; then
-      echo "at $tolerance on $cores cores, it exited with $status and printed:"
+    STET_CORES=$cores "$PROGRAM" "$tolerance" $options >printed 2>&1 || status=$?
+    if [ "$status $(cksum <printed)" != "$code $checksum $size" ]; then
+      echo "at $tolerance $options on $cores cores, it exited with $status and printed:"
       cat printed
       exit 1
     fi
@@ -55,4 +56,7 @@ done <<END
 0.000178 1 752033525 50
 0.000133 1 3830821823 50
 0.000100 1 3645796050 50
+0.000245 0 1846880231 2924
+0.000244 0 3831547783 2951 --trim 0.003757
+0.010000 0 872515745 2035 --table-bytes=100
 END
