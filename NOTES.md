@@ -24,14 +24,11 @@ With a trim, they're about the trimmed routine, and the reference curve plus the
    error never changes the exit code.
 
 ## Other rules
-- A tolerance has at most six decimal places, and can't be negative. An error that equals it passes.
 - A tolerance and a trim are written alike, so `+2.5`, `25e-1` and `2.5000000` all mean 2.5.
 - A repeated option is refused even if its values are equal, or if `--help` comes after it.
 - Every candidate is judged with the trim folded in, and the tolerance and the cost come before
   keeping the untrimmed routine, or its units. Of a layout's candidates that pass, the one that's most
   accurate without the trim is chosen, so that the other coefficients stay as they were if they can.
-- A 16-bit result counts sixteenths of a degree, and a 32-bit one counts 2^-20 °C, with or without
-  segments. Converting them for display isn't part of the cost.
 - Degrees run from 0 to 30. Without segments, 32-bit rounding loses more than the better fit gains
   past about 25, so nothing is found below about 0.00025 °C. With segments, the degree rises no
   further once every segment's fit is within 0.00000001 °C.
