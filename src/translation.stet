@@ -256,7 +256,6 @@ proof fn stage_is_exact(routine: Routine, k: Int, reading: Reading, scope: Scope
   x = exact_x(routine.input, reading, routine.segment_bits)
   (stage, previous) = (stages[k], exact_value(stages[k + 1..], segment, x))
   prove sum_fits(stage, segment, previous, x)
-  if routine.segment_bits > 0 { entry_is_exact(routine, k, reading, scope, int) }
   if k + 1 < stages.size {
     width = stages[k + 1].width
     term = term_tree(stage, :a(k + 1), width, routine.input)
@@ -274,16 +273,6 @@ proof fn stage_is_exact(routine: Routine, k: Int, reading: Reading, scope: Scope
 spec fn finds_entry(scope: Scope, k: Size, stage: Stage, segment: Int, int: Type) -> Bool {
   c.evaluate(:entry(k, :i), scope, int)
     == Value { number: stage.coefficients[segment], kind: type_of(stage.width) }
-}
-
-proof fn entry_is_exact(routine: Routine, k: Int, reading: Reading, scope: Scope, int: Type) {
-  spec segment = exact_segment(reading, routine.segment_bits)
-
-  require 0 <= k < routine.stages.size, routine.segment_bits > 0
-  require has_segment(scope, routine, reading)
-  require fits(routine.stages[k].coefficients[segment], routine.stages[k].width.bits)
-
-  claim finds_entry(scope, k, routine.stages[k], segment, int)
 }
 
 proof fn table_sum_is_exact(

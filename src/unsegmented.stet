@@ -146,6 +146,7 @@ proof fn offers_keep_rank(earlier: Start, later: Start, target: Target) {
     is_as_cheap(a.routine, b.routine)
   }
 
+  // Each offer costs what its start is listed at.
   refine.cost_is_kept(earlier, target)
   refine.cost_is_kept(later, target)
 }
